@@ -1,0 +1,23 @@
+# Notes
+
+## Open questions about the spec
+- **What happens to a vehicle that misses its port?** The spec has it appear just once, as blocked.
+  So it stays where it's parked for the rest of the voyage, and can block vehicles at later ports.
+  A real crew might drive it off at the next port, and then some of those would get off after all.
+- **How much room does a lane change need?** The spec gives no turning circle. Here a vehicle moves
+  one column forward as it moves one lane over, and needs an opening and a clear deck for its whole
+  length and that column. For more margin, draw the openings shorter than they are.
+- **May a vehicle pull forward just to let another pass?** Here it may not. A vehicle either drives
+  all the way off, or doesn't move.
+
+## Rules that must always hold
+1. A vehicle is listed as leaving only if its route is clear for its whole width and length, of
+   the hull, of pillars and of every vehicle that's still aboard when its turn comes.
+2. Vehicles only drive forward, change lanes only at marked openings, and leave by the ramp that's
+   used at their own port.
+3. Vehicles for later ports stay where they are.
+4. Every drawn vehicle appears exactly once, as either unloaded or blocked.
+5. No vehicle is called blocked if some departure order would get it off.
+6. The blockers that are named are really in the way: with them gone, the vehicle could leave.
+7. A sketch that can't be read for certain is refused, with the place of the mistake. Nothing is
+   guessed or skipped.
