@@ -1,0 +1,32 @@
+// The deck as it was drawn, seen from above. Rows and columns are those of the drawing, and count
+// from 0. The even rows are the hull and the lane lines, and the odd rows are the lanes.
+
+pub type Ramp = Int where 1 <= it <= 9
+
+// What the deck itself has at one place, whether or not a vehicle is parked there.
+pub type Cell =
+  | outside
+  | wall
+  | pillar
+  | lane
+  | line     // A lane line, which a wide vehicle may straddle but nothing may cross.
+  | opening  // A stretch of a lane line that may be crossed.
+  | ramp(Ramp)
+
+// A direction along the lanes.
+pub type Heading = left | right
+
+pub data Port { code: Text, name: Text, ramp: Ramp, ramp_end: Heading }
+
+pub data Deck {
+  rows: List<List<Cell>>,
+  ports: List<Port>,  // These are in the order that the ferry calls at them.
+}
+
+pub fn is_lane_row(row: Int) -> Bool { row % 2 == 1 }
+
+// Rows may differ in length, and whatever wasn't drawn is outside the ship.
+pub fn Deck.cell(self, row: Int, column: Int) -> Cell {
+  cells = @rows.get(row) else return :outside
+  cells.get(column) else :outside
+}

@@ -1,0 +1,57 @@
+// Reads a sketch, which has a line for each port, and a drawing of the deck.
+import unicode
+import ./deck { Deck, Heading, Port, Ramp }
+import ./drawing { read_drawing, read_ramp }
+import ./source { Line, Mistake, read_lines }
+
+pub fn read_sketch(text: Str) -> Deck {
+  lines = read_lines(text)
+  port_lines = lines.filter(is_port_line)
+  drawing_lines = lines.filter(line => not is_port_line(line))
+  if port_lines.is_empty() {
+    fail Mistake { line: 1, column: 1, message: "no ports are listed, as in {port_example}" }
+  }
+
+  if drawing_lines.is_empty() {
+    fail Mistake { line: 1, column: 1, message: "no deck is drawn" }
+  }
+
+  drawing = read_drawing(drawing_lines)
+  var ports = List<Port>()
+  for line in port_lines {
+    next = read_port(line, drawing.ramp_ends)
+    if ports.any(earlier => earlier.code == next.code) {
+      fail line.mistake(line.start(), "port {next.code} is listed twice")
+    }
+
+    ports.push(next)
+  }
+
+  Deck { rows: drawing.rows, ports }
+}
+
+const port_example = "'port TKU Turku via ramp 1'"
+
+fn is_port_line(line: Line) -> Bool { line.text().words().first() == "port" }
+
+fn read_port(line: Line, ramp_ends: Map<Ramp, Heading>) -> Port {
+  text = line.text()
+  words = text.words().list()
+  ["port", code, .., "via", "ramp", digit] =
+    words else fail line.mistake(line.start(), "a port is listed as in {port_example}")
+
+  if not code.char_list().all(is_code_letter) {
+    fail line.mistake(line.start(), "a port's code is made of letters, and '{code}' isn't")
+  }
+
+  ramp_at = line.chars.size - digit.char_count()
+  ramp = (if digit.size == 1 { read_ramp(line.chars[ramp_at]) } else { none })
+    else fail line.mistake(ramp_at, "ramps are numbered from 1 to 9")
+
+  ramp_end = ramp_ends.get(ramp) else fail line.mistake(ramp_at, "no lane ends at ramp {ramp}")
+  name = words[2..words.size - 3].join(" ")
+  Port { code, name: if name.is_empty() { code } else { name }, ramp, ramp_end }
+}
+
+// A code is written inside vehicles, where a wider letter would push the drawing out of line.
+fn is_code_letter(c: Char) -> Bool { unicode.is_letter(c) and unicode.char_width(c) == 1 }

@@ -1,0 +1,74 @@
+const turku = "port T Turku via ramp 1"
+
+// Returns the mistake in a sketch with these lines.
+fn refusal(lines: [Str]) -> Text {
+  _ = read_sketch(lines.join("\n")) catch e { return "{e.line}:{e.column}: {e.message}" }
+  "accepted"
+}
+
+test "reads the ports in order, and each kind of cell" {
+  deck = read_sketch("""
+    // Evening sailing
+    port ÅBO Åbo yttre hamn via ramp 1
+    port S via ramp 2
+
+     ######
+    2. O..#
+    #-:O#--#
+    #.......1
+    #########
+    """)
+
+  expect deck.ports == [
+    Port { code: "ÅBO", name: "Åbo yttre hamn", ramp: 1, ramp_end: :right },
+    Port { code: "S", name: "S", ramp: 2, ramp_end: :left },
+  ]
+  expect deck.rows.size == 5
+  expect deck.rows[1] == [:ramp(2), :lane, :lane, :pillar, :lane, :lane, :wall]
+  expect deck.rows[2] == [:wall, :line, :opening, :pillar, :wall, :line, :line, :wall]
+  expect deck.cell(3, 8) == :ramp(1)
+  expect deck.cell(0, 0) == :outside and deck.cell(1, 7) == :outside
+  expect deck.cell(-1, 2) == :outside and deck.cell(5, 2) == :outside
+}
+
+test "Windows line endings, a byte order mark and trailing spaces change nothing" {
+  expect read_sketch("\u{feff}{turku} \r\n###  \r\n#.1 \r\n###\r\n\r\n")
+    == read_sketch("{turku}\n###\n#.1\n###")
+}
+
+test "a mistake in the ports is refused" {
+  deck = "###\n#.1\n###"
+  expect refusal([deck]) == "1:1: no ports are listed, as in 'port TKU Turku via ramp 1'"
+  expect refusal(["port T Turku", deck])
+    == "1:1: a port is listed as in 'port TKU Turku via ramp 1'"
+  expect refusal(["port T2 via ramp 1", deck])
+    == "1:1: a port's code is made of letters, and 'T2' isn't"
+  expect refusal(["port 港 via ramp 1", deck])
+    == "1:1: a port's code is made of letters, and '港' isn't"
+  expect refusal(["port T via ramp {each("0", "11", "bow")}", deck])
+    == "1:17: ramps are numbered from 1 to 9"
+  expect refusal(["port T via ramp 2", deck]) == "1:17: no lane ends at ramp 2"
+  expect refusal([turku, turku, deck]) == "2:1: port T is listed twice"
+}
+
+test "a mistake in the deck is refused" {
+  expect refusal([turku]) == "1:1: no deck is drawn"
+  expect refusal([turku, "###", "", "#.1", "###"]) == "4:1: the drawing has a gap above this row"
+  expect refusal([turku, "###", "#.1"])
+    == "3:2: the drawing's first and last rows are the hull, drawn with # alone"
+  expect refusal([turku, "###", "#.1", "#-#", "###"])
+    == "5:1: the drawing has to end with a lane, and then the hull"
+  expect refusal([turku, "###", "#\t1", "###"])
+    == "3:2: a sketch can't have tabs or other control characters"
+  expect refusal([turku, "###", "..1", "###"])
+    == "3:1: a row has to begin and end with the hull (#) or a ramp (1 to 9)"
+  expect refusal([turku, "###", "#1#", "###"]) == "3:2: a ramp has to be at one end of its row"
+  expect refusal([turku, "###", "1.1", "###"]) == "3:3: ramp 1 is drawn at both ends of the deck"
+  expect refusal([turku, "###", "#.#", "#-1", "#.#", "###"]) == "1:23: no lane ends at ramp 1"
+}
+
+test "lanes and lane lines have to alternate, and a gap in a line isn't an opening" {
+  expect refusal([turku, "###", "#:1", "###"]).starts_with("3:2: ':' doesn't belong here")
+  expect refusal([turku, "###", "#.1", "#.1", "#.1", "###"]).starts_with("4:2: '.' doesn't belong")
+  expect refusal([turku, "###", "#.1", "# 1", "#.1", "###"]).starts_with("4:2: ' ' doesn't belong")
+}

@@ -1,0 +1,42 @@
+// The lines of a sketch, and mistakes in them.
+import unicode
+
+// Lines and columns count from 1, as an editor's do.
+pub data Mistake { line: Int, column: Int, message: Text }
+
+// A line that isn't blank, without its trailing spaces.
+pub data Line { number: Int, chars: List<Char> }
+
+// Returns the position of the first character that isn't a space.
+pub fn Line.start(self) -> Size { @chars.find_where(c => c != ' ') else @chars.size }
+
+pub fn Line.text(self) -> Text { text_of(@chars) }
+
+// `at` is a position in `chars`.
+pub fn Line.mistake(self, at: Int, message: Str) -> Mistake {
+  Mistake { line: @number, column: at + 1, message }
+}
+
+pub fn text_of(chars: [Char]) -> Text {
+  var text = ""
+  for c in chars { text.push_char(c) }
+  text
+}
+
+// Leaves out blank lines and comments.
+pub fn read_lines(text: Str) -> List<Line> {
+  var lines = List<Line>()
+  for index, raw in text.lines() {
+    if raw.is_blank() or raw.trim_start().starts_with("//") { continue }
+
+    // An Å has to take one column, however the editor saved it.
+    line = Line { number: index + 1, chars: unicode.nfc(raw.trim_end()).char_list() }
+    if line.chars.find_where(c => c.is_unsafe_to_print()) is some(at) {
+      fail line.mistake(at, "a sketch can't have tabs or other control characters")
+    }
+
+    lines.push(line)
+  }
+
+  lines
+}
