@@ -18,9 +18,22 @@ pub type Heading = left | right
 
 pub data Port { code: Text, name: Text, ramp: Ramp, ramp_end: Heading }
 
+// A rectangle of cells, which includes its bottom row and its right column.
+pub data Area { top: Int, bottom: Int, left: Int, right: Int }
+
+pub data Vehicle {
+  area: Area,
+  heading: Heading,
+  destination: Size,  // This is a position in the deck's ports.
+}
+
+// A position in the deck's vehicles.
+pub type VehicleId = Size
+
 pub data Deck {
   rows: List<List<Cell>>,
-  ports: List<Port>,  // These are in the order that the ferry calls at them.
+  ports: List<Port>,        // These are in the order that the ferry calls at them.
+  vehicles: List<Vehicle>,  // These are in reading order, by their top left corners.
 }
 
 pub fn is_lane_row(row: Int) -> Bool { row % 2 == 1 }

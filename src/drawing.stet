@@ -1,13 +1,14 @@
-// Reads the drawing in a sketch: the hull, lanes, lane lines, pillars and ramps.
+// Reads the drawing in a sketch: the hull, lanes, lane lines, pillars, ramps and vehicles.
 import ./deck { Cell, Heading, Ramp, is_lane_row }
+import ./outlines { Outlines, read_strip }
 import ./source { Line }
 
-pub data Drawing { rows: List<List<Cell>>, ramp_ends: Map<Ramp, Heading> }
+pub data Drawing { rows: List<List<Cell>>, ramp_ends: Map<Ramp, Heading>, outlines: Outlines }
 
 pub fn read_drawing(lines: [Line]) -> Drawing {
   require not lines.is_empty()
 
-  var drawing = Drawing { rows: [], ramp_ends: Map() }
+  var drawing = Drawing { rows: [], ramp_ends: Map(), outlines: Outlines {} }
   for row, line in lines {
     if row > 0 and line.number != lines[row - 1].number + 1 {
       fail line.mistake(line.start(), "the drawing has a gap above this row")
@@ -28,7 +29,10 @@ pub fn read_drawing(lines: [Line]) -> Drawing {
 fn check_hull(line: Line) {
   for column in line.start()..line.chars.size {
     if line.chars[column] != '#' {
-      fail line.mistake(column, "the drawing's first and last rows are the hull, drawn with # alone")
+      fail line.mistake(
+        column,
+        "the drawing's first and last rows are the hull, drawn with # alone",
+      )
     }
   }
 }
@@ -39,7 +43,16 @@ fn Drawing.add_row(edit self, line: Line) {
   last = line.chars.size - 1
 
   var cells = List.filled(first, Cell.outside)
-  while cells.size <= last { cells.push(read_cell(line, cells.size, is_lane)) }
+  while cells.size <= last {
+    if read_strip(line, cells.size) is some(strip) {
+      @outlines.add(strip, @rows.size, line)
+
+      // A wide vehicle hides the line under it, so no opening is marked there.
+      cells.grow_to(strip.right + 1, if is_lane { :lane } else { :line })
+    } else {
+      cells.push(read_cell(line, cells.size, is_lane))
+    }
+  }
 
   for column in first..=last {
     if cells[column] is :ramp(ramp) {
@@ -47,7 +60,9 @@ fn Drawing.add_row(edit self, line: Line) {
         fail line.mistake(column, "a ramp has to be at one end of its row")
       }
 
-      if is_lane { @add_ramp(ramp, if column == first { :left } else { :right }, line, column) }
+      if is_lane {
+        @add_ramp(ramp, if column == first { :left } else { :right }, line, column)
+      }
     } else if (column == first or column == last) and cells[column] is not :wall {
       fail line.mistake(column, "a row has to begin and end with the hull (#) or a ramp (1 to 9)")
     }

@@ -27,7 +27,7 @@ pub fn read_sketch(text: Str) -> Deck {
     ports.push(next)
   }
 
-  Deck { rows: drawing.rows, ports }
+  Deck { rows: drawing.rows, ports, vehicles: drawing.outlines.vehicles(ports, drawing_lines) }
 }
 
 const port_example = "'port TKU Turku via ramp 1'"

@@ -1,3 +1,5 @@
+import ./deck { Area, Vehicle }
+
 const turku = "port T Turku via ramp 1"
 
 // Returns the mistake in a sketch with these lines.
@@ -71,4 +73,63 @@ test "lanes and lane lines have to alternate, and a gap in a line isn't an openi
   expect refusal([turku, "###", "#:1", "###"]).starts_with("3:2: ':' doesn't belong here")
   expect refusal([turku, "###", "#.1", "#.1", "#.1", "###"]).starts_with("4:2: '.' doesn't belong")
   expect refusal([turku, "###", "#.1", "# 1", "#.1", "###"]).starts_with("4:2: ' ' doesn't belong")
+}
+
+fn vehicle(rows: (Int, Int), columns: (Int, Int), heading: Heading, destination: Size) -> Vehicle {
+  area = Area { top: rows.0, bottom: rows.1, left: columns.0, right: columns.1 }
+  Vehicle { area, heading, destination }
+}
+
+test "recovers each vehicle's size, heading and destination" {
+  deck = read_sketch("""
+    port T Turku via ramp 1
+    port OSL Oslo via ramp 1
+    ####################
+    #[T>[=T=><OSL]<===]1
+    #-------------<=T=]1
+    #[T>.[====>...<=T=]1
+    #::::[====>:::<===]1
+    #<T].[OSL=>...<===]1
+    ####################
+    """)
+
+  expect deck.vehicles == [
+    vehicle((1, 1), (1, 3), :right, 0),
+    vehicle((1, 1), (4, 8), :right, 0),
+    vehicle((1, 1), (9, 13), :left, 1),
+    vehicle((1, 5), (14, 18), :left, 0),
+    vehicle((3, 3), (1, 3), :right, 0),
+    vehicle((3, 5), (5, 10), :right, 1),
+    vehicle((5, 5), (1, 3), :left, 0),
+  ]
+  expect deck.cell(3, 5) == :lane and deck.cell(4, 5) == :line
+}
+
+test "an Å takes one column, even if it's saved as an A and a ring" {
+  deck = read_sketch("port Å via ramp 1\n######\n#[A\u{30a}>.1\n######")
+  expect deck.vehicles == [vehicle((1, 1), (1, 3), :right, 0)]
+}
+
+// Returns the mistake in a sketch with these rows inside its hull, the first of which is line 3.
+fn row_refusal(rows: [Str]) -> Text { refusal([turku, "########", rows.join("\n"), "########"]) }
+
+test "a vehicle needs a nose, a tail and one listed destination" {
+  expect row_refusal(["#[T==..1"]) == "3:6: the vehicle that begins at column 2 has to end with >"
+  expect row_refusal(["#<T==>.1"]) == "3:6: the vehicle that begins at column 2 has to end with ]"
+  expect row_refusal(["#..[T=="]) == "3:8: the vehicle that begins at column 4 has to end with >"
+  expect row_refusal(["#.T==>.1"]).starts_with("3:3: 'T' doesn't belong here")
+  expect row_refusal(["#[===>.1"]) == "3:2: this vehicle isn't marked with its destination"
+  expect row_refusal(["#[TT=>.1"]) == "3:2: no port is listed with the code TT"
+  expect row_refusal(["#[T=S>.1"]) == "3:2: this vehicle is marked with more than one destination"
+  expect row_refusal(["#[T>...1", "#[=>---1", "#[S>...1"])
+    == "5:2: this vehicle is marked with more than one destination"
+  expect row_refusal(["[T>....1"])
+    == "3:1: a row has to begin and end with the hull (#) or a ramp (1 to 9)"
+}
+
+test "a wide vehicle's rows have to line up" {
+  odd_row = each("#......1", "#.[T>..1", "#[T=>..1", "#<T]...1")
+  message = "4:2: a vehicle on a lane line needs the same two ends in the lanes on both sides"
+  expect row_refusal([odd_row, "#[T>---1", "#[T>...1"]) == message
+  expect row_refusal(["#[T>...1", "#[T>---1", odd_row]) == message
 }
