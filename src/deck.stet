@@ -40,6 +40,12 @@ pub fn is_lane_row(row: Int) -> Bool { row % 2 == 1 }
 
 // Rows may differ in length, and whatever wasn't drawn is outside the ship.
 pub fn Deck.cell(self, row: Int, column: Int) -> Cell {
+  claim if 0 <= row < @rows.size and 0 <= column < @rows[row].size {
+    result == @rows[row][column]
+  } else {
+    result is :outside
+  }
+
   cells = @rows.get(row) else return :outside
   cells.get(column) else :outside
 }

@@ -1,0 +1,147 @@
+// The rules of driving, and a check that a route follows them. The spec functions state the rules
+// cell by cell. The check shares no code with them, or with the search whose routes it judges.
+import ./deck { Area, Deck, Heading, Ramp, VehicleId }
+
+// The places where a vehicle stands, from where it's parked until its nose meets the ramp. The
+// leg from each place to the next is either a straight run or one lane change.
+pub type Route = List<Area>
+
+// Whether some part of a vehicle passes over a cell in one leg.
+spec fn sweeps(from: Area, to: Area, row: Int, column: Int) -> Bool {
+  min(from.top, to.top) <= row <= max(from.bottom, to.bottom)
+    and min(from.left, to.left) <= column <= max(from.right, to.right)
+}
+
+// A straight run goes forward, over nothing but deck and paint. A lane change goes one column
+// forward and one lane over, and every lane line that it touches is an opening.
+spec fn is_lawful_leg(deck: Deck, heading: Heading, from: Area, to: Area) -> Bool {
+  forward = if heading is :right { to.left - from.left } else { from.left - to.left }
+  sideways = to.top - from.top
+
+  to.right - to.left == from.right - from.left
+    and to.bottom - to.top == from.bottom - from.top
+    and ((sideways == 0 and forward > 0) or ((sideways == 2 or sideways == -2) and forward == 1))
+    and every row: Int, column: Int {
+      if sweeps(from, to, row, column) {
+        deck.cell(row, column) is :lane | :opening
+          or (sideways == 0 and deck.cell(row, column) is :line)
+      }
+    }
+}
+
+spec fn meets_ramp(deck: Deck, heading: Heading, place: Area, ramp: Ramp) -> Bool {
+  column = if heading is :right { place.right + 1 } else { place.left - 1 }
+  every row in place.top..=place.bottom { deck.cell(row, column) == :ramp(ramp) }
+}
+
+// Whether the route would take the vehicle to its own port's ramp if the deck were empty.
+pub spec fn is_lawful(deck: Deck, id: VehicleId, route: [Area]) -> Bool {
+  vehicle = deck.vehicles.get(id) else return false
+  destination = deck.ports.get(vehicle.destination) else return false
+
+  route.size > 0
+    and route[0] == vehicle.area
+    and meets_ramp(deck, vehicle.heading, route[route.size - 1], destination.ramp)
+    and every leg in 1..route.size {
+      is_lawful_leg(deck, vehicle.heading, route[leg - 1], route[leg])
+    }
+}
+
+// Whether a vehicle that follows the route never touches any cell of `parked`.
+pub spec fn avoids(route: [Area], parked: Area) -> Bool {
+  every leg in 1..route.size {
+    every row: Int, column: Int {
+      not (parked.top <= row <= parked.bottom
+        and parked.left <= column <= parked.right
+        and sweeps(route[leg - 1], route[leg], row, column))
+    }
+  }
+}
+
+pub fn is_safe_route(deck: Deck, is_aboard: [Bool], id: VehicleId, route: [Area]) -> Bool {
+  require is_aboard.size == deck.vehicles.size, id < deck.vehicles.size
+  claim if result { is_lawful(deck, id, route) }
+  claim if result {
+    every other, parked in deck.vehicles {
+      if other != id and is_aboard[other] { avoids(route, parked.area) }
+    }
+  }
+
+  if not follows_the_rules(deck, id, route) { return false }
+  for other, parked in deck.vehicles {
+    if other != id and is_aboard[other] and hits(route, parked.area) { return false }
+  }
+
+  true
+}
+
+fn follows_the_rules(deck: Deck, id: VehicleId, route: [Area]) -> Bool {
+  claim if result { is_lawful(deck, id, route) }
+
+  vehicle = deck.vehicles[id]
+  if route.is_empty() or route[0] != vehicle.area { return false }
+  for leg in 1..route.size {
+    if not can_drive(deck, vehicle.heading, route[leg - 1], route[leg]) { return false }
+  }
+
+  is_at_ramp(deck, vehicle.heading, route[route.size - 1], deck.ports[vehicle.destination].ramp)
+}
+
+fn can_drive(deck: Deck, heading: Heading, from: Area, to: Area) -> Bool {
+  claim if result { is_lawful_leg(deck, heading, from, to) }
+
+  across = to.top - from.top
+  along = to.left - from.left
+  if to.bottom - from.bottom != across or to.right - from.right != along { return false }
+  if along == 0 or (along > 0) != (heading is :right) { return false }
+  if across != 0 and (across.abs() != 2 or along.abs() != 1) { return false }
+
+  swept = bounds(from, to)
+  for row in swept.top..swept.bottom + 1 {
+    for column in swept.left..swept.right + 1 {
+      match deck.cell(row, column) {
+        :lane | :opening => {}
+        :line => if across != 0 { return false }
+        :outside | :wall | :pillar | :ramp(_) => return false
+      }
+    }
+  }
+
+  true
+}
+
+fn is_at_ramp(deck: Deck, heading: Heading, place: Area, ramp: Ramp) -> Bool {
+  claim if result { meets_ramp(deck, heading, place, ramp) }
+
+  column = match heading {
+    :left => place.left - 1
+    :right => place.right + 1
+  }
+
+  for row in place.top..place.bottom + 1 {
+    if deck.cell(row, column) != :ramp(ramp) { return false }
+  }
+
+  true
+}
+
+fn hits(route: [Area], parked: Area) -> Bool {
+  claim if not result { avoids(route, parked) }
+
+  for leg in 1..route.size {
+    swept = bounds(route[leg - 1], route[leg])
+    shares_a_row = swept.top <= parked.bottom and parked.top <= swept.bottom
+    if shares_a_row and swept.left <= parked.right and parked.left <= swept.right { return true }
+  }
+
+  false
+}
+
+fn bounds(a: Area, b: Area) -> Area {
+  Area {
+    top: min(a.top, b.top),
+    bottom: max(a.bottom, b.bottom),
+    left: min(a.left, b.left),
+    right: max(a.right, b.right),
+  }
+}

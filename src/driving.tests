@@ -1,0 +1,50 @@
+import ./sketch { read_sketch }
+
+// Checks a route for a deck's first vehicle, given as the top left corner of each place.
+fn is_safe(rows: [Str], corners: [(Int, Int)], others_are_aboard: Bool = true) -> Bool {
+  deck = read_sketch("port T via ramp 1\n##########\n{rows.join("\n")}\n##########")
+  parked = deck.vehicles[0].area
+  route = corners.map(((top, left)) => Area {
+    top,
+    bottom: top + parked.bottom - parked.top,
+    left,
+    right: left + parked.right - parked.left,
+  })
+
+  is_safe_route(deck, List.filled(deck.vehicles.size, others_are_aboard), 0, route)
+}
+
+test "a route runs from where the vehicle is parked to its own ramp" {
+  expect is_safe(["#[T>.....1"], [(1, 1), (1, 6)])
+  expect is_safe(["1.....<T]#"], [(1, 6), (1, 1)])
+  expect is_safe(["#.....[T>1"], [(1, 6)])
+  expect not is_safe(["#[T>.....1"], [])
+  expect not is_safe(["#[T>.....1"], [(1, 2), (1, 6)])
+  expect not is_safe(["#[T>.....1"], [(1, 1), (1, 5)])
+  expect not is_safe(["1[T>.....2"], [(1, 1), (1, 6)])
+}
+
+test "a vehicle can't reverse" { expect not is_safe(["#.[T>....1"], [(1, 2), (1, 1), (1, 6)]) }
+
+test "a route can't pass through a pillar, or a vehicle that's still aboard" {
+  expect not is_safe(["#[T>.O...1"], [(1, 1), (1, 6)])
+  expect not is_safe(["#[T>.[T>.1"], [(1, 1), (1, 6)])
+  expect is_safe(["#[T>.[T>.1"], [(1, 1), (1, 6)], others_are_aboard: false)
+}
+
+test "a wide vehicle needs its whole width" {
+  route = [(1, 1), (1, 6)]
+  expect is_safe(["#[T>.....1", "#[T>-----1", "#[T>.....1"], route)
+  expect not is_safe(["#[T>.....1", "#[T>--O--1", "#[T>.....1"], route)
+  expect not is_safe(["#[T>.....1", "#[T>-----1", "#[T>..[T>1"], route)
+  expect not is_safe(["#[T>.....1", "#[T>-----1", "#[T>.....#"], route)
+}
+
+test "a lane change needs an opening and a clear deck for the vehicle's length, and one more" {
+  route = [(1, 1), (3, 2), (3, 6)]
+  expect is_safe(["#[T>.....#", "#::::----#", "#........1"], route)
+  expect not is_safe(["#[T>.....#", each("#:::-----#", "#-:::----#"), "#........1"], route)
+  expect not is_safe(["#[T>O....#", "#::::----#", "#........1"], route)
+  expect not is_safe(["#[T>.....#", "#::::----#", "#O.......1"], route)
+  expect not is_safe(["#[T>.....#", "#::::::::#", "#........1"], [(1, 1), (3, 1), (3, 6)])
+}
