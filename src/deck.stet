@@ -49,3 +49,39 @@ pub fn Deck.cell(self, row: Int, column: Int) -> Cell {
   cells = @rows.get(row) else return :outside
   cells.get(column) else :outside
 }
+
+// Returns the change in column for one step forward.
+pub fn Heading.step(self) -> Int {
+  match self {
+    :left => -1
+    :right => 1
+  }
+}
+
+// Lanes count from 1, at the top of the drawing.
+pub fn lane_number(row: Int) -> Int { (row + 1) / 2 }
+
+pub fn Area.nose(self, heading: Heading) -> Int {
+  match heading {
+    :left => @left
+    :right => @right
+  }
+}
+
+pub fn Area.moved(self, rows: Int, columns: Int) -> Area {
+  Area { top: @top + rows, bottom: @bottom + rows, left: @left + columns, right: @right + columns }
+}
+
+// Returns the smallest area that holds both.
+pub fn Area.joined(self, other: Area) -> Area {
+  Area {
+    top: min(@top, other.top),
+    bottom: max(@bottom, other.bottom),
+    left: min(@left, other.left),
+    right: max(@right, other.right),
+  }
+}
+
+pub fn Area.overlaps(self, other: Area) -> Bool {
+  @top <= other.bottom and other.top <= @bottom and @left <= other.right and other.left <= @right
+}

@@ -1,0 +1,53 @@
+import ./sketch { read_sketch }
+
+fn deck_of(rows: [Str]) -> Deck {
+  hull = "#".repeat(rows[0].size)
+  read_sketch("port T via ramp 1\n{hull}\n{rows.join("\n")}\n{hull}")
+}
+
+// Returns the top left corner of each place on the first vehicle's route, or nothing.
+fn corners(rows: [Str]) -> List<(Int, Int)> {
+  deck = deck_of(rows)
+  route = clear_route(deck, Traffic(deck), 0) else return []
+  route.map(place => (place.top, place.left))
+}
+
+fn cause(rows: [Str], id: VehicleId = 0) -> Cause {
+  deck = deck_of(rows)
+  expect clear_route(deck, Traffic(deck), id) is none
+  find_cause(deck, Traffic(deck), id)
+}
+
+test "a vehicle goes straight if it can" {
+  expect corners(["#[T>.....1", "#::::::::1", "#........1"]) == [(1, 1), (1, 6)]
+  expect corners(["1.....<T]#"]) == [(1, 6), (1, 1)]
+  expect corners(["#[T>1"]) == [(1, 1)]
+}
+
+test "a vehicle goes around a pillar, and back, by the openings" {
+  expect corners(["#[T>...O......1", "#-::::---::::-#", "#.............#"])
+    == [(1, 1), (1, 2), (3, 3), (3, 9), (1, 10), (1, 11)]
+}
+
+test "a wide vehicle changes lanes where both of its lines are open" {
+  rows: List<Str> = ["#[T>.....#", "#[=>::::-#", "#[=>.....1", "#---::::-1", "#........1"]
+  expect corners(rows) == [(1, 1), (1, 4), (3, 5), (3, 6)]
+  expect cause([rows[0], "#[=>-----#", rows[2], rows[3], rows[4]]) == :dead_end(8)
+}
+
+test "a vehicle is stopped by its heading, or by the deck itself" {
+  expect cause(["#.<T]....1"]) == :facing_away
+  expect cause(["#[T==>...#", "#--:::::-#", "#........1"]) == :dead_end(8)
+  expect cause(["#[T>.....1", "#[=>--O--1", "#[=>.....1"]) == :dead_end(5)
+}
+
+test "the blockers are those on the least obstructed route, nearest first" {
+  expect cause(["1<T]<T]<T]#"], 2) == :behind([1, 0])
+  expect cause(["#[T>.[T>[T>1", "#----------1", "#......[T>.1"]) == :behind([1, 2])
+  expect cause(["#[T>.[T>[T>1", "#::::------1", "#......[T>.1"]) == :behind([3])
+}
+
+test "a vehicle alongside can block a lane change" {
+  expect cause(["#.[T>O...#", "#-::::---#", "#[T>.....1"]) == :dead_end(4)
+  expect cause(["#.[T>.O..#", "#-::::---#", "#[T>.....1"]) == :behind([1])
+}
