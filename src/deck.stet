@@ -34,7 +34,7 @@ pub data Deck {
   rows: List<List<Cell>>,
   ports: List<Port>,        // These are in the order that the ferry calls at them.
   vehicles: List<Vehicle>,  // These are in reading order, by their top left corners.
-}
+} where every vehicle in vehicles { vehicle.destination < ports.size }
 
 pub fn is_lane_row(row: Int) -> Bool { row % 2 == 1 }
 

@@ -1,10 +1,15 @@
 // The rules of driving, and a check that a route follows them. The spec functions state the rules
 // cell by cell. The check shares no code with them, or with the search whose routes it judges.
-import ./deck { Area, Deck, Heading, Ramp, VehicleId }
+import ./deck { Area, Cell, Deck, Heading, Ramp, VehicleId }
 
 // The places where a vehicle stands, from where it's parked until its nose meets the ramp. The
 // leg from each place to the next is either a straight run or one lane change.
 pub type Route = List<Area>
+
+spec fn cell_at(deck: Deck, row: Int, column: Int) -> Cell {
+  is_drawn = 0 <= row < deck.rows.size and 0 <= column < deck.rows[row].size
+  if is_drawn { deck.rows[row][column] } else { :outside }
+}
 
 // Whether some part of a vehicle passes over a cell in one leg.
 spec fn sweeps(from: Area, to: Area, row: Int, column: Int) -> Bool {
@@ -23,15 +28,15 @@ spec fn is_lawful_leg(deck: Deck, heading: Heading, from: Area, to: Area) -> Boo
     and ((sideways == 0 and forward > 0) or ((sideways == 2 or sideways == -2) and forward == 1))
     and every row: Int, column: Int {
       if sweeps(from, to, row, column) {
-        deck.cell(row, column) is :lane | :opening
-          or (sideways == 0 and deck.cell(row, column) is :line)
+        cell_at(deck, row, column) is :lane | :opening
+          or (sideways == 0 and cell_at(deck, row, column) is :line)
       }
     }
 }
 
 spec fn meets_ramp(deck: Deck, heading: Heading, place: Area, ramp: Ramp) -> Bool {
   column = if heading is :right { place.right + 1 } else { place.left - 1 }
-  every row in place.top..=place.bottom { deck.cell(row, column) == :ramp(ramp) }
+  every row in place.top..=place.bottom { cell_at(deck, row, column) == :ramp(ramp) }
 }
 
 // Whether the route would take the vehicle to its own port's ramp if the deck were empty.
