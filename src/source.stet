@@ -35,6 +35,9 @@ pub fn read_lines(text: Str) -> List<Line> {
       fail line.mistake(at, "a sketch can't have tabs or other control characters")
     }
 
+    // Bytes that aren't UTF-8 arrive as this character, so that their place can be reported.
+    if line.chars.find('\u{fffd}') is some(at) { fail line.mistake(at, "this isn't UTF-8 text") }
+
     lines.push(line)
   }
 

@@ -1,0 +1,92 @@
+// Writes what happens at each port: the departure order, and what's blocked and why.
+import unicode
+import ./deck { Deck, Vehicle, VehicleId, lane_number }
+import ./voyage { Blocked, Departure, Voyage }
+
+pub fn write_report(deck: Deck, voyage: Voyage) -> Text {
+  var report = ""
+  for call, stop in deck.ports {
+    departures = voyage.departures.filter(entry => deck.vehicles[entry.vehicle].destination == call)
+    blocked = voyage.blocked.filter(entry => deck.vehicles[entry.vehicle].destination == call)
+
+    name = if stop.name == stop.code { stop.code } else { "{stop.name} ({stop.code})" }
+    report.add("{name}, by ramp {stop.ramp}: {tally(departures.size, blocked.size)}\n\n")
+    report.add(section("Departure order", departures.map(entry => departure_row(deck, entry))))
+    report.add(section("Blocked", blocked.map(entry => blocked_row(deck, entry))))
+  }
+
+  total = deck.vehicles.size.with_noun("vehicle")
+  report + "{total}: {tally(voyage.departures.size, voyage.blocked.size)}\n"
+}
+
+fn tally(unloaded: Int, blocked: Int) -> Text {
+  "{unloaded.with_commas()} unloaded, {blocked.with_commas()} blocked"
+}
+
+fn section(title: Str, rows: [List<Text>]) -> Text {
+  if rows.is_empty() { return "" }
+
+  var text = "  {title}\n"
+  for line in unicode.format_table(rows, [:right]).lines() { text.add("    {line}\n") }
+  text + "\n"
+}
+
+fn departure_row(deck: Deck, departure: Departure) -> List<Text> {
+  vehicle = deck.vehicles[departure.vehicle]
+  var changes = List<Text>()
+  for leg in 1..departure.route.size {
+    from = departure.route[leg - 1]
+    to = departure.route[leg]
+    if from.top != to.top {
+      changes.push("to {lanes(to.top, to.bottom)} at column {from.nose(vehicle.heading) + 1}")
+    }
+  }
+
+  directions = if changes.is_empty() { "straight ahead" } else { changes.join(", then ") }
+  [label(departure.vehicle), parking_place(vehicle), directions]
+}
+
+fn blocked_row(deck: Deck, blocked: Blocked) -> List<Text> {
+  vehicle = deck.vehicles[blocked.vehicle]
+  ramp = deck.ports[vehicle.destination].ramp
+  reason = match blocked.cause {
+    :facing_away => "faces away from ramp {ramp}"
+    :dead_end(column) =>
+      "has no way to ramp {ramp} even on an empty deck: stops at column {column + 1}"
+    :behind(blockers) => "blocked by {list_blockers(deck, vehicle.destination, blockers)}"
+  }
+
+  [label(blocked.vehicle), parking_place(vehicle), reason]
+}
+
+// Groups the blockers by their ports, with the last port first, since those start the trouble.
+fn list_blockers(deck: Deck, call: Size, blockers: [VehicleId]) -> Text {
+  by_port = blockers.sorted_by(id => -deck.vehicles[id].destination)
+  groups = by_port.chunks_by(id => deck.vehicles[id].destination).map(group => {
+    destination = deck.vehicles[group[0]].destination
+    name = deck.ports[destination].name
+    why_aboard = if destination > call {
+      "for {name}"
+    } else if destination < call {
+      "missed {name}"
+    } else {
+      "also blocked"
+    }
+
+    "{group.map(label).join(", ")} ({why_aboard})"
+  })
+
+  groups.join(" and ")
+}
+
+fn label(id: VehicleId) -> Text { "#{id + 1}" }
+
+fn parking_place(vehicle: Vehicle) -> Text {
+  area = vehicle.area
+  "{lanes(area.top, area.bottom)}, columns {area.left + 1}-{area.right + 1}"
+}
+
+fn lanes(top: Int, bottom: Int) -> Text {
+  if top == bottom { return "lane {lane_number(top)}" }
+  "lanes {lane_number(top)}-{lane_number(bottom)}"
+}
