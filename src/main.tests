@@ -13,9 +13,17 @@ const clear_deck = """
 const clear_report = """
   Turku (T), by ramp 1: 1 unloaded, 0 blocked
 
+      1       10
+      ##########
+    1 #[1>.....#
+      #-::::---#
+    2 #........1
+      ##########
+
     Departure order
       #1  lane 1, columns 2-4  to lane 2 at column 5
 
+  Key: [1=> leaves here   X2X> is blocked   !3!> is in the way   [ABC> stays aboard
   1 vehicle: 1 unloaded, 0 blocked
 
   """
@@ -50,6 +58,15 @@ test "says why each vehicle is blocked, and exits with 1" with scenarios {
   stdout = """
     Mariehamn (M), by ramp 1: 0 unloaded, 4 blocked
 
+        1       10
+        #################
+      1 2.[T>.X2>X3>!4>.1
+        #---------------1
+      2 #.X5>...<6X.....1
+        #-XX>--O--------1
+      3 #.XX>...........1
+        #################
+
       Blocked
         #2  lane 1, columns 7-9     blocked by #4 (for Turku) and #3 (also blocked)
         #3  lane 1, columns 10-12   blocked by #4 (for Turku)
@@ -57,6 +74,15 @@ test "says why each vehicle is blocked, and exits with 1" with scenarios {
         #6  lane 2, columns 9-11    faces away from ramp 1
 
     Turku (T), by ramp 1: 1 unloaded, 1 blocked
+
+        1       10
+        #################
+      1 2.X1>.!2>!3>[4>.1
+        #---------------1
+      2 #.[M>...<M].....1
+        #-[=>--O--------1
+      3 #.[=>...........1
+        #################
 
       Departure order
         #4  lane 1, columns 13-15  straight ahead
@@ -66,6 +92,16 @@ test "says why each vehicle is blocked, and exits with 1" with scenarios {
 
     H, by ramp 2: 0 unloaded, 0 blocked
 
+        1       10
+        #################
+      1 2.[T>.[M>[M>....1
+        #---------------1
+      2 #.[M>...<M].....1
+        #-[=>--O--------1
+      3 #.[=>...........1
+        #################
+
+    Key: [1=> leaves here   X2X> is blocked   !3!> is in the way   [ABC> stays aboard
     6 vehicles: 1 unloaded, 5 blocked
 
     """

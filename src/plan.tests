@@ -1,0 +1,45 @@
+import ./sketch { read_sketch }
+import ./voyage { plan_voyage }
+
+fn plan_at(call: Size, sketch: Str) -> Text {
+  deck = read_sketch(sketch)
+  draw_plan(deck, plan_voyage(deck), call).join("\n")
+}
+
+const two_ports = """
+  port Å via ramp 1
+  port T via ramp 2
+   #######################
+  2.[Å===>.[Å>.<====].[Å>.1
+  2-::O--------<=T==]-----#
+  2.<T]..<Å=]..<====].<T].#
+  #########################
+  """
+
+test "marks who leaves, who is blocked and who is in the way" {
+  expect plan_at(0, two_ports) == """
+      1       10        20
+       #######################
+    1 2.X1 Å >.X2>.<3 T !.[4>.1
+      2-::O--------<!!!!!-----#
+    2 2.<T]..<6XX..<!!!!!.<T].#
+      #########################
+    """
+}
+
+test "a later port's plan has only the vehicles that are still aboard" {
+  expect plan_at(1, two_ports) == """
+      1       10        20
+       #######################
+    1 2.[Å===>.[Å>.<3 T X.....1
+      2-::O--------<XXXXX-----#
+    2 2.<5]..<6!!..<XXXXX.<7X.#
+      #########################
+    """
+}
+
+test "a number that doesn't fit is left out, and not cut short" {
+  hull = "#".repeat(32)
+  plan = plan_at(0, "port T via ramp 1\n{hull}\n#{"[T>".repeat(10)}1\n{hull}")
+  expect plan.lines()[2] == "1 #[1>[2>[3>[4>[5>[6>[7>[8>[9>[=>1"
+}
