@@ -2,6 +2,7 @@
 import cli
 import io
 import system
+import terminal
 import ./report { write_report }
 import ./sketch { read_sketch }
 import ./voyage { plan_voyage }
@@ -24,9 +25,8 @@ fn main() -> u8 {
   }
 
   voyage = plan_voyage(deck)
-  io.with_stdout(add => add(write_report(deck, voyage))) catch e {
-    return stop(3, "the output is incomplete: {e}")
-  }
+  report = write_report(deck, voyage, terminal.palette(:output))
+  io.with_stdout(add => add(report)) catch e { return stop(3, "the output is incomplete: {e}") }
 
   if voyage.blocked.is_empty() { 0 } else { 1 }
 }

@@ -1,31 +1,47 @@
 // Draws the deck as the ferry arrives at one port, with each vehicle's part in the unloading.
+import colors { ColorSupport }
+import extra/tui
 import ./deck { Cell, Deck, Vehicle, VehicleId, is_lane_row, lane_number }
+import ./source { text_of }
 import ./voyage { Voyage }
 
 // `ink` replaces the = and the tail that the vehicle was drawn with.
-table Role | ink: Char? {
-  leaving  | none
-  blocked  | 'X'
-  blocker  | '!'
-  staying  | none
+table Role | ink: Char? | color: tui.Color | key: Str {
+  leaving  | none       | :green           | "[1=> leaves here"
+  blocked  | 'X'        | :red             | "X2X> is blocked"
+  blocker  | '!'        | :yellow          | "!3!> is in the way"
+  staying  | none       | :usual           | "[ABC> stays aboard"
 }
 
-pub const key = "Key: [1=> leaves here   X2X> is blocked   !3!> is in the way   [ABC> stays aboard"
+// One character of the plan. `role` is that of the vehicle which stands there.
+data Mark { symbol: Char, role: Role? = none }
+
+pub fn key(palette: ColorSupport) -> Text {
+  "Key: " + Role.all.map(role => paint(role.key, role, palette)).join("   ")
+}
+
+fn paint(text: Str, role: Role?, palette: ColorSupport) -> Text {
+  style = tui.Style { color: role?.color else :usual, bold: role is some(:blocked | :blocker) }
+  tui.format_runs([tui.Run { text, style }], palette)
+}
 
 // Returns the lines of the plan: a ruler, and then the deck, with lane numbers down its side.
-pub fn draw_plan(deck: Deck, voyage: Voyage, call: Size) -> List<Text> {
-  var canvas = deck.rows.map(cells => cells.map(symbol_of))
+pub fn draw_plan(deck: Deck, voyage: Voyage, call: Size, palette: ColorSupport) -> List<Text> {
+  var canvas = deck.rows.map(cells => cells.map(cell => Mark { symbol: symbol_of(cell) }))
   for id, role in roles_at(deck, voyage, call) {
     if role is some(part) { draw_vehicle(edit canvas, deck, id, part) }
   }
 
   margin = "{lane_number(deck.rows.size - 2)}".size
-  width = canvas.map(symbols => symbols.size).max() else panic("a deck has rows")
+  width = canvas.map(marks => marks.size).max() else panic("a deck has rows")
   var lines: List<Text> = ["{" ".repeat(margin)} {ruler(width)}".trim_end()]
-  for row, symbols in canvas {
+  for row, marks in canvas {
     number = if is_lane_row(row) { "{lane_number(row)}" } else { "" }
     var line = "{number.pad_start(margin)} "
-    for symbol in symbols { line.push_char(symbol) }
+    for run in marks.chunks_by(mark => mark.role) {
+      line.add(paint(text_of(run.map(mark => mark.symbol)), run[0].role, palette))
+    }
+
     lines.push(line)
   }
 
@@ -54,7 +70,7 @@ fn roles_at(deck: Deck, voyage: Voyage, call: Size) -> List<Role?> {
   roles
 }
 
-fn draw_vehicle(edit canvas: [List<Char>], deck: Deck, id: VehicleId, role: Role) {
+fn draw_vehicle(edit canvas: [List<Mark>], deck: Deck, id: VehicleId, role: Role) {
   vehicle = deck.vehicles[id]
   area = vehicle.area
   (left_end, right_end) = match vehicle.heading {
@@ -64,13 +80,13 @@ fn draw_vehicle(edit canvas: [List<Char>], deck: Deck, id: VehicleId, role: Role
 
   fill = role.ink else '='
   for row in area.top..=area.bottom {
-    canvas[row][area.left] = left_end
-    for column in area.left + 1..area.right { canvas[row][column] = fill }
-    canvas[row][area.right] = right_end
+    canvas[row][area.left] = Mark { symbol: left_end, role }
+    for column in area.left + 1..area.right { canvas[row][column] = Mark { symbol: fill, role } }
+    canvas[row][area.right] = Mark { symbol: right_end, role }
   }
 
   for offset, symbol in caption(deck, id, role).char_list() {
-    canvas[area.top][area.left + 1 + offset] = symbol
+    canvas[area.top][area.left + 1 + offset].symbol = symbol
   }
 }
 
@@ -87,9 +103,9 @@ fn caption(deck: Deck, id: VehicleId, role: Role) -> Text {
 
 // Each number ends at the column that it names.
 fn ruler(width: Int) -> Text {
-  var marks = "1"
-  for column in 10..=width by 10 { marks.add("{column}".pad_start(column - marks.size)) }
-  marks
+  var line = "1"
+  for column in 10..=width by 10 { line.add("{column}".pad_start(column - line.size)) }
+  line
 }
 
 fn symbol_of(cell: Cell) -> Char {

@@ -1,9 +1,9 @@
 import ./sketch { read_sketch }
 import ./voyage { plan_voyage }
 
-fn plan_at(call: Size, sketch: Str) -> Text {
+fn plan_at(call: Size, sketch: Str, palette: ColorSupport = :plain) -> Text {
   deck = read_sketch(sketch)
-  draw_plan(deck, plan_voyage(deck), call).join("\n")
+  draw_plan(deck, plan_voyage(deck), call, palette).join("\n")
 }
 
 const two_ports = """
@@ -42,4 +42,10 @@ test "a number that doesn't fit is left out, and not cut short" {
   hull = "#".repeat(32)
   plan = plan_at(0, "port T via ramp 1\n{hull}\n#{"[T>".repeat(10)}1\n{hull}")
   expect plan.lines()[2] == "1 #[1>[2>[3>[4>[5>[6>[7>[8>[9>[=>1"
+}
+
+test "on a terminal, the blocked are red, their blockers yellow and those that leave green" {
+  sketch = "port A via ramp 1\nport B via ramp 1\n#############\n#[A>.[B>.[A>1\n#############"
+  expect plan_at(0, sketch, :ansi16).lines()[2].replace("\u{1b}", "^")
+    == "1 #^[0;1;31mX1>^[0m.^[0;1;33m!2>^[0m.^[0;32m[3>^[0m1"
 }

@@ -1,10 +1,11 @@
 // Writes what happens at each port: the plan, the departure order, and what's blocked and why.
+import colors { ColorSupport }
 import unicode
 import ./deck { Deck, Vehicle, VehicleId, lane_number }
 import ./plan
 import ./voyage { Blocked, Departure, Voyage }
 
-pub fn write_report(deck: Deck, voyage: Voyage) -> Text {
+pub fn write_report(deck: Deck, voyage: Voyage, palette: ColorSupport) -> Text {
   var report = ""
   for call, stop in deck.ports {
     departures = voyage.departures.filter(entry => deck.vehicles[entry.vehicle].destination == call)
@@ -12,14 +13,14 @@ pub fn write_report(deck: Deck, voyage: Voyage) -> Text {
 
     name = if stop.name == stop.code { stop.code } else { "{stop.name} ({stop.code})" }
     report.add("{name}, by ramp {stop.ramp}: {tally(departures.size, blocked.size)}\n\n")
-    for line in plan.draw_plan(deck, voyage, call) { report.add("  {line}\n") }
+    for line in plan.draw_plan(deck, voyage, call, palette) { report.add("  {line}\n") }
     report.add("\n")
     report.add(section("Departure order", departures.map(entry => departure_row(deck, entry))))
     report.add(section("Blocked", blocked.map(entry => blocked_row(deck, entry))))
   }
 
   total = deck.vehicles.size.with_noun("vehicle")
-  report + "{plan.key}\n{total}: {tally(voyage.departures.size, voyage.blocked.size)}\n"
+  report + "{plan.key(palette)}\n{total}: {tally(voyage.departures.size, voyage.blocked.size)}\n"
 }
 
 fn tally(unloaded: Int, blocked: Int) -> Text {
