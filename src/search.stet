@@ -112,18 +112,16 @@ fn Search.go_straight(self, way: Way) -> Way? {
 // Keeps the changed way in `by_lane`, if it's possible and the best so far.
 fn Search.change_lane(edit self, way: Way, rows: Int, edit by_lane: [Way?]) {
   place = way.place.moved(rows, @heading.step())
+  edit slot = by_lane.get(lane_number(place.top)) else return
+  var changed = Way { ..way, place, change_count: way.change_count + 1, last_change: @changes.size }
+
+  // Most changes would lose even if they met no vehicle, and it's the cells that are slow to test.
+  if not changed.beats(slot) { return }
+
   swept = way.place.joined(place)
   if not @all_cells(swept, cell => cell is :lane | :opening) { return }
 
-  vehicles_met = @meet(way, swept) else return
-  changed = Way {
-    place,
-    vehicles_met,
-    change_count: way.change_count + 1,
-    last_change: @changes.size,
-  }
-
-  edit slot = by_lane[lane_number(place.top)]
+  changed.vehicles_met = @meet(way, swept) else return
   if changed.beats(slot) {
     slot = changed
     @changes.push(LaneChange { from: way.place, to: place, previous: way.last_change })

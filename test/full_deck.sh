@@ -1,0 +1,31 @@
+#!/bin/sh
+# Runs the built program on a deck several times the size of the largest ferry's: 20 lanes of 100
+# cars. Every lane line is open from end to end, which gives the search the most to do.
+set -eu
+
+# The cars are all for Turku, except that a row of cars for Helsinki stands across the middle.
+awk 'BEGIN {
+  print "port TKU Turku via ramp 1"
+  print "port HEL Helsinki via ramp 1"
+  for (car = 1; car <= 100; car++) {
+    hull = hull "######"
+    line = line "::::::"
+    lane = lane (car == 50 ? "[HEL>." : "[TKU>.")
+  }
+  print "#" hull "#"
+  for (n = 1; n <= 20; n++) {
+    if (n > 1) print "#" line "1"
+    print "#" lane "1"
+  }
+  print "#" hull "#"
+}' > full.deck
+
+code=0
+"$PROGRAM" full.deck > out || code=$?
+[ "$code" = 1 ]
+[ "$(tail -n 1 out)" = '2,000 vehicles: 1,020 unloaded, 980 blocked' ]
+
+# Each vehicle is listed once, and each blocked one is behind a car for Helsinki.
+awk '$1 ~ /^#[0-9]+$/ { print substr($1, 2) }' out | sort -n > listed
+seq 2000 | diff - listed
+[ "$(grep -c 'blocked by #[0-9]* (for Helsinki)' out)" = 980 ]
