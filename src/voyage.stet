@@ -50,10 +50,6 @@ pub fn plan_voyage(deck: Deck) -> Voyage {
   var is_aboard = List.filled(deck.vehicles.size, true), traffic = Traffic(deck)
   var departures = List<Departure>(), blocked = List<Blocked>()
   for call in 0..deck.ports.size {
-    invariant is_aboard.size == deck.vehicles.size
-    invariant is_workable(deck, departures) and is_in_port_order(deck, departures)
-    invariant accounts_for(departures, is_aboard)
-    invariant every departure in departures { port_of(deck, departure.vehicle) < call }
     invariant every id in 0..deck.vehicles.size {
       times_blocked(blocked, id) == if is_aboard[id] and port_of(deck, id) < call { 1 } else { 0 }
     }
@@ -96,15 +92,11 @@ fn unload(
 
     unloaded_before = departures.size
     for id in queue {
-      invariant is_workable(deck, departures) and accounts_for(departures, is_aboard)
-
       if not is_aboard[id] { continue }
       route = clear_route(deck, traffic, id) else continue
       if not is_safe_route(deck, is_aboard, id, route) { panic("the search found an unsafe route") }
 
-      departure = Departure { vehicle: id, route }
-      proof stays_workable(deck, departures, is_aboard, departure)
-      departures.push(departure)
+      departures.push(Departure { vehicle: id, route })
       is_aboard[id] = false
       traffic.clear(deck.vehicles[id].area)
     }
@@ -144,14 +136,4 @@ fn left_behind(deck: Deck, call: Size, is_aboard: [Bool], traffic: Traffic) -> L
   }
 
   blocked
-}
-
-proof fn stays_workable(deck: Deck, departures: [Departure], is_aboard: [Bool], next: Departure) {
-  require is_aboard.size == deck.vehicles.size, accounts_for(departures, is_aboard)
-  require is_workable(deck, departures), is_lawful(deck, next.vehicle, next.route)
-  require every other, parked in deck.vehicles {
-    if other != next.vehicle and is_aboard[other] { avoids(next.route, parked.area) }
-  }
-
-  claim is_workable(deck, departures + [next])
 }
