@@ -21,3 +21,21 @@
 6. The blockers that are named are really in the way: with them gone, the vehicle could leave.
 7. A sketch that can't be read for certain is refused, with the place of the mistake. Nothing is
    guessed or skipped.
+
+## Other rules
+- A wide vehicle hides the lane line under it, so that stretch never counts as an opening, even
+  after the vehicle has left.
+- A wide vehicle may drive astride a lane line. To change lanes, it needs an opening in the line
+  that it straddles as well as in the one that it moves onto.
+- A wide vehicle needs its ramp drawn in one column, on the lane lines as well as the lanes.
+- A ramp is at one end of the deck, and any ramp but a vehicle's own is a wall to it.
+- Vehicles are tried nearest the ramp first, and each takes the clear route with the fewest lane
+  changes. One that can't go yet is tried again after the rest.
+- A vehicle's blockers are all those on the route that runs into vehicles least often. Moving
+  others might free it too.
+- A vehicle that faces away from its ramp, or couldn't reach it on an empty deck, is blocked, and
+  has no blockers.
+- A blocked vehicle that's also in another's way is drawn as blocked.
+- A number that doesn't fit in its vehicle is left off the plan. The lists give its lane and columns.
+- Port codes are case-sensitive, and a port can be listed only once. A second call needs its own code.
+- Only one mistake in a sketch is reported at a time. Tabs are refused, as they hide the columns.

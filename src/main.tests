@@ -111,6 +111,18 @@ test "says why each vehicle is blocked, and exits with 1" with scenarios {
   })
 }
 
+const example: [u8] = embed "../examples/baltic.deck"
+
+test "the example sailing traps three vehicles for Mariehamn" with scenarios {
+  with_tool(() => {
+    write_file("baltic.deck", example)
+    result = run_command("baltic.deck")
+    expect result.exit_code == 1
+    expect result.stdout.starts_with("Mariehamn (MHQ), by ramp 1: 4 unloaded, 3 blocked\n")
+    expect result.stdout.ends_with("\n13 vehicles: 10 unloaded, 3 blocked\n")
+  })
+}
+
 fn refused(message: Str) -> CommandResult {
   CommandResult { exit_code: 2, stderr: "ferry-deck: {message}\n" }
 }
