@@ -13,7 +13,7 @@ fn can_leave(drawn: Sample, id: Int, aboard: Set<Int>) -> Bool {
     seen.add((top, left))
 
     ahead = if vehicle.faces_right { left + vehicle.length } else { left - 1 }
-    ramp = drawn.ramps[vehicle.call]
+    ramp = drawn.calls[vehicle.call].ramp
     if is_free(drawn, others, Drawn { ..vehicle, top, left: ahead, length: 1 }, [ramp]) {
       return true
     }
@@ -51,7 +51,7 @@ fn is_free(drawn: Sample, others: [Drawn], space: Drawn, symbols: [u8]) -> Bool 
 // Replays the program's answer in the model.
 fn check_against_model(drawn: Sample, voyage: Voyage) {
   var aboard = Set.of(List.filled_by(drawn.vehicles.size, id => Int(id)))
-  for call in 0..3 {
+  for call in 0..drawn.calls.size {
     for departure in voyage.departures {
       if drawn.vehicles[departure.vehicle].call != call { continue }
       expect aboard.has(departure.vehicle) and can_leave(drawn, departure.vehicle, aboard)
@@ -66,7 +66,8 @@ fn check_against_model(drawn: Sample, voyage: Voyage) {
       expect not can_leave(drawn, entry.vehicle, aboard)
       expect can_leave(drawn, entry.vehicle, Set()) == (entry.cause is :behind(_))
       vehicle = drawn.vehicles[entry.vehicle]
-      expect (entry.cause is :facing_away) == (vehicle.faces_right != (drawn.ramps[call] == '1'))
+      expect (entry.cause is :facing_away)
+        == (vehicle.faces_right != drawn.calls[call].is_on_the_right)
       if entry.cause is :behind(blockers) {
         check_blockers(drawn, entry.vehicle, aboard, blockers.map(id => Int(id)))
       }
@@ -80,20 +81,6 @@ fn check_blockers(drawn: Sample, id: Int, aboard: Set<Int>, blockers: [Int]) {
   rest = aboard.difference(Set.of(blockers))
   expect can_leave(drawn, id, rest)
   for kept in blockers { expect not can_leave(drawn, id, rest.union(Set.of([kept]))) }
-}
-
-test "the vehicles that are read are the ones that were drawn" (seed: u64) {
-  drawn = sample(seed)
-  recovered = read_sketch(drawn.sketch()).vehicles.map(vehicle => Drawn {
-    top: vehicle.area.top,
-    left: vehicle.area.left,
-    rows: vehicle.area.bottom - vehicle.area.top + 1,
-    length: vehicle.area.right - vehicle.area.left + 1,
-    faces_right: vehicle.heading is :right,
-    call: vehicle.destination,
-  })
-
-  expect recovered == drawn.vehicles
 }
 
 test "a voyage agrees with the model" (seed: u64) {

@@ -3,53 +3,107 @@ import random
 
 pub data Drawn { top: Int, left: Int, rows: Int, length: Int, faces_right: Bool, call: Int }
 
-// `bare` is the drawing without its vehicles, and `ramps` has the digit for each port.
-pub data Sample { bare: List<List<u8>>, vehicles: List<Drawn>, ramps: List<u8> }
+// A port of call. `name` is empty if the sketch gives none.
+pub data Call { code: Text, name: Text, ramp: u8, is_on_the_right: Bool }
+
+// `bare` is the drawing without its vehicles, which has an `indent` wherever a row begins late.
+// `picture` is the drawing as the officer made it.
+pub data Sample {
+  calls: List<Call>,
+  bare: List<List<u8>>,
+  vehicles: List<Drawn> = [],
+  picture: List<List<Char>> = [],
+}
+
+pub const indent: u8 = ' '
+
+// Some begin with others, or differ only in case or order. O is also a pillar, and X marks a plan.
+const codes: List<Text> = ["A", "B", "a", "Å", "O", "X", "AB", "BA", "ÅBO", "OSL", "TKU"]
+const names: List<Text> = ["Turku", "Åbo yttre hamn", "Visby", "Ramp 2", "Kapellskär port"]
 
 pub fn Drawn.covers(self, row: Int, column: Int) -> Bool {
   @top <= row < @top + @rows and @left <= column < @left + @length
 }
 
-// Ramp 1 is on the right, and ramp 2 on the left. Ports A, B and C each use one or the other.
+// The digits of the ramps. The last lane may have a ramp of its own on the right.
+data Ramps { left: u8, right: u8, last_right: u8 }
+
+// A slalom is long, and has few vehicles, many pillars and open lines, so that routes weave.
+data Shape { lanes: Int, length: Int, is_slalom: Bool }
+
 pub fn sample(seed: u64) -> Sample {
   var rng = random.new(seed)
-  lanes = 1 + rng.below(5)
-  length = 12 + rng.below(30)
-  ramps = List.filled_by(3, _ => if rng.below(4) == 0 { u8('2') } else { u8('1') })
+  is_slalom = rng.below(6) == 0
+  lanes = if rng.below(40) == 0 { rng.between(9, 11) } else { rng.between(1, 5) }
+  shape = Shape { lanes, length: rng.between(12, 41) + if is_slalom { 30 } else { 0 }, is_slalom }
 
-  var drawn = Sample { bare: bare_deck(edit rng, lanes, length), vehicles: [], ramps }
-  for _ in 0..rng.below(7 * lanes) {
-    call = rng.below(3)
+  digits = rng.sample("123456789".bytes, 3)
+  last_right = digits[if lanes > 1 and rng.below(4) == 0 { 2 } else { 1 }]
+  ramps = Ramps { left: digits[0], right: digits[1], last_right }
+
+  bare = bare_deck(edit rng, shape, ramps)
+  var drawn = Sample { calls: random_calls(edit rng, ramps, bare), bare }
+  for _ in 0..rng.below(if is_slalom { 3 * lanes } else { 8 * lanes }) {
+    call = rng.below(drawn.calls.size)
     drawn.try_to_park(Drawn {
       top: 1 + 2 * rng.below(lanes),
-      left: 1 + rng.below(length),
+      left: 1 + rng.below(shape.length),
       rows: if rng.below(4) == 0 { 3 + 2 * (rng.below(4) / 3) } else { 1 },
-      length: 3 + rng.below(3),
-      faces_right: (ramps[call] == '1') != (rng.below(12) == 0),
+      length: 2 + drawn.calls[call].code.char_count() + rng.below(3),
+      faces_right: drawn.calls[call].is_on_the_right != (rng.below(12) == 0),
       call,
     })
   }
 
   drawn.vehicles.sort_by(vehicle => (vehicle.top, vehicle.left))
+  drawn.draw(edit rng)
   drawn
 }
 
-fn bare_deck(edit rng: random.Rng, lanes: Int, length: Int) -> List<List<u8>> {
-  var rows: List<List<u8>> = [List.filled(length, u8('#'))]
-  for row in 1..2 * lanes {
-    var cells: List<u8> = [if row > 1 and rng.below(5) == 0 { '#' } else { '2' }]
-    var is_open = rng.below(3) > 0
-    for _ in 2..length - rng.below(8) / 7 {  // Now and then, a row is a column short.
-      if rng.below(if is_open { 20 } else { 8 }) == 0 { is_open = not is_open }
-      paint: u8 = if row % 2 == 1 { '.' } else if is_open { ':' } else { '-' }
-      cells.push(if rng.below(50) == 0 { 'O' } else { paint })
+fn random_calls(edit rng: random.Rng, ramps: Ramps, bare: [List<u8>]) -> List<Call> {
+  last_lane = bare[bare.size - 2]
+  var calls = List<Call>()
+  for index, code in rng.sample(codes, rng.between(1, 4)) {
+    ramp = match rng.below(6) {
+      0 | 1 => ramps.left
+      2 if last_lane.has(ramps.last_right) => ramps.last_right
+      else => ramps.right
     }
 
-    cells.push(if row > 1 and rng.below(5) == 0 { '#' } else { '1' })
+    name = if rng.below(2) == 0 { "" } else { names[index + rng.below(2)] }
+    calls.push(Call { code, name, ramp, is_on_the_right: ramp != ramps.left })
+  }
+
+  calls
+}
+
+// The first lane always has a ramp at each end.
+fn bare_deck(edit rng: random.Rng, shape: Shape, ramps: Ramps) -> List<List<u8>> {
+  hull = List.filled(shape.length, u8('#'))
+  var rows: List<List<u8>> = [hull]
+  for row in 1..2 * shape.lanes {
+    // Now and then, a row is a column short at either end.
+    var cells = List.filled(rng.below(8) / 7, indent)
+    cells.push(if row > 1 and rng.below(5) == 0 { '#' } else { ramps.left })
+
+    is_lane = row % 2 == 1
+    pillar_odds = if not shape.is_slalom { 50 } else if is_lane { 20 } else { 200 }
+    var is_open = shape.is_slalom or rng.below(3) > 0
+    for _ in cells.size + 1..shape.length - rng.below(8) / 7 {
+      if not shape.is_slalom and rng.below(if is_open { 20 } else { 8 }) == 0 {
+        is_open = not is_open
+      }
+
+      paint: u8 = if is_lane { '.' } else if is_open { ':' } else { '-' }
+      cells.push(if rng.below(pillar_odds) > 0 { paint } else { "OOO#"[rng.below(4)] })
+    }
+
+    ramp = if row == 2 * shape.lanes - 1 { ramps.last_right } else { ramps.right }
+    cells.push(if row > 1 and rng.below(5) == 0 { '#' } else { ramp })
     rows.push(cells)
   }
 
-  rows.push(List.filled(length, u8('#')))
+  rows.push(hull)
   rows
 }
 
@@ -69,21 +123,38 @@ fn Sample.try_to_park(edit self, vehicle: Drawn) {
   @vehicles.push(vehicle)
 }
 
-pub fn Sample.sketch(self) -> Text {
-  var rows = copy @bare
+// Each vehicle has its code on one or more of its rows, anywhere between its ends.
+fn Sample.draw(edit self, edit rng: random.Rng) {
+  for cells in @bare {
+    deck = if rng.below(4) == 0 { Char(' ') } else { Char('.') }
+    @picture.push(cells.map(symbol => if symbol == '.' { deck } else { Char(symbol) }))
+  }
+
   for vehicle in @vehicles {
-    body = "ABC"[vehicle.call..vehicle.call + 1] + "=".repeat(vehicle.length - 3)
-    strip = if vehicle.faces_right { "[{body}>" } else { "<{body}]" }
+    code = @calls[vehicle.call].code
+    spare = vehicle.length - 2 - code.char_count()
+    marked_row = vehicle.top + rng.below(vehicle.rows)
     for row in vehicle.top..vehicle.top + vehicle.rows {
-      for offset, symbol in strip.bytes { rows[row][vehicle.left + offset] = symbol }
+      before = rng.between(0, spare)
+      mark = if row == marked_row or rng.below(3) == 0 {
+        code
+      } else {
+        "=".repeat(code.char_count())
+      }
+
+      body = "=".repeat(before) + mark + "=".repeat(spare - before)
+      strip = if vehicle.faces_right { "[{body}>" } else { "<{body}]" }
+      for offset, symbol in strip.char_list() { @picture[row][vehicle.left + offset] = symbol }
     }
   }
+}
 
+pub fn Sample.sketch(self) -> Text {
   var text = ""
-  for call, ramp in @ramps {
-    text.add("port {"ABC"[call..call + 1]} via ramp {Char(ramp)}\n")
+  for call in @calls {
+    text.add("port {call.code} {call.name} via ramp {Char(call.ramp)}\n")
   }
 
-  for row in rows { text.add("{row.utf8_lossy()}\n") }
+  for row in @picture { text.add("{row.map(symbol => "{symbol}").join("")}\n") }
   text
 }

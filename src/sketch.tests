@@ -1,4 +1,5 @@
-import ./deck { Area, Vehicle }
+import ./deck { Area, Cell, Vehicle }
+import ./random_decks { Call, Drawn, Sample, indent, sample }
 
 const turku = "port T Turku via ramp 1"
 
@@ -132,4 +133,45 @@ test "a wide vehicle's rows have to line up" {
   message = "4:2: a vehicle on a lane line needs the same two ends in the lanes on both sides"
   expect row_refusal([odd_row, "#[T>---1", "#[T>...1"]) == message
   expect row_refusal(["#[T>...1", "#[T>---1", odd_row]) == message
+}
+
+fn symbol_of(cell: Cell) -> u8 {
+  match cell {
+    :outside => indent
+    :wall => '#'
+    :pillar => 'O'
+    :lane => '.'
+    :line => '-'
+    :opening => ':'
+    :ramp(ramp) => "0123456789"[ramp]
+  }
+}
+
+fn check_reads_back(drawn: Sample) {
+  deck = read_sketch(drawn.sketch())
+  expect deck.rows.map(cells => cells.map(symbol_of)) == drawn.bare
+  expect drawn.calls == deck.ports.map(listed => Call {
+    code: listed.code,
+    name: if listed.name == listed.code { "" } else { listed.name },
+    ramp: symbol_of(:ramp(listed.ramp)),
+    is_on_the_right: listed.ramp_end is :right,
+  })
+
+  expect drawn.vehicles == deck.vehicles.map(found => Drawn {
+    top: found.area.top,
+    left: found.area.left,
+    rows: found.area.bottom - found.area.top + 1,
+    length: found.area.right - found.area.left + 1,
+    faces_right: found.heading is :right,
+    call: found.destination,
+  })
+}
+
+test "the ports, cells and vehicles that are read are the ones that were drawn" (seed: u64) {
+  check_reads_back(sample(seed))
+}
+
+test "10,000 random decks read back as they were drawn" {
+  set_time_limit(120s)
+  for seed in 0..10_000 { check_reads_back(sample(u64(seed))) }
 }
