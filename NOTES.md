@@ -9,6 +9,9 @@
   length and that column. For more margin, draw the openings shorter than they are.
 - **May a vehicle pull forward just to let another pass?** Here it may not. A vehicle either drives
   all the way off, or doesn't move.
+- **Must every named blocker be needed?** Here the blockers are those on the route that runs into
+  vehicles least often, and running into one vehicle twice counts twice. So, rarely, a wide vehicle
+  could leave with only some of its blockers moved. Ruling that out would take a search per blocker.
 
 ## Rules that must always hold
 1. A vehicle is listed as leaving only if its route is clear for its whole width and length, of

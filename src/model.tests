@@ -1,113 +1,148 @@
-// Compares the program with a slow, plain model, which drives vehicles over the drawn characters.
-import ./random_decks { Drawn, Sample, sample }
-import ./sketch { read_sketch }
-import ./voyage { Voyage, plan_voyage }
+// A slow, plain model, which drives vehicles over the drawn characters.
+import ./random_decks { Drawn, Sample }
+import ./search { Cause }
 
-// Whether the vehicle can get off, if the others in `aboard` stay where they are.
-fn can_leave(drawn: Sample, id: Int, aboard: Set<Int>) -> Bool {
-  vehicle = drawn.vehicles[id]
-  others = aboard.keys().filter(other => other != id).map(other => drawn.vehicles[other])
-  var seen = Set<(Int, Int)>(), to_try: List<(Int, Int)> = [(vehicle.top, vehicle.left)]
-  while to_try.pop() is some((top, left)) {
-    if seen.has((top, left)) { continue }
-    seen.add((top, left))
-
-    ahead = if vehicle.faces_right { left + vehicle.length } else { left - 1 }
-    ramp = drawn.calls[vehicle.call].ramp
-    if is_free(drawn, others, Drawn { ..vehicle, top, left: ahead, length: 1 }, [ramp]) {
-      return true
-    }
-
-    next_left = if vehicle.faces_right { left + 1 } else { left - 1 }
-    for next_top in [top - 2, top, top + 2] {
-      swept = Drawn {
-        ..vehicle,
-        top: min(top, next_top),
-        left: min(left, next_left),
-        rows: vehicle.rows + (next_top - top).abs(),
-        length: vehicle.length + 1,
-      }
-
-      symbols = if next_top == top { ".:-" } else { ".:" }
-      if is_free(drawn, others, swept, symbols) { to_try.push((next_top, next_left)) }
-    }
-  }
-
-  false
+fn touches(a: Drawn, b: Drawn) -> Bool {
+  max(a.top, b.top) < min(a.top + a.rows, b.top + b.rows)
+    and max(a.left, b.left) < min(a.left + a.length, b.left + b.length)
 }
 
-fn is_free(drawn: Sample, others: [Drawn], space: Drawn, symbols: [u8]) -> Bool {
+fn has_only(drawn: Sample, space: Drawn, symbols: [u8]) -> Bool {
   for row in space.top..space.top + space.rows {
     for column in space.left..space.left + space.length {
       cells = drawn.bare.get(row) else return false
       symbol = cells.get(column) else return false
-      if not symbols.has(symbol) or others.any(other => other.covers(row, column)) { return false }
+      if not symbols.has(symbol) { return false }
     }
   }
 
   true
 }
 
-// Replays the program's answer in the model.
-fn check_against_model(drawn: Sample, voyage: Voyage) {
-  var aboard = Set.of(List.filled_by(drawn.vehicles.size, id => Int(id)))
-  for call in 0..drawn.calls.size {
-    for departure in voyage.departures {
-      if drawn.vehicles[departure.vehicle].call != call { continue }
-      expect aboard.has(departure.vehicle) and can_leave(drawn, departure.vehicle, aboard)
-      aboard.swap_remove(departure.vehicle)
-    }
+pub fn is_at_its_ramp(drawn: Sample, vehicle: Drawn) -> Bool {
+  ahead = vehicle.nose() + if vehicle.faces_right { 1 } else { -1 }
+  has_only(drawn, Drawn { ..vehicle, left: ahead, length: 1 }, [drawn.calls[vehicle.call].ramp])
+}
 
-    blocked = voyage.blocked.filter(entry => drawn.vehicles[entry.vehicle].call == call)
-    expect blocked.map(entry => Int(entry.vehicle))
-      == aboard.keys().filter(id => drawn.vehicles[id].call == call).sorted()
+// `touched` has each of the given vehicles that the move would touch.
+pub data Move { to: Drawn, touched: List<Int> }
 
-    for entry in blocked {
-      expect not can_leave(drawn, entry.vehicle, aboard)
-      expect can_leave(drawn, entry.vehicle, Set()) == (entry.cause is :behind(_))
-      vehicle = drawn.vehicles[entry.vehicle]
-      expect (entry.cause is :facing_away)
-        == (vehicle.faces_right != drawn.calls[call].is_on_the_right)
-      if entry.cause is :behind(blockers) {
-        check_blockers(drawn, entry.vehicle, aboard, blockers.map(id => Int(id)))
+// Moves one column forward, with the top on `top`. Returns none if the deck itself forbids that.
+pub fn move(drawn: Sample, from: Drawn, top: Int, others: [Int]) -> Move? {
+  if (top - from.top).abs() > 2 { return none }
+
+  to = Drawn { ..from, top, left: from.left + if from.faces_right { 1 } else { -1 } }
+  swept = Drawn {
+    ..from,
+    top: min(from.top, top),
+    left: min(from.left, to.left),
+    rows: from.rows + (top - from.top).abs(),
+    length: from.length + 1,
+  }
+
+  if not has_only(drawn, swept, if top == from.top { ".:-" } else { ".:" }) { return none }
+  Move { to, touched: others.filter(other => touches(swept, drawn.vehicles[other])) }
+}
+
+data Cost { collisions: Int, changes: Int }
+Cost is Ordered
+
+// Returns every place that a vehicle can get to, and the least that it costs. It has to keep clear
+// of the `solid` vehicles, and may run into the `soft` ones.
+fn explore(drawn: Sample, id: Int, solid: [Int], soft: [Int] = []) -> Map<Drawn, Cost> {
+  others = (solid + soft).filter(other => other != id)
+  var costs = Map.of_pairs([(drawn.vehicles[id], Cost { collisions: 0, changes: 0 })])
+  var to_try = Deque<Drawn>()
+  to_try.push_back(drawn.vehicles[id])
+  while to_try.pop_front() is some(from) {
+    for top in [from.top - 2, from.top, from.top + 2] {
+      Move { to, touched } = move(drawn, from, top, others) else continue
+      if touched.any(other => solid.has(other)) { continue }
+
+      newly_hit = touched.count(other => not touches(from, drawn.vehicles[other]))
+      cost = Cost {
+        collisions: costs[from].collisions + newly_hit,
+        changes: costs[from].changes + if top == from.top { 0 } else { 1 },
       }
+
+      if costs.get(to) is some(known) and known <= cost { continue }
+      costs[to] = cost
+      to_try.push_back(to)
     }
+  }
+
+  costs
+}
+
+fn cheapest_exit(drawn: Sample, id: Int, solid: [Int], soft: [Int] = []) -> Cost? {
+  exits = explore(drawn, id, solid, soft).filter_map((place, cost) => {
+    if is_at_its_ramp(drawn, place) { cost } else { none }
+  })
+
+  exits.min()
+}
+
+// Returns none if the vehicle can't get off while the others in `aboard` stay where they are.
+pub fn fewest_changes(drawn: Sample, id: Int, aboard: [Int]) -> Int? {
+  cheapest_exit(drawn, id, aboard)?.changes
+}
+
+fn can_leave(drawn: Sample, id: Int, aboard: [Int]) -> Bool {
+  cheapest_exit(drawn, id, aboard) is not none
+}
+
+// Returns the vehicles that leave at a call, in order. They're tried nearest the ramp first, and
+// one that can't go yet is tried again after the rest.
+pub fn departure_order(drawn: Sample, call: Int, on_arrival: [Int]) -> List<Int> {
+  waiting = on_arrival.filter(id => drawn.vehicles[id].call == call).sorted_by(id => {
+    vehicle = drawn.vehicles[id]
+    if drawn.calls[call].is_on_the_right { -(vehicle.left + vehicle.length) } else { vehicle.left }
+  })
+
+  var order = List<Int>()
+  loop {
+    gone_before = order.size
+    for id in waiting {
+      aboard = on_arrival.filter(other => not order.has(other))
+      if aboard.has(id) and can_leave(drawn, id, aboard) { order.push(id) }
+    }
+
+    if order.size == gone_before { return order }
   }
 }
 
-// The blockers are aboard, moving them all frees the vehicle, and none is named needlessly.
-fn check_blockers(drawn: Sample, id: Int, aboard: Set<Int>, blockers: [Int]) {
-  expect aboard.has_all(Set.of(blockers)) and not blockers.has(id)
-  rest = aboard.difference(Set.of(blockers))
+// `aboard` has the vehicles that are left once the blocked one's port has been unloaded.
+pub fn check_cause(drawn: Sample, id: Int, aboard: [Int], cause: Cause) {
+  vehicle = drawn.vehicles[id]
+  expect not can_leave(drawn, id, aboard)
+  expect can_leave(drawn, id, []) == (cause is :behind(_))
+  expect (cause is :facing_away)
+    == (vehicle.faces_right != drawn.calls[vehicle.call].is_on_the_right)
+
+  match cause {
+    :facing_away => {}
+    :dead_end(column) => {
+      noses = explore(drawn, id, []).keys().map(place => place.nose())
+      expect column == if vehicle.faces_right { noses.max() } else { noses.min() }
+    }
+    :behind(blockers) => check_blockers(drawn, id, aboard, blockers.map(other => Int(other)))
+  }
+}
+
+fn check_blockers(drawn: Sample, id: Int, aboard: [Int], blockers: [Int]) {
+  expect blockers.all(other => other != id and aboard.has(other))
+  expect Set.of(blockers).size == blockers.size
+
+  // Moving them all frees the vehicle.
+  rest = aboard.filter(other => not blockers.has(other))
   expect can_leave(drawn, id, rest)
-  for kept in blockers { expect not can_leave(drawn, id, rest.union(Set.of([kept]))) }
-}
 
-test "a voyage agrees with the model" (seed: u64) {
-  drawn = sample(seed)
-  check_against_model(drawn, plan_voyage(read_sketch(drawn.sketch())))
-}
+  // No route through other vehicles has fewer collisions.
+  expect cheapest_exit(drawn, id, rest, blockers) == cheapest_exit(drawn, id, [], aboard)
 
-test "the random decks reach the hard cases, and agree with the model there" {
-  set_time_limit(120s)
-  var weaving = 0, wide_changes = 0, several_blockers = 0, dead_ends = 0
-  for seed in 0..10_000 {
-    drawn = sample(u64(seed))
-    voyage = plan_voyage(read_sketch(drawn.sketch()))
-    check_against_model(drawn, voyage)
-
-    for departure in voyage.departures {
-      lanes_used = departure.route.chunks_by(place => place.top).size
-      if lanes_used > 2 { weaving += 1 }
-      if lanes_used > 1 and drawn.vehicles[departure.vehicle].rows > 1 { wide_changes += 1 }
-    }
-
-    several_blockers += voyage.blocked.count(entry => entry.cause is :behind([_, _, ..]))
-    dead_ends += voyage.blocked.count(entry => entry.cause is :dead_end(_))
+  // None can be spared, except by a route that runs into one of the others twice.
+  for kept in blockers {
+    detour = cheapest_exit(drawn, id, rest + [kept], blockers.filter(other => other != kept))
+    expect detour is none or (detour is some(cost) and cost.collisions >= blockers.size)
   }
-
-  expect weaving >= 50
-  expect wide_changes >= 50
-  expect several_blockers >= 50
-  expect dead_ends >= 50
 }

@@ -25,6 +25,10 @@ pub fn Drawn.covers(self, row: Int, column: Int) -> Bool {
   @top <= row < @top + @rows and @left <= column < @left + @length
 }
 
+pub fn Drawn.nose(self) -> Int {
+  if @faces_right { @left + @length - 1 } else { @left }
+}
+
 // The digits of the ramps. The last lane may have a ramp of its own on the right.
 data Ramps { left: u8, right: u8, last_right: u8 }
 
@@ -33,9 +37,9 @@ data Shape { lanes: Int, length: Int, is_slalom: Bool }
 
 pub fn sample(seed: u64) -> Sample {
   var rng = random.new(seed)
-  is_slalom = rng.below(6) == 0
+  is_slalom = rng.below(4) == 0
   lanes = if rng.below(40) == 0 { rng.between(9, 11) } else { rng.between(1, 5) }
-  shape = Shape { lanes, length: rng.between(12, 41) + if is_slalom { 30 } else { 0 }, is_slalom }
+  shape = Shape { lanes, length: rng.between(12, 41) + if is_slalom { 40 } else { 0 }, is_slalom }
 
   digits = rng.sample("123456789".bytes, 3)
   last_right = digits[if lanes > 1 and rng.below(4) == 0 { 2 } else { 1 }]
@@ -48,7 +52,7 @@ pub fn sample(seed: u64) -> Sample {
     drawn.try_to_park(Drawn {
       top: 1 + 2 * rng.below(lanes),
       left: 1 + rng.below(shape.length),
-      rows: if rng.below(4) == 0 { 3 + 2 * (rng.below(4) / 3) } else { 1 },
+      rows: if rng.below(3) == 0 { 3 + 2 * (rng.below(4) / 3) } else { 1 },
       length: 2 + drawn.calls[call].code.char_count() + rng.below(3),
       faces_right: drawn.calls[call].is_on_the_right != (rng.below(12) == 0),
       call,
@@ -87,7 +91,7 @@ fn bare_deck(edit rng: random.Rng, shape: Shape, ramps: Ramps) -> List<List<u8>>
     cells.push(if row > 1 and rng.below(5) == 0 { '#' } else { ramps.left })
 
     is_lane = row % 2 == 1
-    pillar_odds = if not shape.is_slalom { 50 } else if is_lane { 20 } else { 200 }
+    pillar_odds = if not shape.is_slalom { 50 } else if is_lane { 16 } else { 400 }
     var is_open = shape.is_slalom or rng.below(3) > 0
     for _ in cells.size + 1..shape.length - rng.below(8) / 7 {
       if not shape.is_slalom and rng.below(if is_open { 20 } else { 8 }) == 0 {

@@ -51,3 +51,21 @@ test "a vehicle alongside can block a lane change" {
   expect cause(["#.[T>O...#", "#-::::---#", "#[T>.....1"]) == :dead_end(4)
   expect cause(["#.[T>.O..#", "#-::::---#", "#[T>.....1"]) == :behind([1])
 }
+
+test "running into one vehicle twice counts as much as running into two" {
+  var rows: List<Str> = [
+    "#.................O...#",
+    "#:::::::::::::::::::::#",
+    "#[T>..................1",
+    "#[=>:::::::O::::::::::1",
+    "#[=>[T===============>1",
+    "#:::::::::::::::::::::1",
+    "#..........[T>........1",
+  ]
+
+  expect cause(rows) == :behind([1, 2])
+
+  // So the car is named, though moving the long truck alone would do.
+  rows[4] = "#[=>..................1"
+  expect not corners(rows).is_empty()
+}

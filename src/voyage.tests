@@ -1,3 +1,5 @@
+import ./model { check_cause, departure_order, fewest_changes }
+import ./random_decks { Sample, sample }
 import ./sketch { read_sketch }
 
 // The ferry calls at A, by ramp 1, and then at B, by ramp 2.
@@ -36,4 +38,56 @@ test "a vehicle that has left frees its lane for a later port" {
 test "a vehicle waits for one that's farther from the ramp to make room" {
   expect outcome(["#..[A>.O..#", "#--::::---#", "#.[A>.....1", "#---------#", "2.........#"])
     == ([1, 0], [])
+}
+
+fn change_count(route: Route) -> Int { route.chunks_by(place => place.top).size - 1 }
+
+// Replays the program's answer in the model.
+fn check_against_model(drawn: Sample, voyage: Voyage) {
+  var aboard = List.filled_by(drawn.vehicles.size, id => Int(id))
+  for call in 0..drawn.calls.size {
+    departures = voyage.departures.filter(entry => drawn.vehicles[entry.vehicle].call == call)
+    expect departures.map(entry => Int(entry.vehicle)) == departure_order(drawn, call, aboard)
+    for departure in departures {
+      expect fewest_changes(drawn, departure.vehicle, aboard) == change_count(departure.route)
+      aboard.retain(id => id != departure.vehicle)
+    }
+
+    blocked = voyage.blocked.filter(entry => drawn.vehicles[entry.vehicle].call == call)
+    expect blocked.map(entry => Int(entry.vehicle))
+      == aboard.filter(id => drawn.vehicles[id].call == call)
+
+    for entry in blocked { check_cause(drawn, entry.vehicle, aboard, entry.cause) }
+  }
+}
+
+test "a voyage agrees with the model" (seed: u64) {
+  drawn = sample(seed)
+  check_against_model(drawn, plan_voyage(read_sketch(drawn.sketch())))
+}
+
+test "the random decks reach the hard cases, and agree with the model there" {
+  set_time_limit(120s)
+  var weaving = 0, slaloms = 0, wide_changes = 0, several_blockers = 0, dead_ends = 0
+  for seed in 0..10_000 {
+    drawn = sample(u64(seed))
+    voyage = plan_voyage(read_sketch(drawn.sketch()))
+    check_against_model(drawn, voyage)
+
+    for departure in voyage.departures {
+      changes = change_count(departure.route)
+      if changes > 1 { weaving += 1 }
+      if changes > 4 { slaloms += 1 }
+      if changes > 0 and drawn.vehicles[departure.vehicle].rows > 1 { wide_changes += 1 }
+    }
+
+    several_blockers += voyage.blocked.count(entry => entry.cause is :behind([_, _, ..]))
+    dead_ends += voyage.blocked.count(entry => entry.cause is :dead_end(_))
+  }
+
+  expect weaving >= 50
+  expect slaloms >= 50
+  expect wide_changes >= 50
+  expect several_blockers >= 50
+  expect dead_ends >= 50
 }
