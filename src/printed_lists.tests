@@ -1,0 +1,131 @@
+// Reads the printed lists as the crew would, and follows them over the drawn deck.
+import ./model { check_cause, departure_order, fewest_changes, is_at_its_ramp, move }
+import ./random_decks { Drawn, Sample }
+
+// A line of a list. `words` has the directions, or the reason that the vehicle is blocked.
+pub data Entry { id: Int, words: Text }
+
+// What's printed for one port.
+pub data Page { heading: Text, plan: List<Text>, departures: List<Entry>, blocked: List<Entry> }
+
+// Returns a page for each port, and the lines that follow them.
+pub fn read_pages(drawn: Sample, report: Str) -> (List<Page>, Text) {
+  var paragraphs = report.split_text("\n\n").map(paragraph => "{paragraph}"), pages = List<Page>()
+  for _ in drawn.calls {
+    heading = paragraphs.remove(0)
+    plan = paragraphs.remove(0).lines().map(line => "{line}")
+    departures = read_list(drawn, edit paragraphs, "  Departure order\n")
+    blocked = read_list(drawn, edit paragraphs, "  Blocked\n")
+    pages.push(Page { heading, plan, departures, blocked })
+  }
+
+  (pages, paragraphs.join("\n\n"))
+}
+
+// Also checks that each line says where its vehicle is parked.
+fn read_list(drawn: Sample, edit paragraphs: List<Text>, title: Str) -> List<Entry> {
+  if not paragraphs[0].starts_with(title) { return [] }
+
+  paragraph = paragraphs.remove(0)
+  paragraph.trim_prefix(title).lines().map(line => {
+    cells = line.split_text("  ").map(cell => cell.trim()).filter(cell => not cell.is_empty())
+    [label, place, words] = cells else panic("a list has three columns")
+    id = read_label(label)
+    vehicle = drawn.vehicles[id]
+    expect place
+      == "{lanes_of(vehicle)}, columns {vehicle.left + 1}-{vehicle.left + vehicle.length}"
+    Entry { id, words }
+  })
+}
+
+fn read_number(digits: Str) -> Int { digits.to_int() else panic("'{digits}' isn't a number") }
+
+fn read_label(label: Str) -> Int { read_number(label.trim_chars("#").trim_suffix(",")) - 1 }
+
+fn lanes_of(vehicle: Drawn) -> Text {
+  first = vehicle.top / 2 + 1
+  if vehicle.rows == 1 { "lane {first}" } else { "lanes {first}-{first + vehicle.rows / 2}" }
+}
+
+// Checks one port's lists, and returns the vehicles that they name as blockers.
+pub fn check_lists(drawn: Sample, call: Int, on_arrival: [Int], page: Page) -> List<Int> {
+  expect page.departures.map(entry => entry.id) == departure_order(drawn, call, on_arrival)
+
+  var aboard = copy on_arrival
+  for entry in page.departures {
+    aboard.retain(id => id != entry.id)
+    drive_off(drawn, entry, aboard)
+  }
+
+  expect page.blocked.map(entry => entry.id) == aboard.filter(id => drawn.vehicles[id].call == call)
+  page.blocked.flat_map(entry => check_reason(drawn, entry, aboard))
+}
+
+fn drive_off(drawn: Sample, entry: Entry, others: [Int]) {
+  changes = entry.words.split_text(", then ").filter(words => words != "straight ahead")
+  expect fewest_changes(drawn, entry.id, others) == changes.size
+
+  var vehicle = drawn.vehicles[entry.id]
+  for change in changes {
+    ["to", _, lanes, "at", "column", column] = change.words().list() else panic("unclear: {change}")
+    while vehicle.nose() + 1 != read_number(column) {
+      vehicle = drive(drawn, vehicle, vehicle.top, others)
+    }
+
+    vehicle = drive(drawn, vehicle, 2 * read_number(lanes.cut('-').0) - 1, others)
+    expect change == "to {lanes_of(vehicle)} at column {column}"
+  }
+
+  while not is_at_its_ramp(drawn, vehicle) { vehicle = drive(drawn, vehicle, vehicle.top, others) }
+}
+
+fn drive(drawn: Sample, vehicle: Drawn, top: Int, others: [Int]) -> Drawn {
+  step = move(drawn, vehicle, top, others) else panic("the directions run into the ship")
+  expect step.touched == []
+  step.to
+}
+
+// Returns the blockers that the reason names.
+fn check_reason(drawn: Sample, entry: Entry, aboard: [Int]) -> List<Int> {
+  vehicle = drawn.vehicles[entry.id]
+  ramp = Char(drawn.calls[vehicle.call].ramp)
+  if entry.words == "faces away from ramp {ramp}" {
+    check_cause(drawn, entry.id, aboard, :facing_away)
+    return []
+  }
+
+  dead_end = "has no way to ramp {ramp} even on an empty deck: stops at column "
+  if entry.words.strip_prefix(dead_end) is some(column) {
+    check_cause(drawn, entry.id, aboard, :dead_end(read_number(column) - 1))
+    return []
+  }
+
+  blockers = entry.words.words().filter(word => word.starts_with("#")).map(read_label)
+  check_cause(drawn, entry.id, aboard, :behind(blockers.map(id => Size(id))))
+  expect entry.words == "blocked by {describe_blockers(drawn, vehicle, blockers)}"
+  blockers
+}
+
+// The last port's come first, and each port's are in the order that the vehicle would reach them.
+fn describe_blockers(drawn: Sample, vehicle: Drawn, blockers: [Int]) -> Text {
+  var groups = List<Text>()
+  for call, stop in reverse drawn.calls {
+    ids = blockers.filter(id => drawn.vehicles[id].call == call).sorted_by(id => {
+      other = drawn.vehicles[id]
+      if vehicle.faces_right { other.left } else { -(other.left + other.length) }
+    })
+
+    name = if stop.name.is_empty() { stop.code } else { stop.name }
+    why = match (call - vehicle.call).sign() {
+      1 => "for {name}"
+      0 => "also blocked"
+      else => "missed {name}"
+    }
+
+    if not ids.is_empty() {
+      groups.push("{ids.map(id => "#{id + 1}").join(", ")} ({why})")
+    }
+  }
+
+  groups.join(" and ")
+}
