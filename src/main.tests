@@ -1,5 +1,7 @@
 // These tests run the real main on a simulated machine.
 import server/scenarios { CommandResult, run_command, start_command, write_file }
+import ./random_decks { sample }
+import ./report { check_report }
 
 const clear_deck = """
   port T Turku via ramp 1
@@ -120,6 +122,17 @@ test "the example sailing traps three vehicles for Mariehamn" with scenarios {
     expect result.exit_code == 1
     expect result.stdout.starts_with("Mariehamn (MHQ), by ramp 1: 4 unloaded, 3 blocked\n")
     expect result.stdout.ends_with("\n13 vehicles: 10 unloaded, 3 blocked\n")
+  })
+}
+
+test "prints a true report, and exits with 1 just if it lists a blocked vehicle" (seed: u64)
+    with scenarios {
+  drawn = sample(seed)
+  with_tool(() => {
+    result = run_command("", input: drawn.sketch())
+    pages = check_report(drawn, result.stdout)
+    expect result.exit_code == if pages.all(page => page.blocked.is_empty()) { 0 } else { 1 }
+    expect result.stderr == ""
   })
 }
 

@@ -1,5 +1,6 @@
 // Checks the printed report for random decks, from its text alone.
 import ./printed_lists { Page, check_lists, read_pages }
+import ./printed_plans { check_plan }
 import ./random_decks { Sample, sample }
 import ./sketch { read_sketch }
 import ./voyage { plan_voyage }
@@ -14,7 +15,8 @@ pub fn check_report(drawn: Sample, report: Str) -> List<Page> {
     counts = "{page.departures.size} unloaded, {page.blocked.size} blocked"
     expect page.heading == "{name}, by ramp {Char(stop.ramp)}: {counts}"
 
-    _ = check_lists(drawn, call, aboard, page)
+    blockers = check_lists(drawn, call, aboard, page)
+    check_plan(drawn, aboard, page, blockers)
     aboard.retain(id => not page.departures.any(entry => entry.id == id))
   }
 

@@ -1,0 +1,49 @@
+// Compares a printed plan with the drawn deck, and with the lists that are printed below it.
+import ./printed_lists { Page }
+import ./random_decks { Sample }
+
+// `blockers` are the vehicles that the page's lists name as being in the way.
+pub fn check_plan(drawn: Sample, on_arrival: [Int], page: Page, blockers: [Int]) {
+  var rows = drawn.bare.map(cells => cells.map(symbol => Char(symbol)))
+  for id in on_arrival {
+    is_leaving = page.departures.any(entry => entry.id == id)
+    is_blocked = page.blocked.any(entry => entry.id == id)
+    ink = if is_blocked { "X" } else if blockers.has(id) { "!" } else { "=" }
+    draw(edit rows, drawn, id, ink, has_number: is_leaving or ink != "=")
+  }
+
+  margin = if rows.size / 2 >= 10 { 2 } else { 1 }
+  expect page.plan.size == rows.size + 1
+  for row, symbols in rows {
+    lane = if row % 2 == 1 { "{row / 2 + 1}" } else { "" }
+    picture = symbols.map(symbol => "{symbol}").join("")
+    expect page.plan[row + 1] == "  {lane.pad_start(margin)} {picture}"
+  }
+
+  // Each number on the ruler ends above the column that it names.
+  ruler = page.plan[0][3 + margin..]
+  expect ruler.words().count() == 1 + rows[0].size / 10
+  for number in ruler.words() {
+    column = number.to_int() else panic("the ruler has '{number}'")
+    expect ruler[..column].words().last() == number
+  }
+}
+
+fn draw(edit rows: [List<Char>], drawn: Sample, id: Int, ink: Str, has_number: Bool) {
+  vehicle = drawn.vehicles[id]
+  code = drawn.calls[vehicle.call].code
+  room = vehicle.length - 2
+
+  var caption = if has_number { "{id + 1} {code} " } else { code }
+  if caption.char_count() > room { caption = "{id + 1} {code}" }
+  if caption.char_count() > room { caption = "{id + 1}" }
+  if caption.char_count() > room { caption = "" }
+
+  tail = if ink != "=" { ink } else if vehicle.faces_right { "[" } else { "]" }
+  for row in vehicle.top..vehicle.top + vehicle.rows {
+    words = if row == vehicle.top { caption[..] } else { "" }
+    body = words + ink.repeat(room - words.char_count())
+    strip = if vehicle.faces_right { "{tail}{body}>" } else { "<{body}{tail}" }
+    for offset, symbol in strip.char_list() { rows[row][vehicle.left + offset] = symbol }
+  }
+}
