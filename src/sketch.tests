@@ -135,7 +135,7 @@ test "a wide vehicle's rows have to line up" {
   expect row_refusal(["#[T>...1", "#[T>---1", odd_row]) == message
 }
 
-fn symbol_of(cell: Cell) -> u8 {
+pub fn symbol_of(cell: Cell) -> u8 {
   match cell {
     :outside => indent
     :wall => '#'
