@@ -60,9 +60,7 @@ fn Drawing.add_row(edit self, line: Line) {
         fail line.mistake(column, "a ramp has to be at one end of its row")
       }
 
-      if is_lane {
-        @add_ramp(ramp, if column == first { :left } else { :right }, line, column)
-      }
+      @add_ramp(ramp, if column == first { :left } else { :right }, line, column)
     } else if (column == first or column == last) and cells[column] is not :wall {
       fail line.mistake(column, "a row has to begin and end with the hull (#) or a ramp (1 to 9)")
     }
@@ -75,6 +73,15 @@ fn Drawing.add_ramp(edit self, ramp: Ramp, end: Heading, line: Line, column: Int
   if @ramp_ends.get_or_insert(ramp, end) != end {
     fail line.mistake(column, "ramp {ramp} is drawn at both ends of the deck")
   }
+}
+
+// Returns the end of the deck that a ramp is at, or none if no lane leads to it.
+pub fn Drawing.end_of(self, ramp: Ramp) -> Heading? {
+  for row, cells in @rows {
+    if is_lane_row(row) and cells.has(:ramp(ramp)) { return @ramp_ends.get(ramp) }
+  }
+
+  none
 }
 
 fn read_cell(line: Line, column: Int, is_lane: Bool) -> Cell {

@@ -1,7 +1,7 @@
 // Reads a sketch, which has a line for each port, and a drawing of the deck.
 import unicode
-import ./deck { Deck, Heading, Port, Ramp }
-import ./drawing { read_drawing, read_ramp }
+import ./deck { Deck, Port }
+import ./drawing { Drawing, read_drawing, read_ramp }
 import ./source { Line, Mistake, read_lines }
 
 pub fn read_sketch(text: Str) -> Deck {
@@ -19,7 +19,7 @@ pub fn read_sketch(text: Str) -> Deck {
   drawing = read_drawing(drawing_lines)
   var ports = List<Port>()
   for line in port_lines {
-    next = read_port(line, drawing.ramp_ends)
+    next = read_port(line, drawing)
     if ports.any(earlier => earlier.code == next.code) {
       fail line.mistake(line.start(), "port {next.code} is listed twice")
     }
@@ -34,7 +34,7 @@ const port_example = "'port TKU Turku via ramp 1'"
 
 fn is_port_line(line: Line) -> Bool { line.text().words().first() == "port" }
 
-fn read_port(line: Line, ramp_ends: Map<Ramp, Heading>) -> Port {
+fn read_port(line: Line, drawing: Drawing) -> Port {
   text = line.text()
   words = text.words().list()
   ["port", code, .., "via", "ramp", digit] =
@@ -48,8 +48,12 @@ fn read_port(line: Line, ramp_ends: Map<Ramp, Heading>) -> Port {
   ramp = (if digit.size == 1 { read_ramp(line.chars[ramp_at]) } else { none })
     else fail line.mistake(ramp_at, "ramps are numbered from 1 to 9")
 
-  ramp_end = ramp_ends.get(ramp) else fail line.mistake(ramp_at, "no lane ends at ramp {ramp}")
+  ramp_end = drawing.end_of(ramp) else fail line.mistake(ramp_at, "no lane ends at ramp {ramp}")
   name = words[2..words.size - 3].join(" ")
+  if name.contains("via ramp") {
+    fail line.mistake(line.start(), "port {code} is listed with more than one ramp")
+  }
+
   Port { code, name: if name.is_empty() { code } else { name }, ramp, ramp_end }
 }
 

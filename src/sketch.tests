@@ -1,4 +1,4 @@
-import ./deck { Area, Cell, Vehicle }
+import ./deck { Area, Cell, Heading, Vehicle }
 import ./random_decks { Call, Drawn, Sample, indent, sample }
 
 const turku = "port T Turku via ramp 1"
@@ -52,6 +52,16 @@ test "a mistake in the ports is refused" {
     == "1:17: ramps are numbered from 1 to 9"
   expect refusal(["port T via ramp 2", deck]) == "1:17: no lane ends at ramp 2"
   expect refusal([turku, turku, deck]) == "2:1: port T is listed twice"
+}
+
+test "a port with two ramps is refused, and the first isn't taken for part of its name" {
+  line = each("port T via ramp 1 // was via ramp 2", "port T Turku via ramp 1 or via ramp 2")
+  expect refusal([line, "###\n2.1\n###"]) == "1:1: port T is listed with more than one ramp"
+}
+
+test "a ramp at both ends is refused, even if one of them is on a lane line" {
+  expect refusal([turku, "###", "2.1", "1-1", "2.1", "###"])
+    == "4:1: ramp 1 is drawn at both ends of the deck"
 }
 
 test "a mistake in the deck is refused" {
