@@ -34,7 +34,10 @@ pub data Deck {
   rows: List<List<Cell>>,
   ports: List<Port>,        // These are in the order that the ferry calls at them.
   vehicles: List<Vehicle>,  // These are in reading order, by their top left corners.
-} where every vehicle in vehicles { vehicle.destination < ports.size }
+}
+  where rows.size % 2 == 1 and every vehicle in vehicles {
+    vehicle.destination < ports.size and vehicle.area.starts_on_a_lane()
+  }
 
 pub fn is_lane_row(row: Int) -> Bool { row % 2 == 1 }
 
@@ -60,6 +63,14 @@ pub fn Heading.step(self) -> Int {
 
 // Lanes count from 1, at the top of the drawing.
 pub fn lane_number(row: Int) -> Int { (row + 1) / 2 }
+
+pub fn Area.starts_on_a_lane(self) -> Bool {
+  is_lane_row(@top) and @top <= @bottom and @left <= @right
+}
+
+pub spec fn Area.covers(self, row: Int, column: Int) -> Bool {
+  @top <= row <= @bottom and @left <= column <= @right
+}
 
 pub fn Area.nose(self, heading: Heading) -> Int {
   match heading {

@@ -6,20 +6,20 @@ import ./deck { Area, Cell, Deck, Heading, Ramp, VehicleId }
 // leg from each place to the next is either a straight run or one lane change.
 pub type Route = List<Area>
 
-spec fn cell_at(deck: Deck, row: Int, column: Int) -> Cell {
+pub spec fn cell_at(deck: Deck, row: Int, column: Int) -> Cell {
   is_drawn = 0 <= row < deck.rows.size and 0 <= column < deck.rows[row].size
   if is_drawn { deck.rows[row][column] } else { :outside }
 }
 
 // Whether some part of a vehicle passes over a cell in one leg.
-spec fn sweeps(from: Area, to: Area, row: Int, column: Int) -> Bool {
+pub spec fn sweeps(from: Area, to: Area, row: Int, column: Int) -> Bool {
   min(from.top, to.top) <= row <= max(from.bottom, to.bottom)
     and min(from.left, to.left) <= column <= max(from.right, to.right)
 }
 
 // A straight run goes forward, over nothing but deck and paint. A lane change goes one column
 // forward and one lane over, and every lane line that it touches is an opening.
-spec fn is_lawful_leg(deck: Deck, heading: Heading, from: Area, to: Area) -> Bool {
+pub spec fn is_lawful_leg(deck: Deck, heading: Heading, from: Area, to: Area) -> Bool {
   forward = if heading is :right { to.left - from.left } else { from.left - to.left }
   sideways = to.top - from.top
 
@@ -34,7 +34,7 @@ spec fn is_lawful_leg(deck: Deck, heading: Heading, from: Area, to: Area) -> Boo
     }
 }
 
-spec fn meets_ramp(deck: Deck, heading: Heading, place: Area, ramp: Ramp) -> Bool {
+pub spec fn meets_ramp(deck: Deck, heading: Heading, place: Area, ramp: Ramp) -> Bool {
   column = if heading is :right { place.right + 1 } else { place.left - 1 }
   every row in place.top..=place.bottom { cell_at(deck, row, column) == :ramp(ramp) }
 }
@@ -61,6 +61,21 @@ pub spec fn avoids(route: [Area], parked: Area) -> Bool {
         and sweeps(route[leg - 1], route[leg], row, column))
     }
   }
+}
+
+// Whether the route would take the vehicle off while the others that are aboard stay where they
+// are.
+pub spec fn is_clear(deck: Deck, is_aboard: [Bool], id: VehicleId, route: [Area]) -> Bool {
+  is_lawful(deck, id, route) and every other, parked in deck.vehicles {
+    if other != id and is_aboard.get(other) == true { avoids(route, parked.area) }
+  }
+}
+
+pub spec fn lane_changes(route: [Area]) -> Int {
+  claim result >= 0
+
+  if route.size < 2 { return 0 }
+  lane_changes(route[1..]) + if route[0].top == route[1].top { 0 } else { 1 }
 }
 
 pub fn is_safe_route(deck: Deck, is_aboard: [Bool], id: VehicleId, route: [Area]) -> Bool {

@@ -1,7 +1,11 @@
 // Finds a vehicle's route to its ramp, or what stops it. Every move goes one column forward, so the
 // search sweeps along the deck, and keeps the best way into each lane at the current column.
+part search_proof
+
 import ./deck { Area, Cell, Deck, Heading, Ramp, VehicleId, lane_number }
-import ./driving { Route }
+import ./driving {
+  Route, cell_at, is_clear, is_lawful, is_lawful_leg, lane_changes, meets_ramp, sweeps,
+}
 import ./traffic { Traffic }
 
 // Why a vehicle can't leave.
@@ -12,6 +16,12 @@ pub type Cause =
 
 // Returns a clear route with the fewest lane changes.
 pub fn clear_route(deck: Deck, traffic: Traffic, id: VehicleId) -> Route? {
+  claim every is_aboard: List<Bool>, rival: Route {
+    if traffic.shows_only(deck, is_aboard) and is_clear(deck, is_aboard, id, rival) {
+      result is some(route) and lane_changes(route) <= lane_changes(rival)
+    }
+  }
+
   Search.new(deck, traffic, id, goes_through_vehicles: false).run().route
 }
 
@@ -60,6 +70,9 @@ type Search {
   ramp: Ramp,
   goes_through_vehicles: Bool,
 }
+  claim @id < @deck.vehicles.size and @start == @deck.vehicles[@id].area
+  claim @heading == @deck.vehicles[@id].heading
+  claim @ramp == @deck.ports[@deck.vehicles[@id].destination].ramp
 
 fn Search.new(deck: Deck, traffic: Traffic, id: VehicleId, goes_through_vehicles: Bool) -> Search {
   vehicle = deck.vehicles[id]
@@ -76,23 +89,61 @@ fn Search.new(deck: Deck, traffic: Traffic, id: VehicleId, goes_through_vehicles
 }
 
 fn Search.run(self) -> Outcome {
+  claim every rival: Route {
+    if @is_rival(rival) {
+      result.route is some(route)
+        and (@goes_through_vehicles or lane_changes(route) <= lane_changes(rival))
+    }
+  }
+
   var ways: List<Way> = [Way { place: @start }]
   var best: Way? = none
   var by_lane: List<Way?> = List.filled(lane_number(@deck.rows.size), none)
   var changes = List<LaneChange>(), furthest_column = @start.nose(@heading)
 
+  prove every rival: Route {
+    if @is_rival(rival) { @keeps_up(ways[0], rival, 0) }
+  }
+
   while not ways.is_empty() {
+    invariant 2 * by_lane.size == @deck.rows.size + 1 and every slot in by_lane { slot is none }
+    invariant @are_linked(changes) and if best is some(way) { @is_way(way, changes) }
+    invariant ways.is_empty() or @are_ways(ways, ways[0].place.left, changes)
+    invariant every rival: Route {
+      if @is_rival(rival) { @is_matched(rival, ways, best) }
+    }
+
     furthest_column = ways[0].place.nose(@heading)
     @keep_best_at_ramp(ways, edit best)
+    prove every rival: Route {
+      if @is_rival(rival) { @is_matched(rival, ways, best) }
+    }
+
     @advance(ways, edit by_lane, edit changes)
+
+    spec (last_ways, arrivals) = (ways, by_lane)
     gather(edit by_lane, edit ways)
+    prove every rival: Route {
+      if @is_rival(rival) { @is_matched(rival, ways, best) }
+    } by {
+      stays_matched(self, rival, last_ways, last_ways[0].place.left, best, arrivals, changes, ways)
+    }
   }
 
   Outcome { route: best.map(way => @route_of(way, changes)), furthest_column }
 }
 
 fn Search.keep_best_at_ramp(self, ways: [Way], edit best: Way?) {
-  for way in ways {
+  proved require @goes_through_vehicles or every way in ways { way.vehicles_met == 0 }
+  proved require @goes_through_vehicles or if best is some(way) { way.vehicles_met == 0 }
+  proved require every way in ways { @fits(way.place, way.place.left) }
+  claim best == old best or (best is some(way) and ways.has(way))
+  claim @is_no_worse(best, old best) and @has_tried_ramp(ways, best)
+
+  for at, way in ways {
+    invariant best == old best or (best is some(kept) and ways.has(kept))
+    invariant @is_no_worse(best, old best) and @has_tried_ramp(ways[..at], best)
+
     if way.beats(best) and @all_cells(@just_ahead(way.place), cell => cell == :ramp(@ramp)) {
       best = way
     }
@@ -101,10 +152,28 @@ fn Search.keep_best_at_ramp(self, ways: [Way], edit best: Way?) {
 
 // Fills `by_lane` with the best way into each lane, one column further on.
 fn Search.advance(self, ways: [Way], edit by_lane: [Way?], edit changes: List<LaneChange>) {
-  for way in ways { @go_straight(way, edit by_lane) }
+  proved require ways.size > 0 and @are_ways(ways, ways[0].place.left, changes)
+  spec left = ways[0].place.left + @step()
+  proved require @are_linked(changes) and @are_by_lane(by_lane, left, changes)
+  claim @are_linked(changes) and @are_by_lane(by_lane, left, changes)
+  claim (old changes).is_prefix_of(changes) and @has_tried_all(ways, by_lane)
+
+  for at, way in ways {
+    invariant @are_by_lane(by_lane, left, changes)
+    invariant every done in 0..at { @has_tried(ways[done], 0, by_lane) }
+
+    @go_straight(way, edit by_lane, proof_only(changes))
+  }
 
   // These come second so that, of two equal ways, the one that changed lanes earlier is kept.
-  for way in ways {
+  for at, way in ways {
+    invariant (old changes).is_prefix_of(changes)
+    invariant @are_linked(changes) and @are_by_lane(by_lane, left, changes)
+    invariant every tried in ways { @has_tried(tried, 0, by_lane) }
+    invariant every done in 0..at {
+      @has_tried(ways[done], -2, by_lane) and @has_tried(ways[done], 2, by_lane)
+    }
+
     @change_lane(way, -2, edit by_lane, edit changes)
     @change_lane(way, 2, edit by_lane, edit changes)
   }
@@ -112,6 +181,13 @@ fn Search.advance(self, ways: [Way], edit by_lane: [Way?], edit changes: List<La
 
 // Replaces the ways with those in `by_lane`, and leaves that empty.
 fn gather(edit by_lane: [Way?], edit ways: List<Way>) {
+  claim every slot in by_lane { slot is none }
+  claim every slot in old by_lane {
+    if slot is some(way) { ways.has(way) }
+  }
+
+  claim every way in ways { (old by_lane).has(way) }
+
   ways.clear()
   for edit slot in by_lane {
     if slot.take() is some(way) { ways.push(way) }
@@ -119,7 +195,12 @@ fn gather(edit by_lane: [Way?], edit ways: List<Way>) {
 }
 
 // Keeps the way in `by_lane`, if it can go on and is the best so far.
-fn Search.go_straight(self, way: Way, edit by_lane: [Way?]) {
+fn Search.go_straight(self, way: Way, edit by_lane: [Way?], changes: ProofOnly<List<LaneChange>>) {
+  proved require @is_way(way, changes) and @fits(way.place, way.place.left)
+  proved require @are_by_lane(by_lane, way.place.left + @step(), changes)
+  claim @are_by_lane(by_lane, way.place.left + @step(), changes)
+  claim @are_no_worse(by_lane, old by_lane) and @has_tried(way, 0, by_lane)
+
   ahead = @just_ahead(way.place)
   if not @all_cells(ahead, cell => cell is :lane | :line | :opening) { return }
 
@@ -137,7 +218,15 @@ fn Search.change_lane(
   edit by_lane: [Way?],
   edit changes: List<LaneChange>,
 ) {
+  proved require rows == -2 or rows == 2
+  proved require @is_way(way, changes) and @fits(way.place, way.place.left)
+  proved require @are_linked(changes) and @are_by_lane(by_lane, way.place.left + @step(), changes)
+  claim @are_linked(changes) and @are_by_lane(by_lane, way.place.left + @step(), changes)
+  claim (old changes).is_prefix_of(changes)
+  claim @are_no_worse(by_lane, old by_lane) and @has_tried(way, rows, by_lane)
+
   place = way.place.moved(rows, @heading.step())
+  prove if @can_move(way.place, rows) { cell_at(@deck, place.top, place.left) is not :outside }
   edit slot = by_lane.get(lane_number(place.top)) else return
   var changed = Way { ..way, place, change_count: way.change_count + 1, last_change: changes.size }
 
@@ -147,6 +236,8 @@ fn Search.change_lane(
   swept = way.place.joined(place)
   if not @all_cells(swept, cell => cell is :lane | :opening) { return }
 
+  prove swept.covers(place.top, place.left)
+    and cell_at(@deck, place.top, place.left) is not :outside
   changed.vehicles_met = @meet(way, swept) else return
   if changed.beats(slot) {
     slot = changed
@@ -156,8 +247,15 @@ fn Search.change_lane(
 
 // Returns how many vehicles the way has met once it has swept `area` too, or none if it may not.
 fn Search.meet(self, way: Way, area: Area) -> Int? {
+  claim if result is some(met) { @goes_through_vehicles or met == 0 }
+  claim if @goes_through_vehicles or (way.vehicles_met == 0 and @may_enter_all(area)) {
+    result is not none
+  }
+
   var met = way.vehicles_met
   @traffic.each_in(@deck, area, other => {
+    invariant @goes_through_vehicles or met == way.vehicles_met or not @may_enter_all(area)
+
     if other != @id and not @deck.vehicles[other].area.overlaps(way.place) { met += 1 }
   })
 
@@ -170,8 +268,19 @@ fn Search.just_ahead(self, place: Area) -> Area {
 }
 
 fn Search.all_cells(self, area: Area, accepts: fn(Cell) -> Bool) -> Bool {
-  for column in area.left..=area.right {
-    for row in area.top..=area.bottom {
+  claim result == every row: Int, column: Int {
+    if area.covers(row, column) { accepts(cell_at(@deck, row, column)) }
+  }
+
+  for column in area.left..area.right + 1 {
+    invariant every r: Int, c: Int {
+      if area.covers(r, c) and c < column { accepts(cell_at(@deck, r, c)) }
+    }
+
+    for row in area.top..area.bottom + 1 {
+      invariant every r in area.top..row { accepts(cell_at(@deck, r, column)) }
+
+      prove area.covers(row, column) and @deck.cell(row, column) == cell_at(@deck, row, column)
       if not accepts(@deck.cell(row, column)) { return false }
     }
   }
@@ -181,8 +290,14 @@ fn Search.all_cells(self, area: Area, accepts: fn(Cell) -> Bool) -> Bool {
 
 // Works back from the last place. There may be no straight run before or after a lane change.
 fn Search.route_of(self, last: Way, changes: [LaneChange]) -> Route {
+  proved require @is_linked(last, changes) and @are_linked(changes)
+  claim lane_changes(result) <= last.change_count
+
   var route: Route = [last.place], way = last
   while way.last_change is some(index) {
+    invariant @is_linked(way, changes) and route.size > 0 and route[0] == way.place
+    invariant way.change_count + lane_changes(route) <= last.change_count
+
     change = changes[index]
     if change.to != way.place { route.insert(0, change.to) }
     route.insert(0, change.from.place)

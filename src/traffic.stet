@@ -3,18 +3,68 @@ import ./deck { Area, Deck, VehicleId }
 
 pub type Traffic { occupants: List<List<VehicleId?>> }
 
+pub spec fn Traffic.occupant(self, row: Int, column: Int) -> VehicleId? {
+  is_drawn = 0 <= row < @occupants.size and 0 <= column < @occupants[row].size
+  if is_drawn { @occupants[row][column] } else { none }
+}
+
+// Whether each vehicle in the traffic is one that's aboard, and is parked there.
+pub spec fn Traffic.shows_only(self, deck: Deck, is_aboard: [Bool]) -> Bool {
+  every row: Int, column: Int {
+    if @occupant(row, column) is some(id) {
+      id < deck.vehicles.size
+        and is_aboard.get(id) == true
+        and deck.vehicles[id].area.covers(row, column)
+    }
+  }
+}
+
 // Every vehicle starts aboard.
 pub fn Traffic.new(deck: Deck) -> Traffic {
+  claim every row: Int, column: Int {
+    if result.occupant(row, column) is some(id) {
+      id < deck.vehicles.size and deck.vehicles[id].area.covers(row, column)
+    }
+  }
+
   var traffic = Traffic { occupants: deck.rows.map(cells => List.filled(cells.size, none)) }
   for id, vehicle in deck.vehicles { traffic.fill(vehicle.area, id) }
   traffic
 }
 
-pub fn Traffic.clear(edit self, area: Area) { @fill(area, none) }
+pub fn Traffic.clear(edit self, area: Area) {
+  claim every row: Int, column: Int {
+    @occupant(row, column)
+      == if area.covers(row, column) { none } else { (old self).occupant(row, column) }
+  }
+
+  @fill(area, none)
+}
 
 fn Traffic.fill(edit self, area: Area, occupant: VehicleId?) {
-  for row in area.top..=area.bottom {
-    for column in area.left..=area.right { @occupants[row][column] = occupant }
+  claim every row: Int, column: Int {
+    @occupant(row, column)
+      == if area.covers(row, column) { occupant } else { (old self).occupant(row, column) }
+  }
+
+  for row in area.top..area.bottom + 1 {
+    invariant every r: Int, c: Int {
+      @occupant(r, c)
+        == if area.covers(r, c) and r < row { occupant } else { (old self).occupant(r, c) }
+    }
+
+    for column in area.left..area.right + 1 {
+      invariant every r: Int, c: Int {
+        @occupant(r, c)
+          == if area.covers(r, c) and (r < row or (r == row and c < column)) {
+            occupant
+          } else {
+            (old self).occupant(r, c)
+          }
+      }
+
+      @occupants[row][column] = occupant
+    }
   }
 }
 

@@ -1,0 +1,191 @@
+// Why the search misses no route. Take any clear route as a rival. At each column, the search has a
+// way at the rival's place that has changed lanes no more often, until it has one at the ramp.
+part of search
+
+spec fn Search.may_enter(self, row: Int, column: Int) -> Bool {
+  @goes_through_vehicles or (@traffic.occupant(row, column) else @id) == @id
+}
+
+spec fn Search.may_enter_all(self, area: Area) -> Bool {
+  every row: Int, column: Int {
+    if area.covers(row, column) { @may_enter(row, column) }
+  }
+}
+
+// Whether the rules allow a move of one column forward and `rows` down.
+spec fn Search.can_move(self, place: Area, rows: Int) -> Bool {
+  every row: Int, column: Int {
+    if place.top + min(rows, 0) <= row <= place.bottom + max(rows, 0)
+        and place.left + min(@step(), 0) <= column <= place.right + max(@step(), 0) {
+      @may_enter(row, column)
+        and (cell_at(@deck, row, column) is :lane | :opening
+          or (rows == 0 and cell_at(@deck, row, column) is :line))
+    }
+  }
+}
+
+spec fn Search.step(self) -> Int {
+  if @heading is :right { 1 } else { -1 }
+}
+
+// Whether the vehicle could stand in this place, with its left end at column `left`.
+spec fn Search.fits(self, place: Area, left: Int) -> Bool {
+  place.left == left
+    and place.top % 2 == 1
+    and place.right - place.left == @start.right - @start.left
+    and place.bottom - place.top == @start.bottom - @start.top
+}
+
+// Whether the way's last lane change, or else the start, is in its lane and agrees with its count.
+spec fn Search.is_linked(self, way: Way, changes: [LaneChange]) -> Bool {
+  if way.last_change is some(index) {
+    index < changes.size
+      and way.change_count == changes[index].from.change_count + 1
+      and way.place.top == changes[index].to.top
+  } else {
+    way.change_count == 0 and way.place.top == @start.top
+  }
+}
+
+spec fn Search.are_linked(self, changes: [LaneChange]) -> Bool {
+  every change in changes { @is_linked(change.from, changes) }
+}
+
+spec fn Search.is_way(self, way: Way, changes: [LaneChange]) -> Bool {
+  @is_linked(way, changes) and (@goes_through_vehicles or way.vehicles_met == 0)
+}
+
+spec fn Search.are_ways(self, ways: [Way], left: Int, changes: [LaneChange]) -> Bool {
+  every way in ways { @is_way(way, changes) and @fits(way.place, left) }
+}
+
+spec fn Search.are_by_lane(self, by_lane: [Way?], left: Int, changes: [LaneChange]) -> Bool {
+  2 * by_lane.size == @deck.rows.size + 1 and every lane, slot in by_lane {
+    if slot is some(way) {
+      @is_way(way, changes) and @fits(way.place, left) and way.place.top == 2 * lane - 1
+    }
+  }
+}
+
+// A search that goes through vehicles may accept more lane changes, to meet fewer of them.
+spec fn Search.is_within(self, slot: Way?, change_count: Int) -> Bool {
+  slot is some(way) and (@goes_through_vehicles or way.change_count <= change_count)
+}
+
+spec fn Search.is_no_worse(self, now: Way?, before: Way?) -> Bool {
+  if before is some(way) { @is_within(now, way.change_count) } else { true }
+}
+
+spec fn Search.are_no_worse(self, now: [Way?], before: [Way?]) -> Bool {
+  now.size == before.size and every lane in 0..now.size { @is_no_worse(now[lane], before[lane]) }
+}
+
+// Whether `by_lane` has a way that's as good as this move, if the move is allowed.
+spec fn Search.has_tried(self, way: Way, rows: Int, by_lane: [Way?]) -> Bool {
+  lane = (way.place.top + rows + 1) / 2
+  change_count = way.change_count + if rows == 0 { 0 } else { 1 }
+  not @can_move(way.place, rows)
+    or (0 <= lane < by_lane.size and @is_within(by_lane[lane], change_count))
+}
+
+spec fn Search.has_tried_all(self, ways: [Way], by_lane: [Way?]) -> Bool {
+  every way in ways {
+    @has_tried(way, 0, by_lane) and @has_tried(way, -2, by_lane) and @has_tried(way, 2, by_lane)
+  }
+}
+
+spec fn Search.has_tried_ramp(self, ways: [Way], best: Way?) -> Bool {
+  every way in ways {
+    if meets_ramp(@deck, @heading, way.place, @ramp) { @is_within(best, way.change_count) }
+  }
+}
+
+// Whether a route is lawful, and enters only the cells that this search may.
+spec fn Search.is_rival(self, route: [Area]) -> Bool {
+  is_lawful(@deck, @id, route) and every leg in 1..route.size {
+    every row: Int, column: Int {
+      if sweeps(route[leg - 1], route[leg], row, column) { @may_enter(row, column) }
+    }
+  }
+}
+
+// Whether a way is at the rival's place number `at`, or on a straight run from there to the next,
+// and would have no more lane changes than the rival if it followed it from there.
+spec fn Search.keeps_up(self, way: Way, rival: [Area], at: Int) -> Bool {
+  if not 0 <= at < rival.size { return false }
+
+  is_on_the_run = at + 1 < rival.size
+    and way.place.top == rival[at].top == rival[at + 1].top
+    and @fits(rival[at], rival[at].left)
+    and min(rival[at].left, rival[at + 1].left)
+      < way.place.left
+      < max(rival[at].left, rival[at + 1].left)
+
+  (way.place == rival[at] or is_on_the_run)
+    and @is_within(way, lane_changes(rival) - lane_changes(rival[at..]))
+}
+
+spec fn Search.is_matched(self, rival: [Area], ways: [Way], best: Way?) -> Bool {
+  @is_within(best, lane_changes(rival)) or any way in ways {
+    any at in 0..rival.size { @keeps_up(way, rival, at) }
+  }
+}
+
+// A way that keeps up with a rival is at the ramp, or has a successor that keeps up too.
+proof fn keeps_up_after_a_move(
+  search: Search,
+  rival: [Area],
+  at: Int,
+  way: Way,
+  by_lane: [Way?],
+  changes: [LaneChange],
+) {
+  require search.is_rival(rival), search.keeps_up(way, rival, at), at + 1 < rival.size
+  require search.fits(way.place, way.place.left)
+  require search.are_by_lane(by_lane, way.place.left + search.step(), changes)
+  require search.has_tried(way, 0, by_lane),
+    search.has_tried(way, -2, by_lane),
+    search.has_tried(way, 2, by_lane)
+
+  spec lane = (rival[at + 1].top + 1) / 2
+  claim 0 <= lane < by_lane.size
+    and by_lane[lane] is some(next)
+    and (search.keeps_up(next, rival, at) or search.keeps_up(next, rival, at + 1))
+
+  prove is_lawful_leg(search.deck, search.heading, rival[at], rival[at + 1])
+  prove search.can_move(way.place, rival[at + 1].top - rival[at].top)
+  prove rival[at..][1..] == rival[at + 1..]
+  prove lane_changes(rival[at..])
+    == lane_changes(rival[at + 1..]) + if rival[at].top == rival[at + 1].top { 0 } else { 1 }
+}
+
+proof fn stays_matched(
+  search: Search,
+  rival: [Area],
+  ways: [Way],
+  left: Int,
+  best: Way?,
+  by_lane: [Way?],
+  changes: [LaneChange],
+  next_ways: [Way],
+) {
+  require search.is_rival(rival), search.is_matched(rival, ways, best)
+  require every way in ways { search.fits(way.place, left) }
+  require search.has_tried_ramp(ways, best), search.has_tried_all(ways, by_lane)
+  require search.are_by_lane(by_lane, left + search.step(), changes)
+  require every slot in by_lane {
+    if slot is some(way) { next_ways.has(way) }
+  }
+
+  claim search.is_matched(rival, next_ways, best)
+
+  prove every way in ways {
+    every at in 0..rival.size {
+      if search.keeps_up(way, rival, at) { search.is_matched(rival, next_ways, best) }
+    }
+  } by {
+    if at + 1 < rival.size {
+      keeps_up_after_a_move(search, rival, at, way, by_lane, changes)
+    }
+  }
+}
