@@ -1,6 +1,8 @@
 // Unloads the deck at each port in turn.
-import ./deck { Deck, VehicleId }
-import ./driving { Route, avoids, is_lawful, is_safe_route }
+part voyage_proof
+
+import ./deck { Area, Deck, VehicleId }
+import ./driving { Route, avoids, is_clear, is_lawful, is_safe_route, lane_changes }
 import ./search { Cause, clear_route, find_cause }
 import ./traffic { Traffic }
 
@@ -18,15 +20,29 @@ spec fn times_blocked(blocked: [Blocked], id: Int) -> Int {
   blocked.count(entry => entry.vehicle == id)
 }
 
-// Each route is lawful, and avoids the parking place of every vehicle that hasn't left before it.
+// Whether a route is lawful, and avoids the parking place of every vehicle that isn't in `earlier`.
+spec fn is_clear_after(deck: Deck, earlier: [Departure], id: VehicleId, route: [Area]) -> Bool {
+  is_lawful(deck, id, route) and every other, parked in deck.vehicles {
+    other == id or times_unloaded(earlier, other) > 0 or avoids(route, parked.area)
+  }
+}
+
 spec fn is_workable(deck: Deck, departures: [Departure]) -> Bool {
   every turn, departure in departures {
-    is_lawful(deck, departure.vehicle, departure.route) and every other, parked in deck.vehicles {
-      other == departure.vehicle
-        or (any earlier in 0..turn { departures[earlier].vehicle == other })
-        or avoids(departure.route, parked.area)
+    is_clear_after(deck, departures[..turn], departure.vehicle, departure.route)
+  }
+}
+
+spec fn is_straightest(deck: Deck, earlier: [Departure], departure: Departure) -> Bool {
+  every rival: Route {
+    if is_clear_after(deck, earlier, departure.vehicle, rival) {
+      lane_changes(departure.route) <= lane_changes(rival)
     }
   }
+}
+
+spec fn are_straightest(deck: Deck, departures: [Departure]) -> Bool {
+  every turn, departure in departures { is_straightest(deck, departures[..turn], departure) }
 }
 
 spec fn port_of(deck: Deck, id: Int) -> Int { deck.vehicles.get(id)?.destination else -1 }
@@ -47,6 +63,16 @@ pub fn plan_voyage(deck: Deck) -> Voyage {
     times_unloaded(result.departures, id) + times_blocked(result.blocked, id) == 1
   }
 
+  // No vehicle is called blocked if some other departure order, by any routes, would get it off.
+  claim every order: List<Departure> {
+    if is_workable(deck, order) and is_in_port_order(deck, order) {
+      every departure in order { times_blocked(result.blocked, departure.vehicle) == 0 }
+    }
+  }
+
+  // No route that's clear at a vehicle's turn has fewer lane changes than the one it's given.
+  claim are_straightest(deck, result.departures)
+
   var is_aboard = List.filled(deck.vehicles.size, true), traffic = Traffic(deck)
   var departures = List<Departure>(), blocked = List<Blocked>()
   for call in 0..deck.ports.size {
@@ -54,17 +80,26 @@ pub fn plan_voyage(deck: Deck) -> Voyage {
       times_blocked(blocked, id) == if is_aboard[id] and port_of(deck, id) < call { 1 } else { 0 }
     }
 
+    invariant traffic.shows_only(deck, is_aboard) and are_straightest(deck, departures)
+    invariant every order: List<Departure> {
+      if is_workable(deck, order) and is_in_port_order(deck, order) {
+        has_kept_up(deck, is_aboard, order, call)
+      }
+    }
+
     unload(deck, call, edit departures, edit is_aboard, edit traffic)
+    prove every order: List<Departure> {
+      if is_workable(deck, order) and is_in_port_order(deck, order) {
+        has_kept_up(deck, is_aboard, order, call + 1)
+      }
+    } by {
+      no_order_does_better(deck, is_aboard, order, call, order.size)
+    }
+
     blocked.append(left_behind(deck, call, is_aboard, traffic))
   }
 
   Voyage { departures, blocked }
-}
-
-spec fn accounts_for(departures: [Departure], is_aboard: [Bool]) -> Bool {
-  every id in 0..is_aboard.size {
-    times_unloaded(departures, id) == if is_aboard[id] { 0 } else { 1 }
-  }
 }
 
 // Drives off every vehicle that can leave at this call. A departure never blocks another vehicle,
@@ -79,6 +114,9 @@ fn unload(
   proved require is_aboard.size == deck.vehicles.size, accounts_for(departures, is_aboard)
   proved require is_workable(deck, departures), is_in_port_order(deck, departures)
   proved require every departure in departures { port_of(deck, departure.vehicle) <= call }
+  proved require traffic.shows_only(deck, is_aboard), are_straightest(deck, departures)
+  claim traffic.shows_only(deck, is_aboard) and are_straightest(deck, departures)
+  claim are_stuck(deck, is_aboard, call)
   claim is_aboard.size == deck.vehicles.size and accounts_for(departures, is_aboard)
   claim is_workable(deck, departures) and is_in_port_order(deck, departures)
   claim every departure in departures { port_of(deck, departure.vehicle) <= call }
@@ -89,14 +127,31 @@ fn unload(
   queue = nearest_the_ramp_first(deck, call)
   loop {
     invariant is_workable(deck, departures) and accounts_for(departures, is_aboard)
+    invariant traffic.shows_only(deck, is_aboard) and are_straightest(deck, departures)
 
     unloaded_before = departures.size
-    for id in queue {
+    for at, id in queue {
+      invariant is_workable(deck, departures) and accounts_for(departures, is_aboard)
+      invariant traffic.shows_only(deck, is_aboard) and are_straightest(deck, departures)
+      invariant departures.size >= unloaded_before
+      invariant departures.size > unloaded_before or every tried in queue[..at] {
+        if is_aboard[tried] { is_stuck(deck, is_aboard, tried) }
+      }
+
       if not is_aboard[id] { continue }
       route = clear_route(deck, traffic, id) else continue
       if not is_safe_route(deck, is_aboard, id, route) { panic("the search found an unsafe route") }
 
-      departures.push(Departure { vehicle: id, route })
+      departure = Departure { vehicle: id, route }
+      prove is_clear_after(deck, departures, id, departure.route)
+      prove every rival: Route {
+        if is_clear_after(deck, departures, id, rival) { is_clear(deck, is_aboard, id, rival) }
+      }
+
+      prove is_straightest(deck, departures, departure)
+      spec earlier = departures
+      departures.push(departure)
+      prove every turn in 0..=earlier.size { departures[..turn] == earlier[..turn] }
       is_aboard[id] = false
       traffic.clear(deck.vehicles[id].area)
     }
@@ -107,6 +162,9 @@ fn unload(
 
 fn nearest_the_ramp_first(deck: Deck, call: Size) -> List<VehicleId> {
   claim every id in result { port_of(deck, id) == call }
+  claim every id in 0..deck.vehicles.size {
+    if port_of(deck, id) == call { result.has(id) }
+  }
 
   var ids = List<VehicleId>()
   for id, vehicle in deck.vehicles {

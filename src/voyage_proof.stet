@@ -1,0 +1,51 @@
+// Why unloading in any order, until no more can go, gets off as many vehicles as the best order.
+part of voyage
+
+spec fn accounts_for(departures: [Departure], is_aboard: [Bool]) -> Bool {
+  every id in 0..is_aboard.size {
+    times_unloaded(departures, id) == if is_aboard[id] { 0 } else { 1 }
+  }
+}
+
+spec fn is_stuck(deck: Deck, is_aboard: [Bool], id: VehicleId) -> Bool {
+  every route: Route { not is_clear(deck, is_aboard, id, route) }
+}
+
+spec fn are_stuck(deck: Deck, is_aboard: [Bool], call: Int) -> Bool {
+  every id in 0..is_aboard.size {
+    if is_aboard[id] and port_of(deck, id) == call { is_stuck(deck, is_aboard, id) }
+  }
+}
+
+// Whether every vehicle that `order` unloads before this call has left.
+spec fn has_kept_up(deck: Deck, is_aboard: [Bool], order: [Departure], call: Int) -> Bool {
+  every departure in order {
+    if port_of(deck, departure.vehicle) < call { is_aboard.get(departure.vehicle) == false }
+  }
+}
+
+// Once all the vehicles that went before it in `order` have left, a vehicle has a clear route, and
+// so it can't be one of those that are stuck.
+proof fn no_order_does_better(
+  deck: Deck,
+  is_aboard: [Bool],
+  order: [Departure],
+  call: Int,
+  turns: Int,
+) {
+  require is_aboard.size == deck.vehicles.size, 0 <= turns <= order.size
+  require is_workable(deck, order), is_in_port_order(deck, order)
+  require has_kept_up(deck, is_aboard, order, call), are_stuck(deck, is_aboard, call)
+  claim has_kept_up(deck, is_aboard, order[..turns], call + 1)
+
+  if turns == 0 { return }
+  no_order_does_better(deck, is_aboard, order, call, turns - 1)
+  last = order[turns - 1]
+  prove every turn in 0..turns {
+    port_of(deck, order[turn].vehicle) <= port_of(deck, last.vehicle)
+  }
+
+  prove if port_of(deck, last.vehicle) == call {
+    is_clear(deck, is_aboard, last.vehicle, last.route)
+  }
+}
