@@ -1,21 +1,42 @@
 // Reads the drawing in a sketch: the hull, lanes, lane lines, pillars, ramps and vehicles.
 import ./deck { Cell, Heading, Ramp, is_lane_row }
+import ./notation { is_cell, stands_for }
 import ./outlines { Outlines, read_strip }
 import ./source { Line }
 
 pub data Drawing { rows: List<List<Cell>>, ramp_ends: Map<Ramp, Heading>, outlines: Outlines }
 
+spec fn are_read(line: Line, row: Int, outlines: Outlines, cells: [Cell]) -> Bool {
+  every column, cell in cells {
+    is_cell(line, row, column, outlines.cover(row, column), cell)
+  }
+}
+
+// Whether the rows so far are those at the top of the drawing.
+pub spec fn Drawing.is_read_from(self, lines: [Line]) -> Bool {
+  @rows.size <= lines.size
+    and @outlines.are_drawn_before(lines, @rows.size, 0)
+    and every row, cells in @rows {
+      cells.size == lines[row].chars.size and are_read(lines[row], row, @outlines, cells)
+    }
+}
+
 pub fn read_drawing(lines: [Line]) -> Drawing {
   require not lines.is_empty()
+  claim if succeeds {
+    result.rows.size == lines.size and result.is_read_from(lines)
+  }
 
   var drawing = Drawing { rows: [], ramp_ends: Map(), outlines: Outlines {} }
   for row, line in lines {
+    invariant drawing.rows.size == row and drawing.is_read_from(lines)
+
     if row > 0 and line.number != lines[row - 1].number + 1 {
       fail line.mistake(line.start(), "the drawing has a gap above this row")
     }
 
     if row == 0 or row == lines.size - 1 { check_hull(line) }
-    drawing.add_row(line)
+    drawing.add_row(lines)
   }
 
   if lines.size == 1 or lines.size % 2 == 0 {
@@ -37,23 +58,15 @@ fn check_hull(line: Line) {
   }
 }
 
-fn Drawing.add_row(edit self, line: Line) {
-  is_lane = is_lane_row(@rows.size)
+// Reads the next of the lines.
+fn Drawing.add_row(edit self, lines: [Line]) {
+  proved require @rows.size < lines.size and @is_read_from(lines)
+  claim if succeeds { @rows.size == old @rows.size + 1 and @is_read_from(lines) }
+
+  line = lines[@rows.size]
+  cells = read_row(lines, @rows.size, edit @outlines)
   first = line.start()
   last = line.chars.size - 1
-
-  var cells = List.filled(first, Cell.outside)
-  while cells.size <= last {
-    if read_strip(line, cells.size) is some(strip) {
-      @outlines.add(strip, @rows.size, line)
-
-      // A wide vehicle hides the line under it, so no opening is marked there.
-      cells.grow_to(strip.right + 1, if is_lane { :lane } else { :line })
-    } else {
-      cells.push(read_cell(line, cells.size, is_lane))
-    }
-  }
-
   for column in first..=last {
     if cells[column] is :ramp(ramp) {
       if first == last or first < column < last {
@@ -67,6 +80,48 @@ fn Drawing.add_row(edit self, line: Line) {
   }
 
   @rows.push(cells)
+}
+
+// Returns a row's cells, and adds the vehicles that stand on them to the outlines.
+fn read_row(lines: [Line], row: Size, edit outlines: Outlines) -> List<Cell> {
+  proved require row < lines.size and outlines.are_drawn_before(lines, row, 0)
+  claim if succeeds {
+    result.size == lines[row].chars.size and are_read(lines[row], row, outlines, result)
+  }
+
+  claim if succeeds { outlines.are_drawn_before(lines, row + 1, 0) }
+  claim if succeeds {
+    every above in 0..row {
+      every column: Int {
+        outlines.cover(above, column) == (old outlines).cover(above, column)
+      }
+    }
+  }
+
+  line = lines[row]
+  is_lane = is_lane_row(row)
+  var cells = List.filled(line.start(), Cell.outside)
+  while cells.size < line.chars.size {
+    invariant line.start() <= cells.size <= line.chars.size
+    invariant outlines.are_drawn_before(lines, row, cells.size)
+      and are_read(line, row, outlines, cells)
+    invariant every above in 0..row {
+      every column: Int {
+        outlines.cover(above, column) == (old outlines).cover(above, column)
+      }
+    }
+
+    if read_strip(line, cells.size) is some(strip) {
+      outlines.add(strip, row, lines)
+
+      // A wide vehicle hides the line under it, so no opening is marked there.
+      cells.grow_to(strip.right + 1, if is_lane { :lane } else { :line })
+    } else {
+      cells.push(read_cell(line, row, cells.size))
+    }
+  }
+
+  cells
 }
 
 fn Drawing.add_ramp(edit self, ramp: Ramp, end: Heading, line: Line, column: Int) {
@@ -84,7 +139,10 @@ pub fn Drawing.end_of(self, ramp: Ramp) -> Heading? {
   none
 }
 
-fn read_cell(line: Line, column: Int, is_lane: Bool) -> Cell {
+fn read_cell(line: Line, row: Size, column: Int) -> Cell {
+  claim if succeeds and column >= line.start() { stands_for(line, row, column, result) }
+
+  is_lane = is_lane_row(row)
   symbol = line.chars[column]
   if read_ramp(symbol) is some(ramp) { return :ramp(ramp) }
 

@@ -2,9 +2,14 @@
 import unicode
 import ./deck { Deck, Port }
 import ./drawing { Drawing, read_drawing, read_ramp }
+import ./notation { is_drawing_of }
 import ./source { Line, Mistake, read_lines }
 
 pub fn read_sketch(text: Str) -> Deck {
+  claim if succeeds and read_lines(text) returns lines {
+    is_drawing_of(lines.filter(line => not is_port_line(line)), result)
+  }
+
   lines = read_lines(text)
   port_lines = lines.filter(is_port_line)
   drawing_lines = lines.filter(line => not is_port_line(line))
