@@ -30,14 +30,39 @@ pub data Vehicle {
 // A position in the deck's vehicles.
 pub type VehicleId = Size
 
-pub data Deck {
-  rows: List<List<Cell>>,
-  ports: List<Port>,        // These are in the order that the ferry calls at them.
-  vehicles: List<Vehicle>,  // These are in reading order, by their top left corners.
+pub type Deck {
+  pub readonly rows: List<List<Cell>>,
+  pub readonly ports: List<Port>,        // These are in the order that the ferry calls at them.
+  pub readonly vehicles: List<Vehicle>,  // These are in reading order, by their top left corners.
 }
   where rows.size % 2 == 1 and every vehicle in vehicles {
     vehicle.destination < ports.size and vehicle.area.starts_on_a_lane()
   }
+  claim are_parked(@rows, @vehicles)
+
+// Whether each vehicle stands on bare deck or paint, with no other in its place.
+pub spec fn are_parked(rows: [List<Cell>], vehicles: [Vehicle]) -> Bool {
+  every id, vehicle in vehicles {
+    every row: Int, column: Int {
+      if vehicle.area.covers(row, column) {
+        0 <= row < rows.size
+          and 0 <= column < rows[row].size
+          and rows[row][column] is :lane | :line
+          and every other in 0..id { not vehicles[other].area.covers(row, column) }
+      }
+    }
+  }
+}
+
+pub fn Deck.new(
+  take rows: List<List<Cell>>,
+  take ports: List<Port>,
+  take vehicles: List<Vehicle>,
+) -> Deck {
+  proved require are_parked(rows, vehicles)
+
+  Deck { rows, ports, vehicles }
+}
 
 pub fn is_lane_row(row: Int) -> Bool { row % 2 == 1 }
 

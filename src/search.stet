@@ -16,8 +16,9 @@ pub type Cause =
 
 // Returns a clear route with the fewest lane changes.
 pub fn clear_route(deck: Deck, traffic: Traffic, id: VehicleId) -> Route? {
-  claim every is_aboard: List<Bool>, rival: Route {
-    if traffic.shows_only(deck, is_aboard) and is_clear(deck, is_aboard, id, rival) {
+  proved require traffic.shows(deck)
+  claim every rival: Route {
+    if is_clear(deck, traffic.is_aboard, id, rival) {
       result is some(route) and lane_changes(route) <= lane_changes(rival)
     }
   }

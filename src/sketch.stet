@@ -32,7 +32,8 @@ pub fn read_sketch(text: Str) -> Deck {
     ports.push(next)
   }
 
-  Deck { rows: drawing.rows, ports, vehicles: drawing.outlines.vehicles(ports, drawing_lines) }
+  vehicles = drawing.outlines.vehicles(ports, drawing_lines)
+  Deck(drawing.rows, ports, vehicles)
 }
 
 const port_example = "'port TKU Turku via ramp 1'"

@@ -1,44 +1,52 @@
 // Which vehicle stands on each cell, so that a search needn't look at them all.
 import ./deck { Area, Deck, VehicleId }
 
-pub type Traffic { occupants: List<List<VehicleId?>> }
+pub type Traffic { pub readonly is_aboard: List<Bool>, occupants: List<List<VehicleId?>> }
 
 pub spec fn Traffic.occupant(self, row: Int, column: Int) -> VehicleId? {
   is_drawn = 0 <= row < @occupants.size and 0 <= column < @occupants[row].size
   if is_drawn { @occupants[row][column] } else { none }
 }
 
-// Whether each vehicle in the traffic is one that's aboard, and is parked there.
-pub spec fn Traffic.shows_only(self, deck: Deck, is_aboard: [Bool]) -> Bool {
-  every row: Int, column: Int {
-    if @occupant(row, column) is some(id) {
-      id < deck.vehicles.size
-        and is_aboard.get(id) == true
-        and deck.vehicles[id].area.covers(row, column)
-    }
+// Whether each vehicle that's aboard is on the cells where it's parked, and nothing else is on any.
+pub spec fn Traffic.shows(self, deck: Deck) -> Bool {
+  @is_aboard.size == deck.vehicles.size and @shows_first(deck, deck.vehicles.size)
+}
+
+spec fn Traffic.shows_first(self, deck: Deck, count: Int) -> Bool {
+  every row: Int, column: Int, id: VehicleId {
+    (@occupant(row, column) == id)
+      == (id < count
+        and @is_aboard.get(id) == true
+        and id < deck.vehicles.size
+        and deck.vehicles[id].area.covers(row, column))
   }
 }
 
 // Every vehicle starts aboard.
 pub fn Traffic.new(deck: Deck) -> Traffic {
-  claim every row: Int, column: Int {
-    if result.occupant(row, column) is some(id) {
-      id < deck.vehicles.size and deck.vehicles[id].area.covers(row, column)
-    }
+  claim result.shows(deck) and result.is_aboard.all(is_aboard => is_aboard)
+
+  var traffic = Traffic {
+    is_aboard: List.filled(deck.vehicles.size, true),
+    occupants: deck.rows.map(cells => List.filled(cells.size, none)),
   }
 
-  var traffic = Traffic { occupants: deck.rows.map(cells => List.filled(cells.size, none)) }
-  for id, vehicle in deck.vehicles { traffic.fill(vehicle.area, id) }
+  for id, vehicle in deck.vehicles {
+    invariant traffic.shows_first(deck, id)
+
+    traffic.fill(vehicle.area, id)
+  }
+
   traffic
 }
 
-pub fn Traffic.clear(edit self, area: Area) {
-  claim every row: Int, column: Int {
-    @occupant(row, column)
-      == if area.covers(row, column) { none } else { (old self).occupant(row, column) }
-  }
+pub fn Traffic.remove(edit self, deck: Deck, id: VehicleId) {
+  proved require @shows(deck)
+  claim @shows(deck) and @is_aboard == (old @is_aboard).with_item_at(id, false)
 
-  @fill(area, none)
+  @is_aboard[id] = false
+  @fill(deck.vehicles[id].area, none)
 }
 
 fn Traffic.fill(edit self, area: Area, occupant: VehicleId?) {

@@ -73,30 +73,30 @@ pub fn plan_voyage(deck: Deck) -> Voyage {
   // No route that's clear at a vehicle's turn has fewer lane changes than the one it's given.
   claim are_straightest(deck, result.departures)
 
-  var is_aboard = List.filled(deck.vehicles.size, true), traffic = Traffic(deck)
-  var departures = List<Departure>(), blocked = List<Blocked>()
+  var traffic = Traffic(deck), departures = List<Departure>(), blocked = List<Blocked>()
   for call in 0..deck.ports.size {
     invariant every id in 0..deck.vehicles.size {
-      times_blocked(blocked, id) == if is_aboard[id] and port_of(deck, id) < call { 1 } else { 0 }
+      times_blocked(blocked, id)
+        == if traffic.is_aboard[id] and port_of(deck, id) < call { 1 } else { 0 }
     }
 
-    invariant traffic.shows_only(deck, is_aboard) and are_straightest(deck, departures)
+    invariant traffic.shows(deck) and are_straightest(deck, departures)
     invariant every order: List<Departure> {
       if is_workable(deck, order) and is_in_port_order(deck, order) {
-        has_kept_up(deck, is_aboard, order, call)
+        has_kept_up(deck, traffic.is_aboard, order, call)
       }
     }
 
-    unload(deck, call, edit departures, edit is_aboard, edit traffic)
+    unload(deck, call, edit departures, edit traffic)
     prove every order: List<Departure> {
       if is_workable(deck, order) and is_in_port_order(deck, order) {
-        has_kept_up(deck, is_aboard, order, call + 1)
+        has_kept_up(deck, traffic.is_aboard, order, call + 1)
       }
     } by {
-      no_order_does_better(deck, is_aboard, order, call, order.size)
+      no_order_does_better(deck, traffic.is_aboard, order, call, order.size)
     }
 
-    blocked.append(left_behind(deck, call, is_aboard, traffic))
+    blocked.append(left_behind(deck, call, traffic))
   }
 
   Voyage { departures, blocked }
@@ -104,56 +104,53 @@ pub fn plan_voyage(deck: Deck) -> Voyage {
 
 // Drives off every vehicle that can leave at this call. A departure never blocks another vehicle,
 // so trying them all until none can go unloads as many as any order would.
-fn unload(
-  deck: Deck,
-  call: Size,
-  edit departures: List<Departure>,
-  edit is_aboard: List<Bool>,
-  edit traffic: Traffic,
-) {
-  proved require is_aboard.size == deck.vehicles.size, accounts_for(departures, is_aboard)
+fn unload(deck: Deck, call: Size, edit departures: List<Departure>, edit traffic: Traffic) {
+  proved require accounts_for(departures, traffic.is_aboard)
   proved require is_workable(deck, departures), is_in_port_order(deck, departures)
   proved require every departure in departures { port_of(deck, departure.vehicle) <= call }
-  proved require traffic.shows_only(deck, is_aboard), are_straightest(deck, departures)
-  claim traffic.shows_only(deck, is_aboard) and are_straightest(deck, departures)
-  claim are_stuck(deck, is_aboard, call)
-  claim is_aboard.size == deck.vehicles.size and accounts_for(departures, is_aboard)
+  proved require traffic.shows(deck), are_straightest(deck, departures)
+  claim traffic.shows(deck) and are_straightest(deck, departures)
+  claim are_stuck(deck, traffic.is_aboard, call)
+  claim accounts_for(departures, traffic.is_aboard)
   claim is_workable(deck, departures) and is_in_port_order(deck, departures)
   claim every departure in departures { port_of(deck, departure.vehicle) <= call }
-  claim every id in 0..is_aboard.size {
-    port_of(deck, id) == call or is_aboard[id] == (old is_aboard)[id]
+  claim every id in 0..deck.vehicles.size {
+    port_of(deck, id) == call or traffic.is_aboard[id] == (old traffic.is_aboard)[id]
   }
 
   queue = nearest_the_ramp_first(deck, call)
   loop {
-    invariant is_workable(deck, departures) and accounts_for(departures, is_aboard)
-    invariant traffic.shows_only(deck, is_aboard) and are_straightest(deck, departures)
+    invariant is_workable(deck, departures) and accounts_for(departures, traffic.is_aboard)
+    invariant traffic.shows(deck) and are_straightest(deck, departures)
 
     unloaded_before = departures.size
     for at, id in queue {
-      invariant is_workable(deck, departures) and accounts_for(departures, is_aboard)
-      invariant traffic.shows_only(deck, is_aboard) and are_straightest(deck, departures)
+      invariant is_workable(deck, departures) and accounts_for(departures, traffic.is_aboard)
+      invariant traffic.shows(deck) and are_straightest(deck, departures)
       invariant departures.size >= unloaded_before
       invariant departures.size > unloaded_before or every tried in queue[..at] {
-        if is_aboard[tried] { is_stuck(deck, is_aboard, tried) }
+        if traffic.is_aboard[tried] { is_stuck(deck, traffic.is_aboard, tried) }
       }
 
-      if not is_aboard[id] { continue }
+      if not traffic.is_aboard[id] { continue }
       route = clear_route(deck, traffic, id) else continue
-      if not is_safe_route(deck, is_aboard, id, route) { panic("the search found an unsafe route") }
+      if not is_safe_route(deck, traffic.is_aboard, id, route) {
+        panic("the search found an unsafe route")
+      }
 
       departure = Departure { vehicle: id, route }
       prove is_clear_after(deck, departures, id, departure.route)
       prove every rival: Route {
-        if is_clear_after(deck, departures, id, rival) { is_clear(deck, is_aboard, id, rival) }
+        if is_clear_after(deck, departures, id, rival) {
+          is_clear(deck, traffic.is_aboard, id, rival)
+        }
       }
 
       prove is_straightest(deck, departures, departure)
       spec earlier = departures
       departures.push(departure)
       prove every turn in 0..=earlier.size { departures[..turn] == earlier[..turn] }
-      is_aboard[id] = false
-      traffic.clear(deck.vehicles[id].area)
+      traffic.remove(deck, id)
     }
 
     if departures.size == unloaded_before { return }
@@ -175,20 +172,25 @@ fn nearest_the_ramp_first(deck: Deck, call: Size) -> List<VehicleId> {
   ids.sorted_by(id => -ramp_end.step() * deck.vehicles[id].area.nose(ramp_end))
 }
 
-fn left_behind(deck: Deck, call: Size, is_aboard: [Bool], traffic: Traffic) -> List<Blocked> {
-  proved require is_aboard.size == deck.vehicles.size
+fn left_behind(deck: Deck, call: Size, traffic: Traffic) -> List<Blocked> {
+  proved require traffic.shows(deck)
   claim every id in 0..deck.vehicles.size {
-    times_blocked(result, id) == if is_aboard[id] and port_of(deck, id) == call { 1 } else { 0 }
+    times_blocked(result, id)
+      == if traffic.is_aboard[id] and port_of(deck, id) == call { 1 } else { 0 }
   }
 
   var blocked = List<Blocked>()
   for id, vehicle in deck.vehicles {
     invariant every other in 0..deck.vehicles.size {
       times_blocked(blocked, other)
-        == if other < id and is_aboard[other] and port_of(deck, other) == call { 1 } else { 0 }
+        == if other < id and traffic.is_aboard[other] and port_of(deck, other) == call {
+          1
+        } else {
+          0
+        }
     }
 
-    if vehicle.destination == call and is_aboard[id] {
+    if vehicle.destination == call and traffic.is_aboard[id] {
       blocked.push(Blocked { vehicle: id, cause: find_cause(deck, traffic, id) })
     }
   }
