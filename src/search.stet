@@ -17,6 +17,7 @@ pub type Cause =
 // Returns a clear route with the fewest lane changes.
 pub fn clear_route(deck: Deck, traffic: Traffic, id: VehicleId) -> Route? {
   proved require traffic.shows(deck)
+  claim if result is some(route) { is_clear(deck, traffic.is_aboard, id, route) }
   claim every rival: Route {
     if is_clear(deck, traffic.is_aboard, id, rival) {
       result is some(route) and lane_changes(route) <= lane_changes(rival)
@@ -28,6 +29,8 @@ pub fn clear_route(deck: Deck, traffic: Traffic, id: VehicleId) -> Route? {
 
 // The blockers are those on the route that runs into vehicles least often, in the order it does.
 pub fn find_cause(deck: Deck, traffic: Traffic, id: VehicleId) -> Cause {
+  proved require traffic.shows(deck)
+
   vehicle = deck.vehicles[id]
   if vehicle.heading != deck.ports[vehicle.destination].ramp_end { return :facing_away }
 
@@ -36,9 +39,9 @@ pub fn find_cause(deck: Deck, traffic: Traffic, id: VehicleId) -> Cause {
 
   var met = Set<VehicleId>()
   for leg in 1..route.size {
-    traffic.each_in(deck, route[leg - 1].joined(route[leg]), other => {
+    for other in traffic.vehicles_in(deck, route[leg - 1].joined(route[leg])) {
       if other != id { met.add(other) }
-    })
+    }
   }
 
   :behind(met.keys().sorted_by(other => {
@@ -72,10 +75,13 @@ type Search {
   goes_through_vehicles: Bool,
 }
   claim @id < @deck.vehicles.size and @start == @deck.vehicles[@id].area
+  claim @traffic.shows(@deck)
   claim @heading == @deck.vehicles[@id].heading
   claim @ramp == @deck.ports[@deck.vehicles[@id].destination].ramp
 
 fn Search.new(deck: Deck, traffic: Traffic, id: VehicleId, goes_through_vehicles: Bool) -> Search {
+  proved require traffic.shows(deck)
+
   vehicle = deck.vehicles[id]
   ramp = deck.ports[vehicle.destination].ramp
   Search {
@@ -90,34 +96,37 @@ fn Search.new(deck: Deck, traffic: Traffic, id: VehicleId, goes_through_vehicles
 }
 
 fn Search.run(self) -> Outcome {
+  claim if result.route is some(route) { @is_route(route) }
   claim every rival: Route {
-    if @is_rival(rival) {
+    if @is_route(rival) {
       result.route is some(route)
         and (@goes_through_vehicles or lane_changes(route) <= lane_changes(rival))
     }
   }
 
+  proof may_stand_where_parked(self)
   var ways: List<Way> = [Way { place: @start }]
   var best: Way? = none
   var by_lane: List<Way?> = List.filled(lane_number(@deck.rows.size), none)
   var changes = List<LaneChange>(), furthest_column = @start.nose(@heading)
 
   prove every rival: Route {
-    if @is_rival(rival) { @keeps_up(ways[0], rival, 0) }
+    if @is_route(rival) { @keeps_up(ways[0], rival, 0) }
   }
 
   while not ways.is_empty() {
     invariant 2 * by_lane.size == @deck.rows.size + 1 and every slot in by_lane { slot is none }
     invariant @are_linked(changes) and if best is some(way) { @is_way(way, changes) }
+    invariant if best is some(way) { meets_ramp(@deck, @heading, way.place, @ramp) }
     invariant ways.is_empty() or @are_ways(ways, ways[0].place.left, changes)
     invariant every rival: Route {
-      if @is_rival(rival) { @is_matched(rival, ways, best) }
+      if @is_route(rival) { @is_matched(rival, ways, best) }
     }
 
     furthest_column = ways[0].place.nose(@heading)
     @keep_best_at_ramp(ways, edit best)
     prove every rival: Route {
-      if @is_rival(rival) { @is_matched(rival, ways, best) }
+      if @is_route(rival) { @is_matched(rival, ways, best) }
     }
 
     @advance(ways, edit by_lane, edit changes)
@@ -125,7 +134,7 @@ fn Search.run(self) -> Outcome {
     spec (last_ways, arrivals) = (ways, by_lane)
     gather(edit by_lane, edit ways)
     prove every rival: Route {
-      if @is_rival(rival) { @is_matched(rival, ways, best) }
+      if @is_route(rival) { @is_matched(rival, ways, best) }
     } by {
       stays_matched(self, rival, last_ways, last_ways[0].place.left, best, arrivals, changes, ways)
     }
@@ -138,11 +147,13 @@ fn Search.keep_best_at_ramp(self, ways: [Way], edit best: Way?) {
   proved require @goes_through_vehicles or every way in ways { way.vehicles_met == 0 }
   proved require @goes_through_vehicles or if best is some(way) { way.vehicles_met == 0 }
   proved require every way in ways { @fits(way.place, way.place.left) }
-  claim best == old best or (best is some(way) and ways.has(way))
+  claim best == old best
+    or (best is some(way) and ways.has(way) and meets_ramp(@deck, @heading, way.place, @ramp))
   claim @is_no_worse(best, old best) and @has_tried_ramp(ways, best)
 
   for at, way in ways {
-    invariant best == old best or (best is some(kept) and ways.has(kept))
+    invariant best == old best
+      or (best is some(kept) and ways.has(kept) and meets_ramp(@deck, @heading, kept.place, @ramp))
     invariant @is_no_worse(best, old best) and @has_tried_ramp(ways[..at], best)
 
     if way.beats(best) and @all_cells(@just_ahead(way.place), cell => cell == :ramp(@ramp)) {
@@ -248,16 +259,24 @@ fn Search.change_lane(
 
 // Returns how many vehicles the way has met once it has swept `area` too, or none if it may not.
 fn Search.meet(self, way: Way, area: Area) -> Int? {
+  proved require @may_stand(way.place) and (@goes_through_vehicles or way.vehicles_met == 0)
   claim if result is some(met) { @goes_through_vehicles or met == 0 }
-  claim if @goes_through_vehicles or (way.vehicles_met == 0 and @may_enter_all(area)) {
-    result is not none
+  claim (result is not none) == @may_enter_all(area)
+
+  prove every other in 0..@deck.vehicles.size {
+    parked = @deck.vehicles[other].area
+    if other != @id and @traffic.is_aboard[other] and not @goes_through_vehicles {
+      not parked.overlaps(way.place)
+    }
+  } by {
+    parked = @deck.vehicles[other].area
+    prove if parked.overlaps(way.place) {
+      @traffic.occupant(max(parked.top, way.place.top), max(parked.left, way.place.left)) == other
+    }
   }
 
-  var met = way.vehicles_met
-  @traffic.each_in(@deck, area, other => {
-    invariant @goes_through_vehicles or met == way.vehicles_met or not @may_enter_all(area)
-
-    if other != @id and not @deck.vehicles[other].area.overlaps(way.place) { met += 1 }
+  met = way.vehicles_met + @traffic.count_in(@deck, area, (other, parked) => {
+    other != @id and not parked.overlaps(way.place)
   })
 
   if met == 0 or @goes_through_vehicles { met } else { none }
@@ -293,10 +312,15 @@ fn Search.all_cells(self, area: Area, accepts: fn(Cell) -> Bool) -> Bool {
 fn Search.route_of(self, last: Way, changes: [LaneChange]) -> Route {
   proved require @is_linked(last, changes) and @are_linked(changes)
   claim lane_changes(result) <= last.change_count
+  claim @are_legs(result)
+    and result.size > 0
+    and result[0] == @start
+    and result[result.size - 1] == last.place
 
   var route: Route = [last.place], way = last
   while way.last_change is some(index) {
     invariant @is_linked(way, changes) and route.size > 0 and route[0] == way.place
+    invariant @are_legs(route) and route[route.size - 1] == last.place
     invariant way.change_count + lane_changes(route) <= last.change_count
 
     change = changes[index]

@@ -36,23 +36,51 @@ spec fn Search.fits(self, place: Area, left: Int) -> Bool {
     and place.bottom - place.top == @start.bottom - @start.top
 }
 
-// Whether the way's last lane change, or else the start, is in its lane and agrees with its count.
+spec fn Search.may_stand(self, place: Area) -> Bool {
+  place.top <= place.bottom
+    and place.left <= place.right
+    and @may_enter_all(place)
+    and every row: Int, column: Int {
+      if place.covers(row, column) { cell_at(@deck, row, column) is :lane | :line | :opening }
+    }
+}
+
+// Whether a leg is lawful, and enters only the cells that this search may.
+spec fn Search.is_leg(self, from: Area, to: Area) -> Bool {
+  is_lawful_leg(@deck, @heading, from, to) and every row: Int, column: Int {
+    if sweeps(from, to, row, column) { @may_enter(row, column) }
+  }
+}
+
+spec fn Search.are_legs(self, route: [Area]) -> Bool {
+  every leg in 1..route.size { @is_leg(route[leg - 1], route[leg]) }
+}
+
+spec fn Search.runs_straight(self, from: Area, to: Area) -> Bool {
+  from == to or (from.top == to.top and @is_leg(from, to))
+}
+
+// Whether the way runs straight from its last lane change, or else the start, and has counted it.
 spec fn Search.is_linked(self, way: Way, changes: [LaneChange]) -> Bool {
   if way.last_change is some(index) {
     index < changes.size
       and way.change_count == changes[index].from.change_count + 1
-      and way.place.top == changes[index].to.top
+      and @runs_straight(changes[index].to, way.place)
   } else {
-    way.change_count == 0 and way.place.top == @start.top
+    way.change_count == 0 and @runs_straight(@start, way.place)
   }
 }
 
 spec fn Search.are_linked(self, changes: [LaneChange]) -> Bool {
-  every change in changes { @is_linked(change.from, changes) }
+  every change in changes {
+    @is_linked(change.from, changes) and @is_leg(change.from.place, change.to)
+  }
 }
 
 spec fn Search.is_way(self, way: Way, changes: [LaneChange]) -> Bool {
-  @is_linked(way, changes) and (@goes_through_vehicles or way.vehicles_met == 0)
+  @is_linked(way, changes)
+    and @may_stand(way.place)
+    and (@goes_through_vehicles or way.vehicles_met == 0)
 }
 
 spec fn Search.are_ways(self, ways: [Way], left: Int, changes: [LaneChange]) -> Bool {
@@ -100,13 +128,8 @@ spec fn Search.has_tried_ramp(self, ways: [Way], best: Way?) -> Bool {
   }
 }
 
-// Whether a route is lawful, and enters only the cells that this search may.
-spec fn Search.is_rival(self, route: [Area]) -> Bool {
-  is_lawful(@deck, @id, route) and every leg in 1..route.size {
-    every row: Int, column: Int {
-      if sweeps(route[leg - 1], route[leg], row, column) { @may_enter(row, column) }
-    }
-  }
+spec fn Search.is_route(self, route: [Area]) -> Bool {
+  is_lawful(@deck, @id, route) and @are_legs(route)
 }
 
 // Whether a way is at the rival's place number `at`, or on a straight run from there to the next,
@@ -131,6 +154,21 @@ spec fn Search.is_matched(self, rival: [Area], ways: [Way], best: Way?) -> Bool 
   }
 }
 
+proof fn may_stand_where_parked(search: Search) {
+  claim search.may_stand(search.start)
+
+  prove every row: Int, column: Int {
+    if search.start.covers(row, column) { search.may_enter(row, column) }
+  } by {
+    if search.traffic.occupant(row, column) is some(other) {
+      prove other < search.deck.vehicles.size
+        and search.deck.vehicles[other].area.covers(row, column)
+      prove not other < search.id
+      prove not search.id < other
+    }
+  }
+}
+
 // A way that keeps up with a rival is at the ramp, or has a successor that keeps up too.
 proof fn keeps_up_after_a_move(
   search: Search,
@@ -140,7 +178,7 @@ proof fn keeps_up_after_a_move(
   by_lane: [Way?],
   changes: [LaneChange],
 ) {
-  require search.is_rival(rival), search.keeps_up(way, rival, at), at + 1 < rival.size
+  require search.is_route(rival), search.keeps_up(way, rival, at), at + 1 < rival.size
   require search.fits(way.place, way.place.left)
   require search.are_by_lane(by_lane, way.place.left + search.step(), changes)
   require search.has_tried(way, 0, by_lane),
@@ -169,7 +207,7 @@ proof fn stays_matched(
   changes: [LaneChange],
   next_ways: [Way],
 ) {
-  require search.is_rival(rival), search.is_matched(rival, ways, best)
+  require search.is_route(rival), search.is_matched(rival, ways, best)
   require every way in ways { search.fits(way.place, left) }
   require search.has_tried_ramp(ways, best), search.has_tried_all(ways, by_lane)
   require search.are_by_lane(by_lane, left + search.step(), changes)

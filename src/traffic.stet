@@ -76,13 +76,79 @@ fn Traffic.fill(edit self, area: Area, occupant: VehicleId?) {
   }
 }
 
-// Visits each vehicle that reaches into the area, once. The area has to be on the deck.
-pub fn Traffic.each_in(self, deck: Deck, area: Area, visit: fn(VehicleId)) {
-  for row in area.top..=area.bottom {
-    for column in area.left..=area.right {
-      id = @occupants[row][column] else continue
-      parked = deck.vehicles[id].area
-      if row == max(parked.top, area.top) and column == max(parked.left, area.left) { visit(id) }
+pub spec fn Traffic.reaches_into(self, id: VehicleId, area: Area) -> Bool {
+  any row: Int, column: Int { area.covers(row, column) and @occupant(row, column) == id }
+}
+
+// The same, for the part of the area that comes before a cell, in reading order.
+spec fn Traffic.is_seen_before(self, id: VehicleId, area: Area, row: Int, column: Int) -> Bool {
+  any r: Int, c: Int {
+    area.covers(r, c) and (r < row or (r == row and c < column)) and @occupant(r, c) == id
+  }
+}
+
+// Returns each vehicle that reaches into the area, once. The area has to be on the deck.
+pub fn Traffic.vehicles_in(self, deck: Deck, area: Area) -> List<VehicleId> {
+  proved require @shows(deck)
+  claim every id: VehicleId { result.has(id) == @reaches_into(id, area) }
+
+  var found = List<VehicleId>()
+  for row in area.top..area.bottom + 1 {
+    invariant every id: VehicleId { found.has(id) == @is_seen_before(id, area, row, area.left) }
+
+    for column in area.left..area.right + 1 {
+      invariant every id: VehicleId { found.has(id) == @is_seen_before(id, area, row, column) }
+
+      if @first_seen_at(deck, area, row, column) is some(id) { found.push(id) }
     }
   }
+
+  found
+}
+
+// Counts those of them that pass the test, which gets each with its parking place. This makes no
+// list, since a search calls it at each move.
+pub fn Traffic.count_in(self, deck: Deck, area: Area, counts: fn(VehicleId, Area) -> Bool) -> Int {
+  proved require @shows(deck)
+  claim result >= 0
+  claim (result > 0) == any id in 0..deck.vehicles.size {
+    @reaches_into(id, area) and counts(id, deck.vehicles[id].area)
+  }
+
+  var count = 0
+  for row in area.top..area.bottom + 1 {
+    invariant count >= 0
+      and (count > 0) == any id in 0..deck.vehicles.size {
+        @is_seen_before(id, area, row, area.left) and counts(id, deck.vehicles[id].area)
+      }
+
+    for column in area.left..area.right + 1 {
+      invariant count >= 0
+        and (count > 0) == any id in 0..deck.vehicles.size {
+          @is_seen_before(id, area, row, column) and counts(id, deck.vehicles[id].area)
+        }
+
+      if @first_seen_at(deck, area, row, column) is some(id)
+          and counts(id, deck.vehicles[id].area) {
+        count += 1
+      }
+    }
+  }
+
+  count
+}
+
+// Returns the vehicle on a cell, unless it's also on an earlier cell of the area.
+inline fn Traffic.first_seen_at(self, deck: Deck, area: Area, row: Int, column: Int) -> VehicleId? {
+  proved require @shows(deck) and area.covers(row, column)
+  claim if result is some(id) { @occupant(row, column) == id }
+  claim if result is none and @occupant(row, column) is some(id) {
+    @is_seen_before(id, area, row, column)
+  }
+
+  id = try @occupants[row][column]
+  parked = deck.vehicles[id].area
+  prove @occupant(row, column) == id
+  prove @occupant(max(parked.top, area.top), max(parked.left, area.left)) == id
+  if row == max(parked.top, area.top) and column == max(parked.left, area.left) { id } else { none }
 }
