@@ -4,7 +4,7 @@ part search_proof
 
 import ./deck { Area, Cell, Deck, Heading, Ramp, VehicleId, lane_number }
 import ./driving {
-  Route, cell_at, is_clear, is_lawful, is_lawful_leg, lane_changes, meets_ramp, sweeps,
+  Route, avoids, cell_at, is_clear, is_lawful, is_lawful_leg, lane_changes, meets_ramp, sweeps,
 }
 import ./traffic { Traffic }
 
@@ -13,6 +13,39 @@ pub type Cause =
   | facing_away
   | dead_end(column: Int)  // Even on an empty deck, its nose couldn't get beyond this column.
   | behind(blockers: List<VehicleId>)
+
+// Whether the route is lawful, and the blockers are just the others aboard that it would touch. So
+// each is in the way, and the route is clear once they're gone.
+spec fn is_blocked_by(
+  deck: Deck,
+  is_aboard: [Bool],
+  id: VehicleId,
+  route: [Area],
+  blockers: [VehicleId],
+) -> Bool {
+  is_lawful(deck, id, route) and every other: VehicleId {
+    blockers.has(other)
+      == (other != id
+        and is_aboard.get(other) == true
+        and deck.vehicles.get(other) is some(parked)
+        and not avoids(route, parked.area))
+  }
+}
+
+spec fn faces_away(deck: Deck, id: VehicleId) -> Bool {
+  vehicle = deck.vehicles.get(id) else return false
+  deck.ports.get(vehicle.destination) is some(stop) and vehicle.heading != stop.ramp_end
+}
+
+// Whether a cause is true. This says nothing of a dead end's column.
+pub spec fn is_cause(deck: Deck, is_aboard: [Bool], id: VehicleId, cause: Cause) -> Bool {
+  match cause {
+    :facing_away => faces_away(deck, id)
+    :dead_end(_) => not faces_away(deck, id)
+      and every route: Route { not is_lawful(deck, id, route) }
+    :behind(blockers) => any route: Route { is_blocked_by(deck, is_aboard, id, route, blockers) }
+  }
+}
 
 // Returns a clear route with the fewest lane changes.
 pub fn clear_route(deck: Deck, traffic: Traffic, id: VehicleId) -> Route? {
@@ -30,6 +63,7 @@ pub fn clear_route(deck: Deck, traffic: Traffic, id: VehicleId) -> Route? {
 // The blockers are those on the route that runs into vehicles least often, in the order it does.
 pub fn find_cause(deck: Deck, traffic: Traffic, id: VehicleId) -> Cause {
   proved require traffic.shows(deck)
+  claim is_cause(deck, traffic.is_aboard, id, result)
 
   vehicle = deck.vehicles[id]
   if vehicle.heading != deck.ports[vehicle.destination].ramp_end { return :facing_away }
@@ -37,20 +71,52 @@ pub fn find_cause(deck: Deck, traffic: Traffic, id: VehicleId) -> Cause {
   outcome = Search.new(deck, traffic, id, goes_through_vehicles: true).run()
   route = outcome.route else return :dead_end(outcome.furthest_column)
 
-  var met = Set<VehicleId>()
-  for leg in 1..route.size {
-    for other in traffic.vehicles_in(deck, route[leg - 1].joined(route[leg])) {
-      if other != id { met.add(other) }
-    }
-  }
-
-  :behind(met.keys().sorted_by(other => {
+  blockers = vehicles_on(deck, traffic, route, id).sorted_by(other => {
     parked = deck.vehicles[other].area
     match vehicle.heading {
       :left => -parked.right
       :right => parked.left
     }
-  }))
+  })
+
+  prove is_blocked_by(deck, traffic.is_aboard, id, route, blockers)
+  :behind(blockers)
+}
+
+// Returns the other vehicles that this one would touch on a route, each once.
+fn vehicles_on(deck: Deck, traffic: Traffic, route: [Area], id: VehicleId) -> List<VehicleId> {
+  proved require traffic.shows(deck), route.size > 0
+  claim every other: VehicleId {
+    result.has(other)
+      == (other != id
+        and other < deck.vehicles.size
+        and traffic.is_aboard[other]
+        and not avoids(route, deck.vehicles[other].area))
+  }
+
+  var met = Set<VehicleId>()
+  for leg in 1..route.size {
+    invariant every other: VehicleId {
+      met.has(other)
+        == (other != id
+          and other < deck.vehicles.size
+          and traffic.is_aboard[other]
+          and not avoids(route[..leg], deck.vehicles[other].area))
+    }
+
+    swept = route[leg - 1].joined(route[leg])
+    found = traffic.vehicles_in(deck, swept)
+    spec before = met
+    for at, other in found {
+      invariant every one: VehicleId {
+        met.has(one) == (before.has(one) or (one != id and found[..at].has(one)))
+      }
+
+      if other != id { met.add(other) }
+    }
+  }
+
+  met.keys()
 }
 
 // One way to get to `place`. `last_change` is a position in the search's list of lane changes.

@@ -3,7 +3,7 @@ part voyage_proof
 
 import ./deck { Area, Deck, VehicleId }
 import ./driving { Route, avoids, is_clear, is_lawful, is_safe_route, lane_changes }
-import ./search { Cause, clear_route, find_cause }
+import ./search { Cause, clear_route, find_cause, is_cause }
 import ./traffic { Traffic }
 
 pub data Departure { vehicle: VehicleId, route: Route }
@@ -53,6 +53,23 @@ spec fn is_in_port_order(deck: Deck, departures: [Departure]) -> Bool {
   }
 }
 
+// Says for each vehicle whether it's aboard as the ferry sails from a port.
+spec fn aboard_after(deck: Deck, departures: [Departure], call: Int) -> [Bool] {
+  range_list(0, deck.vehicles.size)
+    .map(id => port_of(deck, id) > call or times_unloaded(departures, id) == 0)
+}
+
+spec fn are_explained(deck: Deck, departures: [Departure], blocked: [Blocked]) -> Bool {
+  every entry in blocked {
+    is_cause(
+      deck,
+      aboard_after(deck, departures, port_of(deck, entry.vehicle)),
+      entry.vehicle,
+      entry.cause,
+    )
+  }
+}
+
 pub fn plan_voyage(deck: Deck) -> Voyage {
   claim is_workable(deck, result.departures)
 
@@ -69,6 +86,10 @@ pub fn plan_voyage(deck: Deck) -> Voyage {
       every departure in order { times_blocked(result.blocked, departure.vehicle) == 0 }
     }
   }
+
+  // Each cause is true of the deck as the ferry sails from that vehicle's port. So the blockers are
+  // really in the way, and with them gone, the vehicle could leave.
+  claim are_explained(deck, result.departures, result.blocked)
 
   // No route that's clear at a vehicle's turn has fewer lane changes than the one it's given.
   claim are_straightest(deck, result.departures)
@@ -87,7 +108,21 @@ pub fn plan_voyage(deck: Deck) -> Voyage {
       }
     }
 
+    invariant every id in 0..deck.vehicles.size {
+      traffic.is_aboard[id] or port_of(deck, id) < call
+    }
+
+    invariant every entry in blocked { port_of(deck, entry.vehicle) < call }
+    invariant are_explained(deck, departures, blocked)
+
+    spec earlier = departures
     unload(deck, call, edit departures, edit traffic)
+    prove every past in -1..call {
+      aboard_after(deck, departures, past) == aboard_after(deck, earlier, past)
+    }
+
+    prove are_explained(deck, departures, blocked)
+    prove aboard_after(deck, departures, call) == traffic.is_aboard
     prove every order: List<Departure> {
       if is_workable(deck, order) and is_in_port_order(deck, order) {
         has_kept_up(deck, traffic.is_aboard, order, call + 1)
@@ -174,6 +209,11 @@ fn nearest_the_ramp_first(deck: Deck, call: Size) -> List<VehicleId> {
 
 fn left_behind(deck: Deck, call: Size, traffic: Traffic) -> List<Blocked> {
   proved require traffic.shows(deck)
+  claim every entry in result {
+    port_of(deck, entry.vehicle) == call
+      and is_cause(deck, traffic.is_aboard, entry.vehicle, entry.cause)
+  }
+
   claim every id in 0..deck.vehicles.size {
     times_blocked(result, id)
       == if traffic.is_aboard[id] and port_of(deck, id) == call { 1 } else { 0 }
