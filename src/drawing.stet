@@ -102,14 +102,8 @@ fn read_row(lines: [Line], row: Size, edit outlines: Outlines) -> List<Cell> {
   is_lane = is_lane_row(row)
   var cells = List.filled(line.start(), Cell.outside)
   while cells.size < line.chars.size {
-    invariant line.start() <= cells.size <= line.chars.size
     invariant outlines.are_drawn_before(lines, row, cells.size)
       and are_read(line, row, outlines, cells)
-    invariant every above in 0..row {
-      every column: Int {
-        outlines.cover(above, column) == (old outlines).cover(above, column)
-      }
-    }
 
     if read_strip(line, cells.size) is some(strip) {
       outlines.add(strip, row, lines)

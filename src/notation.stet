@@ -15,7 +15,7 @@ pub spec fn has_mark(body: [Char], code: [Char]) -> Bool {
   any at in 0..=body.size - code.size { has_mark_at(body, code, at) }
 }
 
-pub spec fn has_mark_at(body: [Char], code: [Char], at: Int) -> Bool {
+spec fn has_mark_at(body: [Char], code: [Char], at: Int) -> Bool {
   every column, symbol in body {
     symbol == if at <= column < at + code.size { code[column - at] } else { '=' }
   }

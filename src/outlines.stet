@@ -3,7 +3,7 @@
 import unicode
 import ./deck { Area, Heading, Port, Vehicle, is_lane_row }
 import ./notation {
-  are_apart, has_mark, has_mark_at, has_outline, has_strip, has_vehicle, is_before, is_occupied,
+  are_apart, has_mark, has_outline, has_strip, has_vehicle, is_before, is_occupied,
 }
 import ./source { Line, text_of }
 
@@ -76,7 +76,6 @@ fn without_padding(body: [Char]) -> List<Char> {
 
   first = body.find_where(c => c != '=') else 0
   last = body.find_last_where(c => c != '=') else -1
-  prove has_mark_at(body, body[first..last + 1], first)
   copy body[first..last + 1]
 }
 

@@ -57,7 +57,16 @@ pub fn clear_route(deck: Deck, traffic: Traffic, id: VehicleId) -> Route? {
     }
   }
 
-  Search.new(deck, traffic, id, goes_through_vehicles: false).run().route
+  search = Search.new(deck, traffic, id, goes_through_vehicles: false)
+
+  // The search is proved in terms of cells, and these claims are in terms of vehicles.
+  prove every route: Route {
+    is_clear(deck, traffic.is_aboard, id, route) == search.is_route(route)
+  } by {
+    clear_means_free_cells(search, route)
+  }
+
+  search.run().route
 }
 
 // The blockers are those on the route that runs into vehicles least often, in the order it does.
@@ -176,12 +185,7 @@ fn Search.run(self) -> Outcome {
   var by_lane: List<Way?> = List.filled(lane_number(@deck.rows.size), none)
   var changes = List<LaneChange>(), furthest_column = @start.nose(@heading)
 
-  prove every rival: Route {
-    if @is_route(rival) { @keeps_up(ways[0], rival, 0) }
-  }
-
   while not ways.is_empty() {
-    invariant 2 * by_lane.size == @deck.rows.size + 1 and every slot in by_lane { slot is none }
     invariant @are_linked(changes) and if best is some(way) { @is_way(way, changes) }
     invariant if best is some(way) { meets_ramp(@deck, @heading, way.place, @ramp) }
     invariant ways.is_empty() or @are_ways(ways, ways[0].place.left, changes)
@@ -191,10 +195,6 @@ fn Search.run(self) -> Outcome {
 
     furthest_column = ways[0].place.nose(@heading)
     @keep_best_at_ramp(ways, edit best)
-    prove every rival: Route {
-      if @is_route(rival) { @is_matched(rival, ways, best) }
-    }
-
     @advance(ways, edit by_lane, edit changes)
 
     spec (last_ways, arrivals) = (ways, by_lane)
@@ -217,11 +217,7 @@ fn Search.keep_best_at_ramp(self, ways: [Way], edit best: Way?) {
     or (best is some(way) and ways.has(way) and meets_ramp(@deck, @heading, way.place, @ramp))
   claim @is_no_worse(best, old best) and @has_tried_ramp(ways, best)
 
-  for at, way in ways {
-    invariant best == old best
-      or (best is some(kept) and ways.has(kept) and meets_ramp(@deck, @heading, kept.place, @ramp))
-    invariant @is_no_worse(best, old best) and @has_tried_ramp(ways[..at], best)
-
+  for way in ways {
     if way.beats(best) and @all_cells(@just_ahead(way.place), cell => cell == :ramp(@ramp)) {
       best = way
     }
@@ -245,8 +241,6 @@ fn Search.advance(self, ways: [Way], edit by_lane: [Way?], edit changes: List<La
 
   // These come second so that, of two equal ways, the one that changed lanes earlier is kept.
   for at, way in ways {
-    invariant (old changes).is_prefix_of(changes)
-    invariant @are_linked(changes) and @are_by_lane(by_lane, left, changes)
     invariant every tried in ways { @has_tried(tried, 0, by_lane) }
     invariant every done in 0..at {
       @has_tried(ways[done], -2, by_lane) and @has_tried(ways[done], 2, by_lane)
@@ -314,8 +308,6 @@ fn Search.change_lane(
   swept = way.place.joined(place)
   if not @all_cells(swept, cell => cell is :lane | :opening) { return }
 
-  prove swept.covers(place.top, place.left)
-    and cell_at(@deck, place.top, place.left) is not :outside
   changed.vehicles_met = @meet(way, swept) else return
   if changed.beats(slot) {
     slot = changed
@@ -364,9 +356,6 @@ fn Search.all_cells(self, area: Area, accepts: fn(Cell) -> Bool) -> Bool {
     }
 
     for row in area.top..area.bottom + 1 {
-      invariant every r in area.top..row { accepts(cell_at(@deck, r, column)) }
-
-      prove area.covers(row, column) and @deck.cell(row, column) == cell_at(@deck, row, column)
       if not accepts(@deck.cell(row, column)) { return false }
     }
   }
@@ -386,7 +375,6 @@ fn Search.route_of(self, last: Way, changes: [LaneChange]) -> Route {
   var route: Route = [last.place], way = last
   while way.last_change is some(index) {
     invariant @is_linked(way, changes) and route.size > 0 and route[0] == way.place
-    invariant @are_legs(route) and route[route.size - 1] == last.place
     invariant way.change_count + lane_changes(route) <= last.change_count
 
     change = changes[index]

@@ -1,5 +1,6 @@
-// Why the search misses no route. Take any clear route as a rival. At each column, the search has a
-// way at the rival's place that has changed lanes no more often, until it has one at the ramp.
+// Why the search is right. Each way that it keeps can be traced back to the start by lawful legs.
+// And it misses no route: take any other as a rival, and at each column the search has a way at the
+// rival's place that has changed lanes no more often, until it has one at the ramp.
 part of search
 
 spec fn Search.may_enter(self, row: Int, column: Int) -> Bool {
@@ -154,18 +155,35 @@ spec fn Search.is_matched(self, rival: [Area], ways: [Way], best: Way?) -> Bool 
   }
 }
 
+proof fn clear_means_free_cells(search: Search, route: [Area]) {
+  require not search.goes_through_vehicles
+  claim if is_clear(search.deck, search.traffic.is_aboard, search.id, route) {
+    search.is_route(route)
+  }
+
+  claim if search.is_route(route) {
+    is_clear(search.deck, search.traffic.is_aboard, search.id, route)
+  }
+
+  if not is_clear(search.deck, search.traffic.is_aboard, search.id, route) { return }
+  prove every leg in 1..route.size {
+    every row: Int, column: Int {
+      if sweeps(route[leg - 1], route[leg], row, column) { search.may_enter(row, column) }
+    }
+  } by {
+    if search.traffic.occupant(row, column) is some(other) and other != search.id {
+      prove other < search.deck.vehicles.size
+        and search.deck.vehicles[other].area.covers(row, column)
+      prove avoids(route, search.deck.vehicles[other].area)
+    }
+  }
+}
+
 proof fn may_stand_where_parked(search: Search) {
   claim search.may_stand(search.start)
 
   prove every row: Int, column: Int {
     if search.start.covers(row, column) { search.may_enter(row, column) }
-  } by {
-    if search.traffic.occupant(row, column) is some(other) {
-      prove other < search.deck.vehicles.size
-        and search.deck.vehicles[other].area.covers(row, column)
-      prove not other < search.id
-      prove not search.id < other
-    }
   }
 }
 

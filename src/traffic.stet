@@ -56,11 +56,6 @@ fn Traffic.fill(edit self, area: Area, occupant: VehicleId?) {
   }
 
   for row in area.top..area.bottom + 1 {
-    invariant every r: Int, c: Int {
-      @occupant(r, c)
-        == if area.covers(r, c) and r < row { occupant } else { (old self).occupant(r, c) }
-    }
-
     for column in area.left..area.right + 1 {
       invariant every r: Int, c: Int {
         @occupant(r, c)
@@ -94,8 +89,6 @@ pub fn Traffic.vehicles_in(self, deck: Deck, area: Area) -> List<VehicleId> {
 
   var found = List<VehicleId>()
   for row in area.top..area.bottom + 1 {
-    invariant every id: VehicleId { found.has(id) == @is_seen_before(id, area, row, area.left) }
-
     for column in area.left..area.right + 1 {
       invariant every id: VehicleId { found.has(id) == @is_seen_before(id, area, row, column) }
 
@@ -117,11 +110,6 @@ pub fn Traffic.count_in(self, deck: Deck, area: Area, counts: fn(VehicleId, Area
 
   var count = 0
   for row in area.top..area.bottom + 1 {
-    invariant count >= 0
-      and (count > 0) == any id in 0..deck.vehicles.size {
-        @is_seen_before(id, area, row, area.left) and counts(id, deck.vehicles[id].area)
-      }
-
     for column in area.left..area.right + 1 {
       invariant count >= 0
         and (count > 0) == any id in 0..deck.vehicles.size {
@@ -148,7 +136,6 @@ inline fn Traffic.first_seen_at(self, deck: Deck, area: Area, row: Int, column: 
 
   id = try @occupants[row][column]
   parked = deck.vehicles[id].area
-  prove @occupant(row, column) == id
   prove @occupant(max(parked.top, area.top), max(parked.left, area.left)) == id
   if row == max(parked.top, area.top) and column == max(parked.left, area.left) { id } else { none }
 }

@@ -101,19 +101,11 @@ pub fn plan_voyage(deck: Deck) -> Voyage {
         == if traffic.is_aboard[id] and port_of(deck, id) < call { 1 } else { 0 }
     }
 
-    invariant traffic.shows(deck) and are_straightest(deck, departures)
     invariant every order: List<Departure> {
       if is_workable(deck, order) and is_in_port_order(deck, order) {
         has_kept_up(deck, traffic.is_aboard, order, call)
       }
     }
-
-    invariant every id in 0..deck.vehicles.size {
-      traffic.is_aboard[id] or port_of(deck, id) < call
-    }
-
-    invariant every entry in blocked { port_of(deck, entry.vehicle) < call }
-    invariant are_explained(deck, departures, blocked)
 
     spec earlier = departures
     unload(deck, call, edit departures, edit traffic)
@@ -121,7 +113,6 @@ pub fn plan_voyage(deck: Deck) -> Voyage {
       aboard_after(deck, departures, past) == aboard_after(deck, earlier, past)
     }
 
-    prove are_explained(deck, departures, blocked)
     prove aboard_after(deck, departures, call) == traffic.is_aboard
     prove every order: List<Departure> {
       if is_workable(deck, order) and is_in_port_order(deck, order) {
@@ -155,14 +146,9 @@ fn unload(deck: Deck, call: Size, edit departures: List<Departure>, edit traffic
 
   queue = nearest_the_ramp_first(deck, call)
   loop {
-    invariant is_workable(deck, departures) and accounts_for(departures, traffic.is_aboard)
-    invariant traffic.shows(deck) and are_straightest(deck, departures)
-
     unloaded_before = departures.size
     for at, id in queue {
       invariant is_workable(deck, departures) and accounts_for(departures, traffic.is_aboard)
-      invariant traffic.shows(deck) and are_straightest(deck, departures)
-      invariant departures.size >= unloaded_before
       invariant departures.size > unloaded_before or every tried in queue[..at] {
         if traffic.is_aboard[tried] { is_stuck(deck, traffic.is_aboard, tried) }
       }
@@ -173,18 +159,7 @@ fn unload(deck: Deck, call: Size, edit departures: List<Departure>, edit traffic
         panic("the search found an unsafe route")
       }
 
-      departure = Departure { vehicle: id, route }
-      prove is_clear_after(deck, departures, id, departure.route)
-      prove every rival: Route {
-        if is_clear_after(deck, departures, id, rival) {
-          is_clear(deck, traffic.is_aboard, id, rival)
-        }
-      }
-
-      prove is_straightest(deck, departures, departure)
-      spec earlier = departures
-      departures.push(departure)
-      prove every turn in 0..=earlier.size { departures[..turn] == earlier[..turn] }
+      departures.push(Departure { vehicle: id, route })
       traffic.remove(deck, id)
     }
 

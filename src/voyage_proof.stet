@@ -40,11 +40,10 @@ proof fn no_order_does_better(
 
   if turns == 0 { return }
   no_order_does_better(deck, is_aboard, order, call, turns - 1)
-  last = order[turns - 1]
-  prove every turn in 0..turns {
-    port_of(deck, order[turn].vehicle) <= port_of(deck, last.vehicle)
-  }
 
+  last = order[turns - 1]
+
+  // Those that went before it are for this port or an earlier one, so they've all left here too.
   prove if port_of(deck, last.vehicle) == call {
     is_clear(deck, is_aboard, last.vehicle, last.route)
   }
