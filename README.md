@@ -91,22 +91,40 @@ in reading order, and columns are the sketch's own. A lane change begins when th
 at the column given.
 
 ## How far to trust it
-These are about the deck as it was read, and the answer before it's turned into text.
+The proofs start at the characters of the drawing, and stop at the answer, before it's turned into
+text. They cover every run that gives an answer. That a run ends without a crash is only tested.
 
-**Proved**, for every deck:
+**Proved** of any drawing that's accepted (src/notation.stet says what each character means):
+- Each vehicle that's read is drawn there, with that size, heading and port code. None is dropped,
+  read twice, split or merged with another.
+- Every other character is read as the deck, wall, pillar, line, opening or ramp that it stands for.
+
+**Proved** of the answer (the claims are on `plan_voyage`, and the rules in src/driving.stet):
 - Every vehicle appears exactly once, as either unloaded or blocked.
-- No vehicle leaves before one that's unloaded at an earlier port.
-
-**Checked on every run,** by a check that's proved to pass nothing else. If a route failed it, the
-program would stop without printing a plan.
 - Each route starts where the vehicle is parked, goes only forward, changes lanes only at openings,
   and meets its own port's ramp with the vehicle's whole width.
 - Over its whole width and length, the vehicle touches no wall or pillar, and no place where another
-  is parked that hasn't left before it. So vehicles for later ports can stay where they are.
+  is parked that hasn't left before it. No vehicle leaves before one that's unloaded at an earlier
+  port. So vehicles for later ports can stay where they are.
+- No vehicle is called blocked if any departure order that keeps those rules would get it off.
+- No route that's clear at a vehicle's turn has fewer lane changes than the one that it's given.
+- A vehicle's blockers are still aboard once its port is unloaded, and are just the vehicles that
+  stand on one route to its ramp. With them gone, it could leave.
+- A vehicle that's said to have no way to its ramp has none, even on an empty deck. One that's said
+  to face away does face away from the end at which its ramp was read to be.
 
-**Only tested:**
-- That no vehicle is called blocked when it could leave, and that moving the blockers that are named
-  would free it. Both are compared with a plain model on 10,000 random decks.
-- Reading the sketch, on those decks and on examples, and printing the lists and plans, on examples.
+**Also checked on every run:** a separate check, which is proved to pass no unsafe route, looks at
+each route again. If one failed it, the program would stop without printing a plan.
+
+**Only tested,** on examples and on thousands of random decks:
+- Splitting the file into lines, leaving out comments, and reading the ports: their order, codes,
+  names and ramps, and which end each ramp is at.
+- That a good sketch is accepted, and that a damaged one is refused at the place of the mistake.
+- That vehicles are tried nearest the ramp first, that the blockers are those on the route with the
+  fewest collisions, and the column at which a dead end stops a vehicle. These are compared with a
+  plain model.
+- All that's printed, and the exit code. The tests read the report's text, drive each vehicle off
+  by its printed directions, and compare the lists and plans with the drawn deck. Colors are tested
+  on one example.
 
 A packed deck of 500 cars takes about a tenth of a second, and one of 12,000 about a minute.
