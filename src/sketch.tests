@@ -80,6 +80,13 @@ test "a mistake in the deck is refused" {
   expect refusal([turku, "###", "#.#", "#-1", "#.#", "###"]) == "1:23: no lane ends at ramp 1"
 }
 
+test "a file that's cut off just inside a lane line is refused, and not read as a smaller deck" {
+  rows: List<Str> = [turku, "########", "#[T>...1", "#------#", "#[T>.O.1", "########"]
+  expect refusal(rows) == "accepted"
+  expect refusal([rows[0], rows[1], rows[2], "#"])
+    == "4:2: the sketch looks cut short: it stops here, before the hull has closed the last lane"
+}
+
 test "lanes and lane lines have to alternate, and a gap in a line isn't an opening" {
   expect refusal([turku, "###", "#:1", "###"]).starts_with("3:2: ':' doesn't belong here")
   expect refusal([turku, "###", "#.1", "#.1", "#.1", "###"]).starts_with("4:2: '.' doesn't belong")
