@@ -101,6 +101,21 @@ test "a stray character anywhere in the drawing is refused, at its own place" {
   }
 }
 
+test "wherever a file is cut off, it's refused, or else no port, lane or vehicle is lost" {
+  set_time_limit(120s)
+  for seed in 0..200 {
+    text = sample(u64(seed)).sketch()
+    whole = read_sketch(text)
+    expect read_sketch(text.trim_end()) == whole
+
+    for size in 0..text.size {
+      deck = read_sketch(text.bytes[..size].utf8_lossy()) catch _ { continue }
+      expect deck.rows.size == whole.rows.size
+      expect deck.ports == whole.ports and deck.vehicles == whole.vehicles
+    }
+  }
+}
+
 // Changes, adds or removes a character, or repeats, removes or moves a line.
 fn damage(edit lines: List<List<Char>>, edit rng: random.Rng) {
   symbols = "[]<>=.-:#O 123/AaBÅ".char_list()
