@@ -59,6 +59,11 @@ test "a port with two ramps is refused, and the first isn't taken for part of it
   expect refusal([line, "###\n2.1\n###"]) == "1:1: port T is listed with more than one ramp"
 }
 
+test "a port's ramp isn't read from a comment" {
+  expect refusal(["port T Turku // was via ramp 2", "###\n2.1\n###"])
+    == "1:14: a comment needs a line of its own"
+}
+
 test "a ramp at both ends is refused, even if one of them is on a lane line" {
   expect refusal([turku, "###", "2.1", "1-1", "2.1", "###"])
     == "4:1: ramp 1 is drawn at both ends of the deck"
