@@ -3,6 +3,7 @@ import random
 import ./deck { Deck }
 import ./random_decks { Drawn, Sample, sample }
 import ./sketch { read_sketch, symbol_of }
+import ./source { text_of }
 
 // Slips in drawing one vehicle, which leave no way to read the sketch.
 type Slip =
@@ -112,6 +113,25 @@ test "wherever a file is cut off, it's refused, or else no port, lane or vehicle
       deck = read_sketch(text.bytes[..size].utf8_lossy()) catch _ { continue }
       expect deck.rows.size == whole.rows.size
       expect deck.ports == whole.ports and deck.vehicles == whole.vehicles
+    }
+  }
+}
+
+test "wherever a comment begins, the sketch is refused, or else read as if the comment were gone" {
+  set_time_limit(120s)
+  opener = each("//", " // ")
+  for seed in 0..40 {
+    lines = sample(u64(seed)).sketch().lines().map(line => "{line}")
+    for at, line in lines {
+      symbols = line.char_list()
+      for column in 0..=symbols.size {
+        var commented = copy lines, without = copy lines
+        without[at] = text_of(symbols[..column])
+        commented[at] = without[at] + opener + text_of(symbols[column..])
+
+        deck = read_sketch(commented.join("\n")) catch _ { continue }
+        expect read_sketch(without.join("\n")) == deck
+      }
     }
   }
 }
