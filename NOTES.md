@@ -42,6 +42,7 @@
 - A number that doesn't fit in its vehicle is left off the plan. The lists give its lane and columns.
 - Port codes are case-sensitive, and a port can be listed only once. A second call needs its own code.
 - A port's name can't have the words "via ramp", since a line with two ramps would be misread.
+- A port's line can't have `//`, even in its name, so that no ramp is read from a comment.
 - A file is refused as cut short if it stops in its last row, with no line ending, before the hull
   has passed the last lane's deck.
 - Only one mistake in a sketch is reported at a time. Tabs are refused, as they hide the columns.

@@ -75,6 +75,10 @@ fn read_port(line: Line, drawing: Drawing) -> Port {
     fail line.mistake(line.start(), "port {code} is listed with more than one ramp")
   }
 
+  if text.cut_text("//") is (before, some(_)) {
+    fail line.mistake(before.char_count(), "a comment needs a line of its own")
+  }
+
   Port { code, name: if name.is_empty() { code } else { name }, ramp, ramp_end }
 }
 
