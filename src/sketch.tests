@@ -59,6 +59,15 @@ test "a port with two ramps is refused, and the first isn't taken for part of it
   expect refusal([line, "###\n2.1\n###"]) == "1:1: port T is listed with more than one ramp"
 }
 
+test "a second ramp is found by its words, and not by its exact letters" {
+  expect refusal(["port T Turku via Ramp 1 or via ramp 2", "###\n2.1\n###"])
+    == "1:1: port T is listed with more than one ramp"
+}
+
+test "a name that only has the letters of 'via ramp' is accepted" {
+  expect refusal(["port R Riga, Latvia ramp terminal via ramp 1", "###\n2.1\n###"]) == "accepted"
+}
+
 test "a port's ramp isn't read from a comment" {
   expect refusal(["port T Turku // was via ramp 2", "###\n2.1\n###"])
     == "1:14: a comment needs a line of its own"
