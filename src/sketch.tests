@@ -68,6 +68,25 @@ test "a name that only has the letters of 'via ramp' is accepted" {
   expect refusal(["port R Riga, Latvia ramp terminal via ramp 1", "###\n2.1\n###"]) == "accepted"
 }
 
+test "a port's line is refused if it gives another ramp, however that's typed" {
+  before = each("", "Turku ", "Turku,", "Turku (")
+  other = each("via", "Via", "VIA") + each(" ", "  ", "\u{a0}") + each("ramp", "Ramp", "ramps")
+  after = each(" 1", "1", " 1) or")
+  expect refusal(["port T {before}{other}{after} via ramp 2", "###\n2.1\n###"])
+    == "1:1: port T is listed with more than one ramp"
+}
+
+test "any other name is read as it's written, however like a ramp it looks" {
+  words: List<Str> = [
+    "Latvia", "Åvia", "via", "Via", "ramp", "Ramp", "rampart", "Rampa", "port", "1",
+  ]
+  (first, second) = (each(words), each(words))
+  if first is "via" | "Via" and second is "ramp" | "Ramp" { return }
+
+  expect read_sketch("port T {first} {second} via ramp 2\n###\n2.1\n###").ports
+    == [Port { code: "T", name: "{first} {second}", ramp: 2, ramp_end: :left }]
+}
+
 test "a port's ramp isn't read from a comment" {
   expect refusal(["port T Turku // was via ramp 2", "###\n2.1\n###"])
     == "1:14: a comment needs a line of its own"
