@@ -41,7 +41,8 @@
 - A blocked vehicle that's also in another's way is drawn as blocked.
 - A number that doesn't fit in its vehicle is left off the plan. The lists give its lane and columns.
 - Port codes are case-sensitive, and a port can be listed only once. A second call needs its own code.
-- A port's name can't have the words "via ramp", since a line with two ramps would be misread.
+- A port's name can't have the words "via ramp" or "via ramps", in any case or spacing, since a line
+  with two ramps would be misread.
 - A port's line can't have `//`, even in its name, so that no ramp is read from a comment.
 - A file is refused as cut short if it stops in its last row, with no line ending, before the hull
   has passed the last lane's deck.

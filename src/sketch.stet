@@ -3,7 +3,7 @@ import unicode
 import ./deck { Deck, Port }
 import ./drawing { Drawing, read_drawing, read_ramp }
 import ./notation { is_drawing_of }
-import ./source { Line, Mistake, read_lines }
+import ./source { Line, Mistake, read_lines, text_of }
 
 pub fn read_sketch(text: Str) -> Deck {
   claim if succeeds and read_lines(text) returns lines {
@@ -71,7 +71,7 @@ fn read_port(line: Line, drawing: Drawing) -> Port {
 
   ramp_end = drawing.end_of(ramp) else fail line.mistake(ramp_at, "no lane ends at ramp {ramp}")
   name = words[2..words.size - 3].join(" ")
-  if name.contains("via ramp") {
+  if gives_a_ramp(name) {
     fail line.mistake(line.start(), "port {code} is listed with more than one ramp")
   }
 
@@ -80,6 +80,15 @@ fn read_port(line: Line, drawing: Drawing) -> Port {
   }
 
   Port { code, name: if name.is_empty() { code } else { name }, ramp, ramp_end }
+}
+
+// Whether a name has the words "via ramp" or "via ramps", in any case, and whatever sets them
+// apart.
+fn gives_a_ramp(name: Str) -> Bool {
+  chars = unicode.lower(name).char_list()
+  words = chars.split_where(c => not unicode.is_letter(c)).filter(word => not word.is_empty())
+  phrase = " {words.map(text_of).join(" ")} "
+  phrase.contains(" via ramp ") or phrase.contains(" via ramps ")
 }
 
 // A code is written inside vehicles, where a wider letter would push the drawing out of line.
