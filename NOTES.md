@@ -12,6 +12,14 @@
 - **Must every named blocker be needed?** Here the blockers are those on the route that runs into
   vehicles least often, and running into one vehicle twice counts twice. So, rarely, a wide vehicle
   could leave with only some of its blockers moved. Ruling that out would take a search per blocker.
+- **What's under a wide vehicle?** It hides the lane line, so that stretch never counts as an
+  opening, even after it has left. On a line that's open on both sides of it, a truck may then be
+  said to have no way to its ramp, though it has one. Taking the stretch for open would be a guess.
+- **Must the hull be drawn closed?** Here it may be short, as at a pointed bow. So a file that's cut
+  off just inside a lane line, and then given a line ending, passes for a deck with fewer lanes.
+  Requiring the hull to cover its lane would catch that, and refuse some sketches that are read now.
+- **How should a second call at one port be named?** Blockers are listed by their port's name, so at
+  the first call at Mariehamn a car may be "blocked by #2 (for Mariehamn)". The code could be added.
 
 ## Rules that must always hold
 1. A vehicle is listed as leaving only if its route is clear for its whole width and length, of
@@ -26,8 +34,6 @@
    guessed or skipped.
 
 ## Other rules
-- A wide vehicle hides the lane line under it, so that stretch never counts as an opening, even
-  after the vehicle has left.
 - A wide vehicle may drive astride a lane line. To change lanes, it needs an opening in the line
   that it straddles as well as in the one that it moves onto.
 - A wide vehicle needs its ramp drawn in one column, on the lane lines as well as the lanes.
@@ -39,7 +45,8 @@
 - A vehicle that faces away from its ramp, or couldn't reach it on an empty deck, is blocked, and
   has no blockers.
 - A blocked vehicle that's also in another's way is drawn as blocked.
-- A number that doesn't fit in its vehicle is left off the plan. The lists give its lane and columns.
+- A number that doesn't fit in its vehicle is left off the plan. The lists for that vehicle's own
+  port give its lane and columns.
 - Port codes are case-sensitive, and a port can be listed only once. A second call needs its own code.
 - A port's name can't have the words "via ramp" or "via ramps", in any case or spacing, since a line
   with two ramps would be misread.

@@ -8,7 +8,8 @@ that are blocked, with what blocks them.
     out/ferry-deck examples/baltic.deck
 
 With no file, it reads standard input. It exits with 0 if every vehicle gets off, 1 if any is
-blocked, 2 if the sketch can't be read, and 3 if the output couldn't be written.
+blocked, 2 if the sketch can't be read, and 3 if the output couldn't be written. A closed pipe, as
+after `| head`, ends it with 141.
 
 ## Drawing a sketch
 This is examples/baltic.deck:
@@ -47,7 +48,8 @@ between them lanes and lane lines take turns. Every row begins and ends with the
 | `[TKU===>` `<TKU===]` | a vehicle drawn to length, with its port's code and its nose at the arrow |
 | `//` | a comment, on its own line above or below the drawing |
 
-Draw a wide vehicle on each lane and lane line that it covers, with the code on at least one.
+Draw a wide vehicle on each lane and lane line that it covers, with the code on at least one. The
+line that it hides counts as solid for the whole voyage.
 
 Vehicles only drive forward. A lane change takes a vehicle one column forward and one lane over, so
 the opening has to be one column longer than the vehicle, and both lanes have to be clear there. A
@@ -94,6 +96,10 @@ at the column given.
 The proofs start at the characters of the drawing, and stop at the answer, before it's turned into
 text. They cover every run that gives an answer. That a run ends without a crash is only tested.
 
+They're about the deck as it's drawn, and the rules of driving above: a line under a wide vehicle is
+solid, and a vehicle either drives all the way off at its own port or doesn't move. A crew may get
+more vehicles off, and a real truck may need more room to change lanes. See NOTES.md on these.
+
 **Proved** of any drawing that's accepted (src/notation.stet says what each character means):
 - Each vehicle that's read is drawn there, with that size, heading and port code. None is dropped,
   read twice, split or merged with another.
@@ -120,6 +126,8 @@ each route again. If one failed it, the program would stop without printing a pl
 - Splitting the file into lines, leaving out comments, and reading the ports: their order, codes,
   names and ramps, and which end each ramp is at.
 - That a good sketch is accepted, and that a damaged one is refused at the place of the mistake.
+- That a file which is cut short isn't read as a smaller deck. Two cuts can't be told from a hull:
+  one just after a wall that spans the deck, and one to which a line ending has been added.
 - That vehicles are tried nearest the ramp first, that the blockers are those on the route with the
   fewest collisions, and the column at which a dead end stops a vehicle. These are compared with a
   plain model.
