@@ -1,20 +1,9 @@
 # Notes
 
 ## Open questions about the spec
-- **What happens to a vehicle that misses its port?** The spec has it appear just once, as blocked.
-  So it stays where it's parked for the rest of the voyage, and can block vehicles at later ports.
-  A real crew might drive it off at the next port, and then some of those would get off after all.
-- **How much room does a lane change need?** The spec gives no turning circle. Here a vehicle moves
-  one column forward as it moves one lane over, and needs an opening and a clear deck for its whole
-  length and that column. For more margin, draw the openings shorter than they are.
-- **May a vehicle pull forward just to let another pass?** Here it may not. A vehicle either drives
-  all the way off, or doesn't move.
 - **Must every named blocker be needed?** Here the blockers are those on the route that runs into
   vehicles least often, and running into one vehicle twice counts twice. So, rarely, a wide vehicle
   could leave with only some of its blockers moved. Ruling that out would take a search per blocker.
-- **What's under a wide vehicle?** It hides the lane line, so that stretch never counts as an
-  opening, even after it has left. On a line that's open on both sides of it, a truck may then be
-  said to have no way to its ramp, though it has one. Taking the stretch for open would be a guess.
 - **Must the hull be drawn closed?** Here it may be short, as at a pointed bow. So a file that's cut
   off just inside a lane line, and then given a line ending, passes for a deck with fewer lanes.
   Requiring the hull to cover its lane would catch that, and refuse some sketches that are read now.
@@ -25,7 +14,8 @@
 1. A vehicle is listed as leaving only if its route is clear for its whole width and length, of
    the hull, of pillars and of every vehicle that's still aboard when its turn comes.
 2. Vehicles only drive forward, change lanes only at marked openings, and leave by the ramp that's
-   used at their own port.
+   used at their own port. Each lane change has its whole run open and clear: a third of the
+   vehicle's length, rounded up.
 3. Vehicles for later ports stay where they are.
 4. Every drawn vehicle appears exactly once, as either unloaded or blocked.
 5. No vehicle is called blocked if some departure order would get it off.
@@ -34,6 +24,9 @@
    guessed or skipped.
 
 ## Other rules
+- A vehicle that misses its port stays parked for the rest of the voyage.
+- No vehicle pulls forward just to let another pass.
+- The line under a wide vehicle counts as solid.
 - A wide vehicle may drive astride a lane line. To change lanes, it needs an opening in the line
   that it straddles as well as in the one that it moves onto.
 - A wide vehicle needs its ramp drawn in one column, on the lane lines as well as the lanes.
