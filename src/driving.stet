@@ -3,7 +3,7 @@
 import ./deck { Area, Cell, Deck, Heading, Ramp, VehicleId }
 
 // The places where a vehicle stands, from where it's parked until its nose meets the ramp. The
-// leg from each place to the next is either a straight run or one lane change.
+// leg from each place to the next is either straight or one lane change.
 pub type Route = List<Area>
 
 pub spec fn cell_at(deck: Deck, row: Int, column: Int) -> Cell {
@@ -17,15 +17,21 @@ pub spec fn sweeps(from: Area, to: Area, row: Int, column: Int) -> Bool {
     and min(from.left, to.left) <= column <= max(from.right, to.right)
 }
 
-// A straight run goes forward, over nothing but deck and paint. A lane change goes one column
-// forward and one lane over, and every lane line that it touches is an opening.
+// Whether `columns` is a third of the vehicle's length, rounded up.
+pub spec fn is_run(place: Area, columns: Int) -> Bool {
+  3 * (columns - 1) < place.right - place.left + 1 <= 3 * columns
+}
+
+// A straight leg goes forward, over nothing but deck and paint. A lane change goes forward by its
+// run and one lane over, and every lane line that it touches is an opening.
 pub spec fn is_lawful_leg(deck: Deck, heading: Heading, from: Area, to: Area) -> Bool {
   forward = if heading is :right { to.left - from.left } else { from.left - to.left }
   sideways = to.top - from.top
 
   to.right - to.left == from.right - from.left
     and to.bottom - to.top == from.bottom - from.top
-    and ((sideways == 0 and forward > 0) or ((sideways == 2 or sideways == -2) and forward == 1))
+    and forward > 0
+    and (sideways == 0 or ((sideways == 2 or sideways == -2) and is_run(from, forward)))
     and every row: Int, column: Int {
       if sweeps(from, to, row, column) {
         cell_at(deck, row, column) is :lane | :opening

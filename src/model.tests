@@ -27,17 +27,21 @@ pub fn is_at_its_ramp(drawn: Sample, vehicle: Drawn) -> Bool {
 // `touched` has each of the given vehicles that the move would touch.
 pub data Move { to: Drawn, touched: List<Int> }
 
-// Moves one column forward, with the top on `top`. Returns none if the deck itself forbids that.
+// Moves forward, with the top on `top`: by one column, or by a third of the vehicle's length if
+// that's in another lane. Returns none if the deck itself forbids that.
 pub fn move(drawn: Sample, from: Drawn, top: Int, others: [Int]) -> Move? {
   if (top - from.top).abs() > 2 { return none }
 
-  to = Drawn { ..from, top, left: from.left + if from.faces_right { 1 } else { -1 } }
+  var run = 1
+  while top != from.top and 3 * run < from.length { run += 1 }
+
+  to = Drawn { ..from, top, left: from.left + if from.faces_right { run } else { -run } }
   swept = Drawn {
     ..from,
     top: min(from.top, top),
     left: min(from.left, to.left),
     rows: from.rows + (top - from.top).abs(),
-    length: from.length + 1,
+    length: from.length + run,
   }
 
   if not has_only(drawn, swept, if top == from.top { ".:-" } else { ".:" }) { return none }

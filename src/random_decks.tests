@@ -49,11 +49,12 @@ pub fn sample(seed: u64) -> Sample {
   var drawn = Sample { calls: random_calls(edit rng, ramps, bare), bare }
   for _ in 0..rng.below(if is_slalom { 3 * lanes } else { 8 * lanes }) {
     call = rng.below(drawn.calls.size)
+    is_truck = rng.below(5) == 0
     drawn.try_to_park(Drawn {
       top: 1 + 2 * rng.below(lanes),
       left: 1 + rng.below(shape.length),
       rows: if rng.below(3) == 0 { 3 + 2 * (rng.below(4) / 3) } else { 1 },
-      length: 2 + drawn.calls[call].code.char_count() + rng.below(3),
+      length: 2 + drawn.calls[call].code.char_count() + rng.below(if is_truck { 14 } else { 3 }),
       faces_right: drawn.calls[call].is_on_the_right != (rng.below(12) == 0),
       call,
     })

@@ -68,7 +68,8 @@ test "a voyage agrees with the model" (seed: u64) {
 
 test "the random decks reach the hard cases, and agree with the model there" {
   set_time_limit(120s)
-  var weaving = 0, slaloms = 0, wide_changes = 0, several_blockers = 0, dead_ends = 0
+  var weaving = 0, slaloms = 0, wide_changes = 0, long_changes = 0
+  var several_blockers = 0, dead_ends = 0
   for seed in 0..10_000 {
     drawn = sample(u64(seed))
     voyage = plan_voyage(read_sketch(drawn.sketch()))
@@ -79,6 +80,7 @@ test "the random decks reach the hard cases, and agree with the model there" {
       if changes > 1 { weaving += 1 }
       if changes > 4 { slaloms += 1 }
       if changes > 0 and drawn.vehicles[departure.vehicle].rows > 1 { wide_changes += 1 }
+      if changes > 0 and drawn.vehicles[departure.vehicle].length > 12 { long_changes += 1 }
     }
 
     several_blockers += voyage.blocked.count(entry => entry.cause is :behind([_, _, ..]))
@@ -88,6 +90,7 @@ test "the random decks reach the hard cases, and agree with the model there" {
   expect weaving >= 50
   expect slaloms >= 50
   expect wide_changes >= 50
+  expect long_changes >= 50
   expect several_blockers >= 50
   expect dead_ends >= 50
 }
