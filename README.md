@@ -22,9 +22,9 @@ port HEL Helsinki via ramp 2
 
 ########################################################
 #..[MHQ======>..[MHQ>......[TKU=====>..................###
-#---------------:::::::-------------------::::::::::::---###
-#..[TKU>...............O....[MHQ>..........................#
-#----------::::::::::::::::--------------------::::::::::::#
+#---------------:::::::----------------:::::::::::::::---###
+#..[TKU>.................O..[MHQ>..........................#
+#----------::::::::::::::::----------------::::::::::::::::#
 2..<HEL=======]............................[MHQ========>...1
 2--<==========]----------O------------O--------------------1
 2..<==========]..<HEL]......[TKU===========>.....[MHQ>.....1
@@ -51,9 +51,13 @@ between them lanes and lane lines take turns. Every row begins and ends with the
 Draw a wide vehicle on each lane and lane line that it covers, with the code on at least one. The
 line that it hides counts as solid for the whole voyage.
 
-Vehicles only drive forward. A lane change takes a vehicle one column forward and one lane over, so
-the opening has to be one column longer than the vehicle, and both lanes have to be clear there. A
-vehicle that's blocked stays aboard, where it may block others at later ports.
+Vehicles only drive forward. A lane change has a *run*, which is a third of the vehicle's length,
+rounded up: 1 column for a length of 3, 2 for 4 to 6, and 5 for 15. The vehicle moves forward by its
+run as it moves one lane over. From its tail at the start to its nose at the end, every lane line
+that it touches has to be an opening, and every lane has to be clear. The next change may begin as
+soon as that one ends, and the last has to end before the ramp.
+
+A vehicle that's blocked stays aboard, where it may block others at later ports.
 
 ## Reading the answer
 This is what it prints for the first port:
@@ -64,9 +68,9 @@ Mariehamn (MHQ), by ramp 1: 4 unloaded, 3 blocked
     1       10        20        30        40        50        60
     ########################################################
   1 #..X1 MHQ XXX>..[2==>......!3 TKU !!>..................###
-    #---------------:::::::-------------------::::::::::::---###
-  2 #..[TKU>...............O....[5==>..........................#
-    #----------::::::::::::::::--------------------::::::::::::#
+    #---------------:::::::----------------:::::::::::::::---###
+  2 #..[TKU>.................O..[5==>..........................#
+    #----------::::::::::::::::----------------::::::::::::::::#
   3 2..<HEL=======]............................[7 MHQ =====>...1
     2--<==========]----------O------------O--------------------1
   4 2..<==========]..<HEL]......[TKU===========>.....[10=>.....1
@@ -77,8 +81,8 @@ Mariehamn (MHQ), by ramp 1: 4 unloaded, 3 blocked
   Departure order
      #7  lane 3, columns 44-56  straight ahead
     #10  lane 4, columns 50-54  straight ahead
-     #5  lane 2, columns 29-33  to lane 3 at column 52
-     #2  lane 1, columns 17-21  to lane 2 at column 21, then to lane 3 at column 22
+     #5  lane 2, columns 29-33  to lane 3 at column 48
+     #2  lane 1, columns 17-21  to lane 2 at column 21, then to lane 3 at column 23
 
   Blocked
      #1  lane 1, columns 4-14   blocked by #3 (for Turku)
@@ -98,7 +102,7 @@ text. They cover every run that gives an answer. That a run ends without a crash
 
 They're about the deck as it's drawn, and the rules of driving above: a line under a wide vehicle is
 solid, and a vehicle either drives all the way off at its own port or doesn't move. A crew may get
-more vehicles off, and a real truck may need more room to change lanes. See NOTES.md on these.
+more vehicles off.
 
 **Proved** of any drawing that's accepted (src/notation.stet says what each character means):
 - Each vehicle that's read is drawn there, with that size, heading and port code. None is dropped,
@@ -107,8 +111,8 @@ more vehicles off, and a real truck may need more room to change lanes. See NOTE
 
 **Proved** of the answer (the claims are on `plan_voyage`, and the rules in src/driving.stet):
 - Every vehicle appears exactly once, as either unloaded or blocked.
-- Each route starts where the vehicle is parked, goes only forward, changes lanes only at openings,
-  and meets its own port's ramp with the vehicle's whole width.
+- Each route starts where the vehicle is parked, goes only forward, changes lanes only where the
+  whole run is open, and meets its own port's ramp with the vehicle's whole width.
 - Over its whole width and length, the vehicle touches no wall or pillar, and no place where another
   is parked that hasn't left before it. No vehicle leaves before one that's unloaded at an earlier
   port. So vehicles for later ports can stay where they are.

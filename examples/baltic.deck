@@ -5,9 +5,9 @@ port HEL Helsinki via ramp 2
 
 ########################################################
 #..[MHQ======>..[MHQ>......[TKU=====>..................###
-#---------------:::::::-------------------::::::::::::---###
-#..[TKU>...............O....[MHQ>..........................#
-#----------::::::::::::::::--------------------::::::::::::#
+#---------------:::::::----------------:::::::::::::::---###
+#..[TKU>.................O..[MHQ>..........................#
+#----------::::::::::::::::----------------::::::::::::::::#
 2..<HEL=======]............................[MHQ========>...1
 2--<==========]----------O------------O--------------------1
 2..<==========]..<HEL]......[TKU===========>.....[MHQ>.....1

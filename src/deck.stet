@@ -104,6 +104,9 @@ pub fn Area.nose(self, heading: Heading) -> Int {
   }
 }
 
+// Returns how many columns a vehicle of this length moves forward as it changes lanes.
+pub fn Area.run(self) -> Int { (@right - @left + 1).ceil_div(3) }
+
 pub fn Area.moved(self, rows: Int, columns: Int) -> Area {
   Area { top: @top + rows, bottom: @bottom + rows, left: @left + columns, right: @right + columns }
 }

@@ -120,7 +120,11 @@ fn can_drive(deck: Deck, heading: Heading, from: Area, to: Area) -> Bool {
   along = to.left - from.left
   if to.bottom - from.bottom != across or to.right - from.right != along { return false }
   if along == 0 or (along > 0) != (heading is :right) { return false }
-  if across != 0 and (across.abs() != 2 or along.abs() != 1) { return false }
+
+  run = (from.right - from.left) / 3 + 1
+  if across != 0 and (across.abs() != 2 or from.right < from.left or along.abs() != run) {
+    return false
+  }
 
   swept = bounds(from, to)
   for row in swept.top..swept.bottom + 1 {

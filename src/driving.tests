@@ -2,7 +2,8 @@ import ./sketch { read_sketch }
 
 // Checks a route for a deck's first vehicle, given as the top left corner of each place.
 fn is_safe(rows: [Str], corners: [(Int, Int)], others_are_aboard: Bool = true) -> Bool {
-  deck = read_sketch("port T via ramp 1\n##########\n{rows.join("\n")}\n##########")
+  hull = "#".repeat(rows[0].size)
+  deck = read_sketch("port T via ramp 1\n{hull}\n{rows.join("\n")}\n{hull}")
   parked = deck.vehicles[0].area
   route = corners.map(((top, left)) => Area {
     top,
@@ -40,7 +41,19 @@ test "a wide vehicle needs its whole width" {
   expect not is_safe(["#[T>.....1", "#[T>-----1", "#[T>.....#"], route)
 }
 
-test "a lane change needs an opening and a clear deck for the vehicle's length, and one more" {
+test "a lane change takes a third of the vehicle's length, rounded up, and no other distance" {
+  (length, run) = each((3, 1), (4, 2), (6, 2), (7, 3), (15, 5))
+  forward = each(0..=6)
+  rows: List<Text> = [
+    "#[T{"=".repeat(length - 3)}>......#",
+    "#{":".repeat(length + 6)}#",
+    "#{".".repeat(length + 7)}1",
+  ]
+  expect is_safe([rows[0], rows[1], rows[2]], [(1, 1), (3, 1 + forward), (3, 8)])
+    == (forward == run)
+}
+
+test "a lane change needs an opening and a clear deck for the vehicle's length and its run" {
   route = [(1, 1), (3, 2), (3, 6)]
   expect is_safe(["#[T>.....#", "#::::----#", "#........1"], route)
   expect not is_safe(["#[T>.....#", each("#:::-----#", "#-:::----#"), "#........1"], route)

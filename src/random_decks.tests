@@ -37,9 +37,9 @@ data Shape { lanes: Int, length: Int, is_slalom: Bool }
 
 pub fn sample(seed: u64) -> Sample {
   var rng = random.new(seed)
-  is_slalom = rng.below(4) == 0
-  lanes = if rng.below(40) == 0 { rng.between(9, 11) } else { rng.between(1, 5) }
-  shape = Shape { lanes, length: rng.between(12, 41) + if is_slalom { 40 } else { 0 }, is_slalom }
+  is_slalom = rng.below(3) == 0
+  lanes = if rng.below(20) == 0 { rng.between(9, 11) } else { rng.between(1, 5) }
+  shape = Shape { lanes, length: rng.between(12, 41) + if is_slalom { 60 } else { 0 }, is_slalom }
 
   digits = rng.sample("123456789".bytes, 3)
   last_right = digits[if lanes > 1 and rng.below(4) == 0 { 2 } else { 1 }]
@@ -49,7 +49,7 @@ pub fn sample(seed: u64) -> Sample {
   var drawn = Sample { calls: random_calls(edit rng, ramps, bare), bare }
   for _ in 0..rng.below(if is_slalom { 3 * lanes } else { 8 * lanes }) {
     call = rng.below(drawn.calls.size)
-    is_truck = rng.below(5) == 0
+    is_truck = rng.below(if is_slalom { 3 } else { 5 }) == 0
     drawn.try_to_park(Drawn {
       top: 1 + 2 * rng.below(lanes),
       left: 1 + rng.below(shape.length),
@@ -86,13 +86,14 @@ fn random_calls(edit rng: random.Rng, ramps: Ramps, bare: [List<u8>]) -> List<Ca
 fn bare_deck(edit rng: random.Rng, shape: Shape, ramps: Ramps) -> List<List<u8>> {
   hull = List.filled(shape.length, u8('#'))
   var rows: List<List<u8>> = [hull]
+  slalom_odds = rng.between(16, 48)  // A truck only finds room for its run among few pillars.
   for row in 1..2 * shape.lanes {
     // Now and then, a row is a column short at either end.
     var cells = List.filled(rng.below(8) / 7, indent)
     cells.push(if row > 1 and rng.below(5) == 0 { '#' } else { ramps.left })
 
     is_lane = row % 2 == 1
-    pillar_odds = if not shape.is_slalom { 50 } else if is_lane { 16 } else { 400 }
+    pillar_odds = if not shape.is_slalom { 50 } else if is_lane { slalom_odds } else { 400 }
     var is_open = shape.is_slalom or rng.below(3) > 0
     for _ in cells.size + 1..shape.length - rng.below(8) / 7 {
       if not shape.is_slalom and rng.below(if is_open { 20 } else { 8 }) == 0 {

@@ -1,5 +1,5 @@
-// Finds a vehicle's route to its ramp, or what stops it. Every move goes one column forward, so the
-// search sweeps along the deck, and keeps the best way into each lane at the current column.
+// Finds a vehicle's route to its ramp, or what stops it. Every move goes forward, so the search
+// sweeps along the deck, and keeps the best way into each lane at the current column.
 part search_proof
 
 import ./deck { Area, Cell, Deck, Heading, Ramp, VehicleId, lane_number }
@@ -180,29 +180,34 @@ fn Search.run(self) -> Outcome {
   }
 
   proof may_stand_where_parked(self)
-  var ways: List<Way> = [Way { place: @start }]
+
+  // `recent[n]` has the ways as they were n columns back, as far as a lane change reaches.
+  var recent = List.filled(@start.run(), List<Way>())
+  recent[0].push(Way { place: @start })
   var best: Way? = none
   var by_lane: List<Way?> = List.filled(lane_number(@deck.rows.size), none)
   var changes = List<LaneChange>(), furthest_column = @start.nose(@heading)
+  var left = @start.left
 
-  while not ways.is_empty() {
+  while recent.any(ways => not ways.is_empty()) {
     invariant @are_linked(changes) and if best is some(way) { @is_way(way, changes) }
     invariant if best is some(way) { meets_ramp(@deck, @heading, way.place, @ramp) }
-    invariant ways.is_empty() or @are_ways(ways, ways[0].place.left, changes)
+    invariant @are_recent(recent, left, changes)
     invariant every rival: Route {
-      if @is_route(rival) { @is_matched(rival, ways, best) }
+      if @is_route(rival) { @is_matched(rival, recent, best) }
     }
 
-    furthest_column = ways[0].place.nose(@heading)
-    @keep_best_at_ramp(ways, edit best)
-    @advance(ways, edit by_lane, edit changes)
+    if recent[0].first() is some(way) { furthest_column = way.place.nose(@heading) }
+    @keep_best_at_ramp(recent[0], edit best)
+    left += @heading.step()
+    @advance(recent[0], recent[recent.size - 1], edit by_lane, edit changes, proof_only(left))
 
-    spec (last_ways, arrivals) = (ways, by_lane)
-    gather(edit by_lane, edit ways)
+    spec (earlier, arrivals) = (recent, by_lane)
+    gather(edit by_lane, edit recent)
     prove every rival: Route {
-      if @is_route(rival) { @is_matched(rival, ways, best) }
+      if @is_route(rival) { @is_matched(rival, recent, best) }
     } by {
-      stays_matched(self, rival, last_ways, last_ways[0].place.left, best, arrivals, changes, ways)
+      stays_matched(self, rival, earlier, left - @step(), best, arrivals, changes, recent)
     }
   }
 
@@ -224,13 +229,21 @@ fn Search.keep_best_at_ramp(self, ways: [Way], edit best: Way?) {
   }
 }
 
-// Fills `by_lane` with the best way into each lane, one column further on.
-fn Search.advance(self, ways: [Way], edit by_lane: [Way?], edit changes: List<LaneChange>) {
-  proved require ways.size > 0 and @are_ways(ways, ways[0].place.left, changes)
-  spec left = ways[0].place.left + @step()
+// Fills `by_lane` with the best way into each lane at the next column, which `ways` reach by going
+// straight, and `turning` by changing lanes.
+fn Search.advance(
+  self,
+  ways: [Way],
+  turning: [Way],
+  edit by_lane: [Way?],
+  edit changes: List<LaneChange>,
+  left: ProofOnly<Int>,
+) {
+  proved require @are_ways(ways, left - @step(), changes)
+  proved require @are_ways(turning, left - @shift(2), changes)
   proved require @are_linked(changes) and @are_by_lane(by_lane, left, changes)
   claim @are_linked(changes) and @are_by_lane(by_lane, left, changes)
-  claim (old changes).is_prefix_of(changes) and @has_tried_all(ways, by_lane)
+  claim (old changes).is_prefix_of(changes) and @has_tried_all(ways, turning, by_lane)
 
   for at, way in ways {
     invariant @are_by_lane(by_lane, left, changes)
@@ -240,10 +253,10 @@ fn Search.advance(self, ways: [Way], edit by_lane: [Way?], edit changes: List<La
   }
 
   // These come second so that, of two equal ways, the one that changed lanes earlier is kept.
-  for at, way in ways {
+  for at, way in turning {
     invariant every tried in ways { @has_tried(tried, 0, by_lane) }
     invariant every done in 0..at {
-      @has_tried(ways[done], -2, by_lane) and @has_tried(ways[done], 2, by_lane)
+      @has_tried(turning[done], -2, by_lane) and @has_tried(turning[done], 2, by_lane)
     }
 
     @change_lane(way, -2, edit by_lane, edit changes)
@@ -251,19 +264,24 @@ fn Search.advance(self, ways: [Way], edit by_lane: [Way?], edit changes: List<La
   }
 }
 
-// Replaces the ways with those in `by_lane`, and leaves that empty.
-fn gather(edit by_lane: [Way?], edit ways: List<Way>) {
+// Moves the ways in `by_lane` to the front of `recent`, and drops the oldest.
+fn gather(edit by_lane: [Way?], edit recent: List<List<Way>>) {
+  proved require recent.size > 0
   claim every slot in by_lane { slot is none }
+  claim follows(recent, old recent)
   claim every slot in old by_lane {
-    if slot is some(way) { ways.has(way) }
+    if slot is some(way) { recent[0].has(way) }
   }
 
-  claim every way in ways { (old by_lane).has(way) }
+  claim every way in recent[0] { (old by_lane).has(way) }
 
+  var ways = recent.remove(recent.size - 1)
   ways.clear()
   for edit slot in by_lane {
     if slot.take() is some(way) { ways.push(way) }
   }
+
+  recent.insert(0, ways)
 }
 
 // Keeps the way in `by_lane`, if it can go on and is the best so far.
@@ -292,12 +310,13 @@ fn Search.change_lane(
 ) {
   proved require rows == -2 or rows == 2
   proved require @is_way(way, changes) and @fits(way.place, way.place.left)
-  proved require @are_linked(changes) and @are_by_lane(by_lane, way.place.left + @step(), changes)
-  claim @are_linked(changes) and @are_by_lane(by_lane, way.place.left + @step(), changes)
+  spec left = way.place.left + @shift(rows)
+  proved require @are_linked(changes) and @are_by_lane(by_lane, left, changes)
+  claim @are_linked(changes) and @are_by_lane(by_lane, left, changes)
   claim (old changes).is_prefix_of(changes)
   claim @are_no_worse(by_lane, old by_lane) and @has_tried(way, rows, by_lane)
 
-  place = way.place.moved(rows, @heading.step())
+  place = @after_move(way.place, rows)
   prove if @can_move(way.place, rows) { cell_at(@deck, place.top, place.left) is not :outside }
   edit slot = by_lane.get(lane_number(place.top)) else return
   var changed = Way { ..way, place, change_count: way.change_count + 1, last_change: changes.size }
@@ -340,6 +359,12 @@ fn Search.meet(self, way: Way, area: Area) -> Int? {
   if met == 0 or @goes_through_vehicles { met } else { none }
 }
 
+// Returns the place that's one column ahead if `rows` is 0, and otherwise at the end of a run.
+fn Search.after_move(self, place: Area, rows: Int) -> Area {
+  columns = if rows == 0 { 1 } else { @start.run() }
+  place.moved(rows, if @heading is :right { columns } else { -columns })
+}
+
 fn Search.just_ahead(self, place: Area) -> Area {
   column = place.nose(@heading) + @heading.step()
   Area { ..place, left: column, right: column }
@@ -363,7 +388,7 @@ fn Search.all_cells(self, area: Area, accepts: fn(Cell) -> Bool) -> Bool {
   true
 }
 
-// Works back from the last place. There may be no straight run before or after a lane change.
+// Works back from the last place. There may be no straight leg before or after a lane change.
 fn Search.route_of(self, last: Way, changes: [LaneChange]) -> Route {
   proved require @is_linked(last, changes) and @are_linked(changes)
   claim lane_changes(result) <= last.change_count

@@ -1,6 +1,7 @@
 // Why the search is right. Each way that it keeps can be traced back to the start by lawful legs.
 // And it misses no route: take any other as a rival, and at each column the search has a way at the
-// rival's place that has changed lanes no more often, until it has one at the ramp.
+// rival's place, or at the start of the lane change that the rival is making, which has changed
+// lanes no more often, until it has one at the ramp.
 part of search
 
 spec fn Search.may_enter(self, row: Int, column: Int) -> Bool {
@@ -13,11 +14,11 @@ spec fn Search.may_enter_all(self, area: Area) -> Bool {
   }
 }
 
-// Whether the rules allow a move of one column forward and `rows` down.
+// Whether the rules allow a move forward and `rows` down.
 spec fn Search.can_move(self, place: Area, rows: Int) -> Bool {
   every row: Int, column: Int {
     if place.top + min(rows, 0) <= row <= place.bottom + max(rows, 0)
-        and place.left + min(@step(), 0) <= column <= place.right + max(@step(), 0) {
+        and place.left + min(@shift(rows), 0) <= column <= place.right + max(@shift(rows), 0) {
       @may_enter(row, column)
         and (cell_at(@deck, row, column) is :lane | :opening
           or (rows == 0 and cell_at(@deck, row, column) is :line))
@@ -25,8 +26,17 @@ spec fn Search.can_move(self, place: Area, rows: Int) -> Bool {
   }
 }
 
-spec fn Search.step(self) -> Int {
-  if @heading is :right { 1 } else { -1 }
+spec fn Search.forward(self, columns: Int) -> Int {
+  if @heading is :right { columns } else { -columns }
+}
+
+spec fn Search.step(self) -> Int { @forward(1) }
+
+spec fn Search.run_size(self) -> Int { (@start.right - @start.left + 3) / 3 }
+
+// The change in column for a move of `rows` down.
+spec fn Search.shift(self, rows: Int) -> Int {
+  @forward(if rows == 0 { 1 } else { @run_size() })
 }
 
 // Whether the vehicle could stand in this place, with its left end at column `left`.
@@ -88,6 +98,16 @@ spec fn Search.are_ways(self, ways: [Way], left: Int, changes: [LaneChange]) -> 
   every way in ways { @is_way(way, changes) and @fits(way.place, left) }
 }
 
+spec fn Search.are_recent(self, recent: [List<Way>], left: Int, changes: [LaneChange]) -> Bool {
+  recent.size == @run_size()
+    and every back, ways in recent { @are_ways(ways, left - @forward(back), changes) }
+}
+
+// Whether `recent` is one column further on than `earlier`.
+spec fn follows(recent: [List<Way>], earlier: [List<Way>]) -> Bool {
+  recent.size == earlier.size and every back in 1..recent.size { recent[back] == earlier[back - 1] }
+}
+
 spec fn Search.are_by_lane(self, by_lane: [Way?], left: Int, changes: [LaneChange]) -> Bool {
   2 * by_lane.size == @deck.rows.size + 1 and every lane, slot in by_lane {
     if slot is some(way) {
@@ -117,10 +137,9 @@ spec fn Search.has_tried(self, way: Way, rows: Int, by_lane: [Way?]) -> Bool {
     or (0 <= lane < by_lane.size and @is_within(by_lane[lane], change_count))
 }
 
-spec fn Search.has_tried_all(self, ways: [Way], by_lane: [Way?]) -> Bool {
-  every way in ways {
-    @has_tried(way, 0, by_lane) and @has_tried(way, -2, by_lane) and @has_tried(way, 2, by_lane)
-  }
+spec fn Search.has_tried_all(self, ways: [Way], turning: [Way], by_lane: [Way?]) -> Bool {
+  (every way in ways { @has_tried(way, 0, by_lane) })
+    and every way in turning { @has_tried(way, -2, by_lane) and @has_tried(way, 2, by_lane) }
 }
 
 spec fn Search.has_tried_ramp(self, ways: [Way], best: Way?) -> Bool {
@@ -133,25 +152,33 @@ spec fn Search.is_route(self, route: [Area]) -> Bool {
   is_lawful(@deck, @id, route) and @are_legs(route)
 }
 
-// Whether a way is at the rival's place number `at`, or on a straight run from there to the next,
+// Whether a way is at the rival's place number `at`, or on a straight leg from there to the next,
 // and would have no more lane changes than the rival if it followed it from there.
 spec fn Search.keeps_up(self, way: Way, rival: [Area], at: Int) -> Bool {
   if not 0 <= at < rival.size { return false }
 
-  is_on_the_run = at + 1 < rival.size
+  is_on_the_leg = at + 1 < rival.size
     and way.place.top == rival[at].top == rival[at + 1].top
     and @fits(rival[at], rival[at].left)
     and min(rival[at].left, rival[at + 1].left)
       < way.place.left
       < max(rival[at].left, rival[at + 1].left)
 
-  (way.place == rival[at] or is_on_the_run)
+  (way.place == rival[at] or is_on_the_leg)
     and @is_within(way, lane_changes(rival) - lane_changes(rival[at..]))
 }
 
-spec fn Search.is_matched(self, rival: [Area], ways: [Way], best: Way?) -> Bool {
-  @is_within(best, lane_changes(rival)) or any way in ways {
-    any at in 0..rival.size { @keeps_up(way, rival, at) }
+spec fn turns_at(rival: [Area], at: Int) -> Bool {
+  0 <= at and at + 1 < rival.size and rival[at].top != rival[at + 1].top
+}
+
+spec fn Search.is_matched(self, rival: [Area], recent: [List<Way>], best: Way?) -> Bool {
+  @is_within(best, lane_changes(rival)) or any back, ways in recent {
+    any way in ways {
+      any at in 0..rival.size {
+        @keeps_up(way, rival, at) and (back == 0 or turns_at(rival, at))
+      }
+    }
   }
 }
 
@@ -198,10 +225,11 @@ proof fn keeps_up_after_a_move(
 ) {
   require search.is_route(rival), search.keeps_up(way, rival, at), at + 1 < rival.size
   require search.fits(way.place, way.place.left)
-  require search.are_by_lane(by_lane, way.place.left + search.step(), changes)
-  require search.has_tried(way, 0, by_lane),
-    search.has_tried(way, -2, by_lane),
-    search.has_tried(way, 2, by_lane)
+
+  spec rows = rival[at + 1].top - rival[at].top
+
+  require search.are_by_lane(by_lane, way.place.left + search.shift(rows), changes)
+  require search.has_tried(way, rows, by_lane)
 
   spec lane = (rival[at + 1].top + 1) / 2
   claim 0 <= lane < by_lane.size
@@ -209,7 +237,7 @@ proof fn keeps_up_after_a_move(
     and (search.keeps_up(next, rival, at) or search.keeps_up(next, rival, at + 1))
 
   prove is_lawful_leg(search.deck, search.heading, rival[at], rival[at + 1])
-  prove search.can_move(way.place, rival[at + 1].top - rival[at].top)
+  prove search.can_move(way.place, rows)
   prove rival[at..][1..] == rival[at + 1..]
   prove lane_changes(rival[at..])
     == lane_changes(rival[at + 1..]) + if rival[at].top == rival[at + 1].top { 0 } else { 1 }
@@ -218,29 +246,41 @@ proof fn keeps_up_after_a_move(
 proof fn stays_matched(
   search: Search,
   rival: [Area],
-  ways: [Way],
+  earlier: [List<Way>],
   left: Int,
   best: Way?,
   by_lane: [Way?],
   changes: [LaneChange],
-  next_ways: [Way],
+  recent: [List<Way>],
 ) {
-  require search.is_route(rival), search.is_matched(rival, ways, best)
-  require every way in ways { search.fits(way.place, left) }
-  require search.has_tried_ramp(ways, best), search.has_tried_all(ways, by_lane)
-  require search.are_by_lane(by_lane, left + search.step(), changes)
-  require every slot in by_lane {
-    if slot is some(way) { next_ways.has(way) }
+  require search.is_route(rival), search.is_matched(rival, earlier, best)
+  require earlier.size == search.run_size() > 0, follows(recent, earlier)
+  require every back, ways in earlier {
+    every way in ways { search.fits(way.place, left - search.forward(back)) }
   }
 
-  claim search.is_matched(rival, next_ways, best)
+  require search.has_tried_ramp(earlier[0], best)
+  require search.has_tried_all(earlier[0], earlier[earlier.size - 1], by_lane)
+  require search.are_by_lane(by_lane, left + search.step(), changes)
+  require every slot in by_lane {
+    if slot is some(way) { recent[0].has(way) }
+  }
 
-  prove every way in ways {
-    every at in 0..rival.size {
-      if search.keeps_up(way, rival, at) { search.is_matched(rival, next_ways, best) }
+  claim search.is_matched(rival, recent, best)
+
+  prove every back, ways in earlier {
+    every way in ways {
+      every at in 0..rival.size {
+        if search.keeps_up(way, rival, at) and (back == 0 or turns_at(rival, at)) {
+          search.is_matched(rival, recent, best)
+        }
+      }
     }
   } by {
-    if at + 1 < rival.size {
+    if turns_at(rival, at) and back + 1 < earlier.size {
+      prove recent[back + 1].has(way)
+    } else if at + 1 < rival.size {
+      prove is_lawful_leg(search.deck, search.heading, rival[at], rival[at + 1])
       keeps_up_after_a_move(search, rival, at, way, by_lane, changes)
     }
   }
