@@ -306,6 +306,40 @@ test "a vehicle that faces left, or a wide one, needs its run too" with scenario
   check_answer(sketch, 1, stdout)
 }
 
+test "a hull that just reaches the end of the last lane's deck is accepted" with scenarios {
+  sketch = """
+    port TKU Turku via ramp 1
+
+    ####################
+    #..[TKU>...........1
+    #----:::::::----####
+    #...[TKU>.....###
+    ##############
+
+    """
+
+  stdout = """
+    Turku (TKU), by ramp 1: 2 unloaded, 0 blocked
+
+        1       10        20
+        ####################
+      1 #..[1==>...........1
+        #----:::::::----####
+      2 #...[2==>.....###
+        ##############
+
+      Departure order
+        #1  lane 1, columns 4-8  straight ahead
+        #2  lane 2, columns 5-9  to lane 1 at column 10
+
+    Key: [1=> leaves here   X2X> is blocked   !3!> is in the way   [ABC> stays aboard
+    2 vehicles: 2 unloaded, 0 blocked
+
+    """
+
+  check_answer(sketch, 0, stdout)
+}
+
 const example: [u8] = embed "../examples/baltic.deck"
 
 test "the example sailing traps three vehicles for Mariehamn" with scenarios {
@@ -341,6 +375,17 @@ test "a sketch that can't be read exits with 2, and prints no plan" with scenari
 
     write_file("latin1.deck", concat(["port T ", [0xc5], "bo via ramp 1"]))
     expect run_command("latin1.deck") == refused("latin1.deck:1:8: this isn't UTF-8 text")
+  })
+}
+
+test "a sketch that's cut short is refused, with or without a line ending" with scenarios {
+  cut = "port TKU Turku via ramp 1\n\n####################\n#..[TKU>...........1\n#"
+  ending = each("", "\n")
+  with_tool(() => {
+    write_file("cut.deck", cut + ending)
+    expect run_command("cut.deck") == refused(
+      "cut.deck:5:2: the sketch looks cut short: it stops here, before the hull has closed the last lane"
+    )
   })
 }
 
