@@ -67,8 +67,11 @@ fn mark(edit drawn: Sample, vehicle: Drawn, row: Int, code: [Char]) {
 }
 
 // Returns the row and column of the drawing at which the sketch is refused.
-fn refused_at(drawn: Sample) -> (Int, Int)? {
-  _ = read_sketch(drawn.sketch()) catch e { return (e.line - 1 - drawn.calls.size, e.column - 1) }
+fn refused_at(drawn: Sample, ending: Str = "\n") -> (Int, Int)? {
+  _ = read_sketch(drawn.sketch().trim_suffix("\n") + ending) catch e {
+    return (e.line - 1 - drawn.calls.size, e.column - 1)
+  }
+
   none
 }
 
@@ -102,17 +105,35 @@ test "a stray character anywhere in the drawing is refused, at its own place" {
   }
 }
 
+// What an editor, or the officer, may leave after the last row.
+const endings: List<Text> = ["", "\n", "\r\n", "    \n\n", "\n// The end"]
+
 test "wherever a file is cut off, it's refused, or else no port, lane or vehicle is lost" {
   set_time_limit(120s)
+  ending = each(endings)
   for seed in 0..200 {
     text = sample(u64(seed)).sketch()
     whole = read_sketch(text)
     expect read_sketch(text.trim_end()) == whole
 
     for size in 0..text.size {
-      deck = read_sketch(text.bytes[..size].utf8_lossy()) catch _ { continue }
+      deck = read_sketch(text.bytes[..size].utf8_lossy() + ending) catch _ { continue }
       expect deck.rows.size == whole.rows.size
       expect deck.ports == whole.ports and deck.vehicles == whole.vehicles
+    }
+  }
+}
+
+test "the last row is refused where it stops, just if that's short of the last lane's deck" {
+  set_time_limit(120s)
+  ending = each(endings)
+  for seed in 0..100 {
+    var drawn = sample(u64(seed))
+    hull = drawn.picture.size - 1
+    for size in reverse 1..=drawn.picture[hull].size {
+      drawn.picture[hull].truncate(size)
+      is_short = drawn.bare[hull - 1].last_items(max(drawn.bare[hull - 1].size - size, 0)).has('.')
+      expect refused_at(drawn, ending) == if is_short { (hull, size) } else { none }
     }
   }
 }

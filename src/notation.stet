@@ -10,6 +10,13 @@ pub spec fn is_drawing_of(lines: [Line], deck: Deck) -> Bool {
     and has_cells(lines, deck.vehicles, deck.rows)
 }
 
+// Whether the last row reaches at least as far right as the last lane's deck.
+pub spec fn is_closed(rows: [List<Cell>]) -> Bool {
+  rows.size >= 2 and every column, cell in rows[rows.size - 2] {
+    if cell is :lane { column < rows[rows.size - 1].size }
+  }
+}
+
 // Whether the inside of a vehicle's row has the code in one piece, and = everywhere else.
 pub spec fn has_mark(body: [Char], code: [Char]) -> Bool {
   any at in 0..=body.size - code.size { has_mark_at(body, code, at) }

@@ -2,13 +2,15 @@
 import unicode
 import ./deck { Deck, Port }
 import ./drawing { Drawing, read_drawing, read_ramp }
-import ./notation { is_drawing_of }
+import ./notation { is_closed, is_drawing_of }
 import ./source { Line, Mistake, read_lines, text_of }
 
 pub fn read_sketch(text: Str) -> Deck {
   claim if succeeds and read_lines(text) returns lines {
     is_drawing_of(lines.filter(line => not is_port_line(line)), result)
   }
+
+  claim if succeeds { is_closed(result.rows) }
 
   lines = read_lines(text)
   port_lines = lines.filter(is_port_line)
