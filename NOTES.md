@@ -4,9 +4,6 @@
 - **Must every named blocker be needed?** Here the blockers are those on the route that runs into
   vehicles least often, and running into one vehicle twice counts twice. So, rarely, a wide vehicle
   could leave with only some of its blockers moved. Ruling that out would take a search per blocker.
-- **Must the hull be drawn closed?** Here it may be short, as at a pointed bow. So a file that's cut
-  off just inside a lane line, and then given a line ending, passes for a deck with fewer lanes.
-  Requiring the hull to cover its lane would catch that, and refuse some sketches that are read now.
 - **How should a second call at one port be named?** Blockers are listed by their port's name, so at
   the first call at Mariehamn a car may be "blocked by #2 (for Mariehamn)". The code could be added.
 
@@ -22,6 +19,7 @@
 6. The blockers that are named are really in the way: with them gone, the vehicle could leave.
 7. A sketch that can't be read for certain is refused, with the place of the mistake. Nothing is
    guessed or skipped.
+8. A sketch whose last row stops short of the last lane's deck is refused, with the place.
 
 ## Other rules
 - A vehicle that misses its port stays parked for the rest of the voyage.
@@ -44,6 +42,4 @@
 - A port's name can't have the words "via ramp" or "via ramps", in any case or spacing, since a line
   with two ramps would be misread.
 - A port's line can't have `//`, even in its name, so that no ramp is read from a comment.
-- A file is refused as cut short if it stops in its last row, with no line ending, before the hull
-  has passed the last lane's deck.
 - Only one mistake in a sketch is reported at a time. Tabs are refused, as they hide the columns.

@@ -48,6 +48,10 @@ between them lanes and lane lines take turns. Every row begins and ends with the
 | `[TKU===>` `<TKU===]` | a vehicle drawn to length, with its port's code and its nose at the arrow |
 | `//` | a comment, on its own line above or below the drawing |
 
+The last row has to reach at least as far right as the last lane's deck, whatever follows it, or the
+sketch is refused as cut short. One cut can't be seen: if a lane line begins with a wall that reaches
+that far, and the file stops just after the wall, it passes for the hull, and the lanes below are lost.
+
 Draw a wide vehicle on each lane and lane line that it covers, with the code on at least one. The
 line that it hides counts as solid for the whole voyage.
 
@@ -108,6 +112,7 @@ more vehicles off.
 - Each vehicle that's read is drawn there, with that size, heading and port code. None is dropped,
   read twice, split or merged with another.
 - Every other character is read as the deck, wall, pillar, line, opening or ramp that it stands for.
+- Its last row reaches at least as far right as the last lane's deck.
 
 **Proved** of the answer (the claims are on `plan_voyage`, and the rules in src/driving.stet):
 - Every vehicle appears exactly once, as either unloaded or blocked.
@@ -130,8 +135,7 @@ each route again. If one failed it, the program would stop without printing a pl
 - Splitting the file into lines, leaving out comments, and reading the ports: their order, codes,
   names and ramps, and which end each ramp is at.
 - That a good sketch is accepted, and that a damaged one is refused at the place of the mistake.
-- That a file which is cut short isn't read as a smaller deck. Two cuts can't be told from a hull:
-  one just after a wall that spans the deck, and one to which a line ending has been added.
+- That a file which is cut short isn't read as a smaller deck, but for the one cut described above.
 - That vehicles are tried nearest the ramp first, that the blockers are those on the route with the
   fewest collisions, and the column at which a dead end stops a vehicle. These are compared with a
   plain model.

@@ -24,7 +24,7 @@ pub fn read_sketch(text: Str) -> Deck {
   }
 
   drawing = read_drawing(drawing_lines)
-  check_not_cut_short(text, drawing_lines[drawing_lines.size - 1], drawing)
+  check_not_cut_short(drawing_lines[drawing_lines.size - 1], drawing)
 
   var ports = List<Port>()
   for line in port_lines {
@@ -40,12 +40,10 @@ pub fn read_sketch(text: Str) -> Deck {
   Deck(drawing.rows, ports, vehicles)
 }
 
-// A file that's cut off just inside a lane line ends with #, which would pass for the hull. A hull
-// that's merely drawn short, as at a pointed bow, has its line ending.
-fn check_not_cut_short(text: Str, hull: Line, drawing: Drawing) {
-  has_line_ending = hull.number <= text.count("\n")
+// A file that's cut off just inside a lane line ends with #, which would pass for the hull.
+fn check_not_cut_short(hull: Line, drawing: Drawing) {
   last_lane = drawing.rows[drawing.rows.size - 2]
-  if not has_line_ending and last_lane.find_last(:lane) is some(end) and end >= hull.chars.size {
+  if last_lane.find_last(:lane) is some(end) and end >= hull.chars.size {
     fail hull.mistake(
       hull.chars.size,
       "the sketch looks cut short: it stops here, before the hull has closed the last lane",

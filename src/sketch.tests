@@ -120,11 +120,11 @@ test "a file that's cut off just inside a lane line is refused, and not read as 
     == "4:2: the sketch looks cut short: it stops here, before the hull has closed the last lane"
 }
 
-test "a hull may be drawn short, if the file doesn't stop in it" {
+test "the last row has to reach as far as the last lane's deck, whatever follows it" {
   rows: List<Str> = [turku, "######", "#[T>...1"]
-  expect refusal(rows + [each("######\n", "######\r\n", "######\n// The end", "#######")])
-    == "accepted"
-  expect refusal(rows + ["######"]).starts_with("4:7: the sketch looks cut short")
+  ending = each("", "\n", "\r\n", "\n// The end")
+  expect refusal(rows + ["#######{ending}"]) == "accepted"
+  expect refusal(rows + ["######{ending}"]).starts_with("4:7: the sketch looks cut short")
 }
 
 test "lanes and lane lines have to alternate, and a gap in a line isn't an opening" {
