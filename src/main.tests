@@ -340,6 +340,65 @@ test "a hull that just reaches the end of the last lane's deck is accepted" with
   check_answer(sketch, 0, stdout)
 }
 
+test "a vehicle that could stay put isn't named or marked as a blocker" with scenarios {
+  sketch = """
+    port M Mariehamn via ramp 1
+    port T Turku via ramp 1
+
+    #######################
+    #.................O...#
+    #:::::::::::::::::::::#
+    #[M>..................1
+    #[=>:::::::O::::::::::1
+    #[=>[T===============>1
+    #:::::::::::::::::::::1
+    #..........[T>........1
+    #######################
+
+    """
+
+  stdout = """
+    Mariehamn (M), by ramp 1: 0 unloaded, 1 blocked
+
+        1       10        20
+        #######################
+      1 #.................O...#
+        #:::::::::::::::::::::#
+      2 #X1>..................1
+        #XX>:::::::O::::::::::1
+      3 #XX>!2 T !!!!!!!!!!!!>1
+        #:::::::::::::::::::::1
+      4 #..........[T>........1
+        #######################
+
+      Blocked
+        #1  lanes 2-3, columns 2-4  blocked by #2 (for Turku)
+
+    Turku (T), by ramp 1: 2 unloaded, 0 blocked
+
+        1       10        20
+        #######################
+      1 #.................O...#
+        #:::::::::::::::::::::#
+      2 #[M>..................1
+        #[=>:::::::O::::::::::1
+      3 #[=>[2 T ============>1
+        #:::::::::::::::::::::1
+      4 #..........[3>........1
+        #######################
+
+      Departure order
+        #2  lane 3, columns 5-22   straight ahead
+        #3  lane 4, columns 12-14  straight ahead
+
+    Key: [1=> leaves here   X2X> is blocked   !3!> is in the way   [ABC> stays aboard
+    3 vehicles: 2 unloaded, 1 blocked
+
+    """
+
+  check_answer(sketch, 1, stdout)
+}
+
 const example: [u8] = embed "../examples/baltic.deck"
 
 test "the example sailing traps three vehicles for Mariehamn" with scenarios {
