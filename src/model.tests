@@ -51,6 +51,14 @@ pub fn move(drawn: Sample, from: Drawn, top: Int, others: [Int]) -> Move? {
 data Cost { collisions: Int, changes: Int }
 Cost is Ordered
 
+fn Cost.after(self, drawn: Sample, from: Drawn, step: Move) -> Cost {
+  newly_hit = step.touched.count(other => not touches(from, drawn.vehicles[other]))
+  Cost {
+    collisions: @collisions + newly_hit,
+    changes: @changes + if step.to.top == from.top { 0 } else { 1 },
+  }
+}
+
 // Returns every place that a vehicle can get to, and the least that it costs. It has to keep clear
 // of the `solid` vehicles, and may run into the `soft` ones.
 fn explore(drawn: Sample, id: Int, solid: [Int], soft: [Int] = []) -> Map<Drawn, Cost> {
@@ -60,26 +68,21 @@ fn explore(drawn: Sample, id: Int, solid: [Int], soft: [Int] = []) -> Map<Drawn,
   to_try.push_back(drawn.vehicles[id])
   while to_try.pop_front() is some(from) {
     for top in [from.top - 2, from.top, from.top + 2] {
-      Move { to, touched } = move(drawn, from, top, others) else continue
-      if touched.any(other => solid.has(other)) { continue }
+      step = move(drawn, from, top, others) else continue
+      if step.touched.any(other => solid.has(other)) { continue }
 
-      newly_hit = touched.count(other => not touches(from, drawn.vehicles[other]))
-      cost = Cost {
-        collisions: costs[from].collisions + newly_hit,
-        changes: costs[from].changes + if top == from.top { 0 } else { 1 },
-      }
-
-      if costs.get(to) is some(known) and known <= cost { continue }
-      costs[to] = cost
-      to_try.push_back(to)
+      cost = costs[from].after(drawn, from, step)
+      if costs.get(step.to) is some(known) and known <= cost { continue }
+      costs[step.to] = cost
+      to_try.push_back(step.to)
     }
   }
 
   costs
 }
 
-fn cheapest_exit(drawn: Sample, id: Int, solid: [Int], soft: [Int] = []) -> Cost? {
-  exits = explore(drawn, id, solid, soft).filter_map((place, cost) => {
+fn cheapest_exit(drawn: Sample, id: Int, solid: [Int]) -> Cost? {
+  exits = explore(drawn, id, solid).filter_map((place, cost) => {
     if is_at_its_ramp(drawn, place) { cost } else { none }
   })
 
@@ -141,12 +144,42 @@ fn check_blockers(drawn: Sample, id: Int, aboard: [Int], blockers: [Int]) {
   rest = aboard.filter(other => not blockers.has(other))
   expect can_leave(drawn, id, rest)
 
-  // No route through other vehicles has fewer collisions.
-  expect cheapest_exit(drawn, id, rest, blockers) == cheapest_exit(drawn, id, [], aboard)
+  // None can be spared.
+  for kept in blockers { expect not can_leave(drawn, id, rest + [kept]) }
 
-  // None can be spared, except by a route that runs into one of the others twice.
-  for kept in blockers {
-    detour = cheapest_exit(drawn, id, rest + [kept], blockers.filter(other => other != kept))
-    expect detour is none or (detour is some(cost) and cost.collisions >= blockers.size)
+  // They're what's left of those on a route with the fewest collisions.
+  choices = first_choices(drawn, id, aboard)
+  expect choices.any(chosen => without_spares(drawn, id, aboard, chosen) == blockers.sorted())
+}
+
+// Returns the vehicles on each of the cheapest routes through the traffic, in order of number.
+pub fn first_choices(drawn: Sample, id: Int, aboard: [Int]) -> List<List<Int>> {
+  others = aboard.filter(other => other != id)
+  costs = explore(drawn, id, [], others)
+  start = drawn.vehicles[id]
+  var met = Map.of_pairs([(start, Set.of([List<Int>()]))])
+  for from in costs.keys().sorted_by(place => (place.left - start.left).abs()) {
+    for top in [from.top - 2, from.top, from.top + 2] {
+      step = move(drawn, from, top, others) else continue
+      if costs[from].after(drawn, from, step) != costs[step.to] { continue }
+
+      longer = met[from].map(ids => Set.of(ids + step.touched).keys().sorted())
+      met.get_or_insert(step.to, Set()).extend(longer)
+    }
   }
+
+  exits = costs.keys().filter(place => is_at_its_ramp(drawn, place))
+  least = exits.map(place => costs[place]).min()
+  exits.filter(place => costs[place] == least).flat_map(place => met[place].keys())
+}
+
+// From the highest number down, drops each that could stay put if the others still named moved.
+fn without_spares(drawn: Sample, id: Int, aboard: [Int], chosen: [Int]) -> List<Int> {
+  var named = copy chosen
+  for other in reverse chosen {
+    staying = aboard.filter(one => one == other or not named.has(one))
+    if can_leave(drawn, id, staying) { named.retain(one => one != other) }
+  }
+
+  named
 }

@@ -65,6 +65,44 @@ pub fn sample(seed: u64) -> Sample {
   drawn
 }
 
+// A wide vehicle for the first port has to weave between pillars, past very long trucks and some
+// cars for the second. It can often choose between running into a truck twice and into a car.
+pub fn jam(seed: u64) -> Sample {
+  var rng = random.new(seed)
+  (lanes, length, faces_right) = (rng.between(4, 5), rng.between(40, 60), rng.below(2) == 0)
+  var bare = List.filled_by(2 * lanes + 1, row => {
+    paint: u8 = if row == 0 or row == 2 * lanes { '#' } else if row % 2 == 1 { '.' } else { ':' }
+    var cells = List.filled(length, paint)
+    if paint != '#' { (cells[0], cells[length - 1]) = ('1', '2') }
+    cells
+  })
+
+  ramp: u8 = if faces_right { '2' } else { '1' }
+  calls = ["A", "B"].map(code => Call { code, name: "", ramp, is_on_the_right: faces_right })
+  var drawn = Sample { calls, bare }
+  car = Drawn { top: 1, left: 1, rows: 1, length: 3, faces_right, call: 1 }
+  left = if faces_right { 1 } else { length - 4 }
+  drawn.try_to_park(Drawn { ..car, top: 1 + 2 * rng.below(lanes - 1), left, rows: 3, call: 0 })
+  for lane in 2..lanes {
+    size = rng.between(15, length - 8)
+    left_end = rng.between(4, length - 4 - size)
+    drawn.try_to_park(Drawn { ..car, top: 2 * lane - 1, left: left_end, length: size })
+  }
+
+  for _ in 0..rng.between(3, 10) {
+    drawn.try_to_park(Drawn { ..car, top: 1 + 2 * rng.below(lanes), left: rng.below(length) })
+  }
+
+  for _ in 0..rng.between(3, 8) {
+    (row, column) = (rng.between(1, 2 * lanes - 1), rng.between(8, length - 9))
+    if not drawn.vehicles.any(parked => parked.covers(row, column)) { drawn.bare[row][column] = 'O' }
+  }
+
+  drawn.vehicles.sort_by(vehicle => (vehicle.top, vehicle.left))
+  drawn.draw(edit rng)
+  drawn
+}
+
 fn random_calls(edit rng: random.Rng, ramps: Ramps, bare: [List<u8>]) -> List<Call> {
   last_lane = bare[bare.size - 2]
   var calls = List<Call>()

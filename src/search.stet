@@ -32,6 +32,36 @@ spec fn is_blocked_by(
   }
 }
 
+// Whether the route is lawful, and touches no other vehicle aboard that isn't among the blockers.
+spec fn is_clear_but_for(
+  deck: Deck,
+  is_aboard: [Bool],
+  id: VehicleId,
+  route: [Area],
+  blockers: [VehicleId],
+) -> Bool {
+  is_lawful(deck, id, route) and every other in 0..deck.vehicles.size {
+    if other != id and is_aboard.get(other) == true and not blockers.has(other) {
+      avoids(route, deck.vehicles[other].area)
+    }
+  }
+}
+
+// Whether `kept`, if it stayed put, would trap the vehicle though all the other blockers were gone.
+spec fn is_needed(
+  deck: Deck,
+  is_aboard: [Bool],
+  id: VehicleId,
+  blockers: [VehicleId],
+  kept: VehicleId,
+) -> Bool {
+  kept < deck.vehicles.size and every route: Route {
+    if is_clear_but_for(deck, is_aboard, id, route, blockers) {
+      not avoids(route, deck.vehicles[kept].area)
+    }
+  }
+}
+
 spec fn faces_away(deck: Deck, id: VehicleId) -> Bool {
   vehicle = deck.vehicles.get(id) else return false
   deck.ports.get(vehicle.destination) is some(stop) and vehicle.heading != stop.ramp_end
@@ -43,7 +73,8 @@ pub spec fn is_cause(deck: Deck, is_aboard: [Bool], id: VehicleId, cause: Cause)
     :facing_away => faces_away(deck, id)
     :dead_end(_) => not faces_away(deck, id)
       and every route: Route { not is_lawful(deck, id, route) }
-    :behind(blockers) => any route: Route { is_blocked_by(deck, is_aboard, id, route, blockers) }
+    :behind(blockers) => (any route: Route { is_blocked_by(deck, is_aboard, id, route, blockers) })
+      and every kept in blockers { is_needed(deck, is_aboard, id, blockers, kept) }
   }
 }
 

@@ -88,7 +88,7 @@ pub fn plan_voyage(deck: Deck) -> Voyage {
   }
 
   // Each cause is true of the deck as the ferry sails from that vehicle's port. So the blockers are
-  // really in the way, and with them gone, the vehicle could leave.
+  // really in the way: with them gone, the vehicle could leave, and with any one left, it couldn't.
   claim are_explained(deck, result.departures, result.blocked)
 
   // No route that's clear at a vehicle's turn has fewer lane changes than the one it's given.

@@ -1,5 +1,5 @@
-import ./model { check_cause, departure_order, fewest_changes }
-import ./random_decks { Sample, sample }
+import ./model { check_cause, departure_order, fewest_changes, first_choices }
+import ./random_decks { Sample, jam, sample }
 import ./sketch { read_sketch }
 
 // The ferry calls at A, by ramp 1, and then at B, by ramp 2.
@@ -93,4 +93,22 @@ test "the random decks reach the hard cases, and agree with the model there" {
   expect long_changes >= 50
   expect several_blockers >= 50
   expect dead_ends >= 50
+}
+
+test "in jams, where the first choice of blockers may have spares, none is named" {
+  set_time_limit(120s)
+  var spared = 0
+  for seed in 0..3_000 {
+    drawn = jam(u64(seed))
+    voyage = plan_voyage(read_sketch(drawn.sketch()))
+    check_against_model(drawn, voyage)
+
+    [Blocked { vehicle, cause: :behind(blockers) }, ..] = voyage.blocked else continue
+    if drawn.vehicles[vehicle].call != 0 { continue }
+
+    choices = first_choices(drawn, vehicle, List.filled_by(drawn.vehicles.size, id => Int(id)))
+    if choices.all(chosen => chosen.size > blockers.size) { spared += 1 }
+  }
+
+  expect spared >= 20
 }
