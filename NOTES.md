@@ -1,9 +1,6 @@
 # Notes
 
 ## Open questions about the spec
-- **Must every named blocker be needed?** Here the blockers are those on the route that runs into
-  vehicles least often, and running into one vehicle twice counts twice. So, rarely, a wide vehicle
-  could leave with only some of its blockers moved. Ruling that out would take a search per blocker.
 - **How should a second call at one port be named?** Blockers are listed by their port's name, so at
   the first call at Mariehamn a car may be "blocked by #2 (for Mariehamn)". The code could be added.
 
@@ -16,7 +13,8 @@
 3. Vehicles for later ports stay where they are.
 4. Every drawn vehicle appears exactly once, as either unloaded or blocked.
 5. No vehicle is called blocked if some departure order would get it off.
-6. The blockers that are named are really in the way: with them gone, the vehicle could leave.
+6. The blockers that are named are really in the way: with them gone, the vehicle could leave, and
+   with any one of them left in place, it couldn't.
 7. A sketch that can't be read for certain is refused, with the place of the mistake. Nothing is
    guessed or skipped.
 8. A sketch whose last row stops short of the last lane's deck is refused, with the place.
@@ -31,8 +29,9 @@
 - A ramp is at one end of the deck, and any ramp but a vehicle's own is a wall to it.
 - Vehicles are tried nearest the ramp first, and each takes the clear route with the fewest lane
   changes. One that can't go yet is tried again after the rest.
-- A vehicle's blockers are all those on the route that runs into vehicles least often. Moving
-  others might free it too.
+- A vehicle's blockers are chosen from the route that runs into vehicles least often. Then, from the
+  highest number down, each is dropped if it could stay put while the others still named were moved.
+  Moving different vehicles might free it too.
 - A vehicle that faces away from its ramp, or couldn't reach it on an empty deck, is blocked, and
   has no blockers.
 - A blocked vehicle that's also in another's way is drawn as blocked.

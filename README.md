@@ -124,7 +124,8 @@ more vehicles off.
 - No vehicle is called blocked if any departure order that keeps those rules would get it off.
 - No route that's clear at a vehicle's turn has fewer lane changes than the one that it's given.
 - A vehicle's blockers are still aboard once its port is unloaded, and are just the vehicles that
-  stand on one route to its ramp. With them gone, it could leave.
+  stand on one route to its ramp. With them gone, it could leave, and with any one of them left in
+  place, it couldn't.
 - A vehicle that's said to have no way to its ramp has none, even on an empty deck. One that's said
   to face away does face away from the end at which its ramp was read to be.
 
@@ -136,9 +137,9 @@ each route again. If one failed it, the program would stop without printing a pl
   names and ramps, and which end each ramp is at.
 - That a good sketch is accepted, and that a damaged one is refused at the place of the mistake.
 - That a file which is cut short isn't read as a smaller deck, but for the one cut described above.
-- That vehicles are tried nearest the ramp first, that the blockers are those on the route with the
-  fewest collisions, and the column at which a dead end stops a vehicle. These are compared with a
-  plain model.
+- That vehicles are tried nearest the ramp first, that the blockers come from the route with the
+  fewest collisions, that spare ones are dropped from the highest number down, and the column at
+  which a dead end stops a vehicle. These are compared with a plain model.
 - All that's printed, and the exit code. The tests read the report's text, drive each vehicle off
   by its printed directions, and compare the lists and plans with the drawn deck. Colors are tested
   on one example.

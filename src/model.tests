@@ -94,7 +94,7 @@ pub fn fewest_changes(drawn: Sample, id: Int, aboard: [Int]) -> Int? {
   cheapest_exit(drawn, id, aboard)?.changes
 }
 
-fn can_leave(drawn: Sample, id: Int, aboard: [Int]) -> Bool {
+pub fn can_leave(drawn: Sample, id: Int, aboard: [Int]) -> Bool {
   cheapest_exit(drawn, id, aboard) is not none
 }
 
@@ -149,7 +149,7 @@ fn check_blockers(drawn: Sample, id: Int, aboard: [Int], blockers: [Int]) {
 
   // They're what's left of those on a route with the fewest collisions.
   choices = first_choices(drawn, id, aboard)
-  expect choices.any(chosen => without_spares(drawn, id, aboard, chosen) == blockers.sorted())
+  expect choices.any(chosen => drop_spares(drawn, id, aboard, chosen) == blockers.sorted())
 }
 
 // Returns the vehicles on each of the cheapest routes through the traffic, in order of number.
@@ -174,7 +174,7 @@ pub fn first_choices(drawn: Sample, id: Int, aboard: [Int]) -> List<List<Int>> {
 }
 
 // From the highest number down, drops each that could stay put if the others still named moved.
-fn without_spares(drawn: Sample, id: Int, aboard: [Int], chosen: [Int]) -> List<Int> {
+pub fn drop_spares(drawn: Sample, id: Int, aboard: [Int], chosen: [Int]) -> List<Int> {
   var named = copy chosen
   for other in reverse chosen {
     staying = aboard.filter(one => one == other or not named.has(one))

@@ -95,7 +95,9 @@ pub fn jam(seed: u64) -> Sample {
 
   for _ in 0..rng.between(3, 8) {
     (row, column) = (rng.between(1, 2 * lanes - 1), rng.between(8, length - 9))
-    if not drawn.vehicles.any(parked => parked.covers(row, column)) { drawn.bare[row][column] = 'O' }
+    if not drawn.vehicles.any(parked => parked.covers(row, column)) {
+      drawn.bare[row][column] = 'O'
+    }
   }
 
   drawn.vehicles.sort_by(vehicle => (vehicle.top, vehicle.left))

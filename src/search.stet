@@ -1,6 +1,6 @@
 // Finds a vehicle's route to its ramp, or what stops it. Every move goes forward, so the search
 // sweeps along the deck, and keeps the best way into each lane at the current column.
-part search_proof
+part search_proof, spares
 
 import ./deck { Area, Cell, Deck, Heading, Ramp, VehicleId, lane_number }
 import ./driving {
@@ -100,7 +100,8 @@ pub fn clear_route(deck: Deck, traffic: Traffic, id: VehicleId) -> Route? {
   search.run().route
 }
 
-// The blockers are those on the route that runs into vehicles least often, in the order it does.
+// The blockers are those on the route that runs into vehicles least often, in the order it does,
+// less any that could stay put.
 pub fn find_cause(deck: Deck, traffic: Traffic, id: VehicleId) -> Cause {
   proved require traffic.shows(deck)
   claim is_cause(deck, traffic.is_aboard, id, result)
@@ -120,7 +121,7 @@ pub fn find_cause(deck: Deck, traffic: Traffic, id: VehicleId) -> Cause {
   })
 
   prove is_blocked_by(deck, traffic.is_aboard, id, route, blockers)
-  :behind(blockers)
+  :behind(without_spares(deck, traffic, id, blockers))
 }
 
 // Returns the other vehicles that this one would touch on a route, each once.

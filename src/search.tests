@@ -1,3 +1,6 @@
+import random
+import ./model { can_leave, drop_spares }
+import ./random_decks { jam, sample }
 import ./sketch { read_sketch }
 
 fn deck_of(rows: [Str]) -> Deck {
@@ -52,7 +55,7 @@ test "a vehicle alongside can block a lane change" {
   expect cause(["#.[T>.O..#", "#-::::---#", "#[T>.....1"]) == :behind([1])
 }
 
-test "running into one vehicle twice counts as much as running into two" {
+test "a car on the chosen route isn't named if running into a truck twice would avoid it" {
   var rows: List<Str> = [
     "#.................O...#",
     "#:::::::::::::::::::::#",
@@ -63,9 +66,35 @@ test "running into one vehicle twice counts as much as running into two" {
     "#..........[T>........1",
   ]
 
-  expect cause(rows) == :behind([1, 2])
+  expect cause(rows) == :behind([1])
 
-  // So the car is named, though moving the long truck alone would do.
+  // Moving the long truck alone does free it.
   rows[4] = "#[=>..................1"
   expect not corners(rows).is_empty()
+}
+
+test "of two blockers that can't both be spared, the one with the higher number is dropped" {
+  deck = deck_of(["#[T>...[T>...1", "#::::::::::::1", "#......[T>...1"])
+  expect without_spares(deck, Traffic(deck), 0, each([1, 2], [2, 1])) == [1]
+}
+
+// Starting from every other vehicle gives far more spares than the best route does.
+test "spares are dropped as in the model, and the rest keep their order" {
+  set_time_limit(120s)
+  is_jam = each(false, true)
+  for seed in 0..1_000 {
+    drawn = if is_jam { jam(u64(seed)) } else { sample(u64(seed)) }
+    deck = read_sketch(drawn.sketch())
+    aboard = List.filled_by(drawn.vehicles.size, id => Int(id))
+    var rng = random.new(u64(seed))
+    for id in aboard.filter(id => can_leave(drawn, id, [])) {
+      others = aboard.filter(other => other != id)
+      named = drop_spares(drawn, id, aboard, others)
+
+      var chosen = others.map(other => Size(other))
+      rng.shuffle(edit chosen)
+      expect without_spares(deck, Traffic(deck), Size(id), chosen)
+        == chosen.filter(other => named.has(other))
+    }
+  }
 }
