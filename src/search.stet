@@ -1,6 +1,6 @@
 // Finds a vehicle's route to its ramp, or what stops it. Every move goes forward, so the search
 // sweeps along the deck, and keeps the best way into each lane at the current column.
-part search_proof, spares
+part search_proof, spares, spares_proof
 
 import ./deck { Area, Cell, Deck, Heading, Ramp, VehicleId, lane_number }
 import ./driving {
@@ -255,10 +255,12 @@ fn Search.keep_best_at_ramp(self, ways: [Way], edit best: Way?) {
   claim @is_no_worse(best, old best) and @has_tried_ramp(ways, best)
 
   for way in ways {
-    if way.beats(best) and @all_cells(@just_ahead(way.place), cell => cell == :ramp(@ramp)) {
-      best = way
-    }
+    if way.beats(best) and @is_at_ramp(way.place) { best = way }
   }
+}
+
+fn Search.is_at_ramp(self, place: Area) -> Bool {
+  @all_cells(@just_ahead(place), cell => cell == :ramp(@ramp))
 }
 
 // Fills `by_lane` with the best way into each lane at the next column, which `ways` reach by going

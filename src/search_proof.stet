@@ -14,11 +14,15 @@ spec fn Search.may_enter_all(self, area: Area) -> Bool {
   }
 }
 
+spec fn Search.move_sweeps(self, place: Area, rows: Int, row: Int, column: Int) -> Bool {
+  place.top + min(rows, 0) <= row <= place.bottom + max(rows, 0)
+    and place.left + min(@shift(rows), 0) <= column <= place.right + max(@shift(rows), 0)
+}
+
 // Whether the rules allow a move forward and `rows` down.
 spec fn Search.can_move(self, place: Area, rows: Int) -> Bool {
   every row: Int, column: Int {
-    if place.top + min(rows, 0) <= row <= place.bottom + max(rows, 0)
-        and place.left + min(@shift(rows), 0) <= column <= place.right + max(@shift(rows), 0) {
+    if @move_sweeps(place, rows, row, column) {
       @may_enter(row, column)
         and (cell_at(@deck, row, column) is :lane | :opening
           or (rows == 0 and cell_at(@deck, row, column) is :line))
@@ -152,20 +156,23 @@ spec fn Search.is_route(self, route: [Area]) -> Bool {
   is_lawful(@deck, @id, route) and @are_legs(route)
 }
 
-// Whether a way is at the rival's place number `at`, or on a straight leg from there to the next,
-// and would have no more lane changes than the rival if it followed it from there.
-spec fn Search.keeps_up(self, way: Way, rival: [Area], at: Int) -> Bool {
+// Whether this is the rival's place number `at`, or on a straight leg from there to the next.
+spec fn Search.is_on(self, place: Area, rival: [Area], at: Int) -> Bool {
   if not 0 <= at < rival.size { return false }
 
   is_on_the_leg = at + 1 < rival.size
-    and way.place.top == rival[at].top == rival[at + 1].top
+    and place.top == rival[at].top == rival[at + 1].top
     and @fits(rival[at], rival[at].left)
     and min(rival[at].left, rival[at + 1].left)
-      < way.place.left
+      < place.left
       < max(rival[at].left, rival[at + 1].left)
 
-  (way.place == rival[at] or is_on_the_leg)
-    and @is_within(way, lane_changes(rival) - lane_changes(rival[at..]))
+  place == rival[at] or is_on_the_leg
+}
+
+// Whether a way is there, and would have no more lane changes than the rival if it followed it.
+spec fn Search.keeps_up(self, way: Way, rival: [Area], at: Int) -> Bool {
+  @is_on(way.place, rival, at) and @is_within(way, lane_changes(rival) - lane_changes(rival[at..]))
 }
 
 spec fn turns_at(rival: [Area], at: Int) -> Bool {
