@@ -399,6 +399,69 @@ test "a vehicle that could stay put isn't named or marked as a blocker" with sce
   check_answer(sketch, 1, stdout)
 }
 
+test "two calls at one port are told apart by their codes" with scenarios {
+  sketch = """
+    port MA Mariehamn via ramp 1
+    port TKU Turku via ramp 1
+    port MB Mariehamn via ramp 1
+
+    ##########################
+    #[TKU>.[MA=>.[MB=>.......1
+    #------------------------1
+    #[MA=>.[TKU>.............1
+    ##########################
+
+    """
+
+  stdout = """
+    Mariehamn (MA), by ramp 1: 0 unloaded, 2 blocked
+
+        1       10        20
+        ##########################
+      1 #[TKU>.X2XX>.!3!!>.......1
+        #------------------------1
+      2 #X4XX>.!5!!>.............1
+        ##########################
+
+      Blocked
+        #2  lane 1, columns 8-12  blocked by #3 (for Mariehamn, MB)
+        #4  lane 2, columns 2-6   blocked by #5 (for Turku)
+
+    Turku (TKU), by ramp 1: 1 unloaded, 1 blocked
+
+        1       10        20
+        ##########################
+      1 #X1XX>.!2!!>.!3!!>.......1
+        #------------------------1
+      2 #[MA=>.[5==>.............1
+        ##########################
+
+      Departure order
+        #5  lane 2, columns 8-12  straight ahead
+
+      Blocked
+        #1  lane 1, columns 2-6  blocked by #3 (for Mariehamn, MB) and #2 (missed Mariehamn, MA)
+
+    Mariehamn (MB), by ramp 1: 1 unloaded, 0 blocked
+
+        1       10        20
+        ##########################
+      1 #[TKU>.[MA=>.[3==>.......1
+        #------------------------1
+      2 #[MA=>...................1
+        ##########################
+
+      Departure order
+        #3  lane 1, columns 14-18  straight ahead
+
+    Key: [1=> leaves here   X2X> is blocked   !3!> is in the way   [ABC> stays aboard
+    5 vehicles: 2 unloaded, 3 blocked
+
+    """
+
+  check_answer(sketch, 1, stdout)
+}
+
 const example: [u8] = embed "../examples/baltic.deck"
 
 test "the example sailing traps three vehicles for Mariehamn" with scenarios {
