@@ -1,6 +1,6 @@
 // Reads the printed lists as the crew would, and follows them over the drawn deck.
 import ./model { check_cause, departure_order, fewest_changes, is_at_its_ramp, move }
-import ./random_decks { Drawn, Sample }
+import ./random_decks { Call, Drawn, Sample }
 
 // A line of a list. `words` has the directions, or the reason that the vehicle is blocked.
 pub data Entry { id: Int, words: Text }
@@ -106,6 +106,8 @@ fn check_reason(drawn: Sample, entry: Entry, aboard: [Int]) -> List<Int> {
   blockers
 }
 
+fn name_of(stop: Call) -> Text { if stop.name.is_empty() { stop.code } else { stop.name } }
+
 // The last port's come first, and each port's are in the order that the vehicle would reach them.
 fn describe_blockers(drawn: Sample, vehicle: Drawn, blockers: [Int]) -> Text {
   var groups = List<Text>()
@@ -115,7 +117,8 @@ fn describe_blockers(drawn: Sample, vehicle: Drawn, blockers: [Int]) -> Text {
       if vehicle.faces_right { other.left } else { -(other.left + other.length) }
     })
 
-    name = if stop.name.is_empty() { stop.code } else { stop.name }
+    has_namesake = drawn.calls.any(other => other.code != stop.code and name_of(other) == name_of(stop))
+    name = if has_namesake { "{name_of(stop)}, {stop.code}" } else { name_of(stop) }
     why = match (call - vehicle.call).sign() {
       1 => "for {name}"
       0 => "also blocked"

@@ -49,11 +49,22 @@ test "the random decks reach each kind of direction and reason, and the report i
 
   directions: List<Str> = ["to lane ", "to lanes ", ", then ", "lane 10"]
   reasons: List<Str> = ["faces away", "stops at", "(for ", "(missed ", "(also blocked)", ") and #"]
+  namesakes: List<Str> = ["(for Visby, ", "(missed Visby, "]
   for side in ["left", "right"] {
-    rare = (directions + reasons).filter(words => {
+    rare = (directions + reasons + namesakes).filter(words => {
       lines.count(line => line.starts_with(side) and line.contains(words)) < 10
     })
 
     expect rare == []
   }
+}
+
+test "a blocker's port has its code just if another port has exactly the same name" {
+  (other_name, shown) =
+    each(("Visby", "Visby, B"), ("visby", "Visby"), ("Visby hamn", "Visby"), ("", "Visby"))
+
+  // The other port needn't be the blocked vehicle's, or have any vehicles.
+  ports = "port A via ramp 1\nport B Visby via ramp 1\nport C {other_name} via ramp 1"
+  deck = read_sketch("{ports}\n########\n#[A>[B>1\n########")
+  expect write_report(deck, plan_voyage(deck), :plain).contains("blocked by #2 (for {shown})\n")
 }
