@@ -1,8 +1,7 @@
 # Notes
 
 ## Open questions about the spec
-- **How should a second call at one port be named?** Blockers are listed by their port's name, so at
-  the first call at Mariehamn a car may be "blocked by #2 (for Mariehamn)". The code could be added.
+None.
 
 ## Rules that must always hold
 1. A vehicle is listed as leaving only if its route is clear for its whole width and length, of
@@ -38,7 +37,9 @@
 - A number that doesn't fit in its vehicle is left off the plan. The lists for that vehicle's own
   port give its lane and columns.
 - Port codes are case-sensitive, and a port can be listed only once. A second call needs its own code.
+- A port that's listed without a name has its code for one, also when names are compared.
 - A port's name can't have the words "via ramp" or "via ramps", in any case or spacing, since a line
   with two ramps would be misread.
 - A port's line can't have `//`, even in its name, so that no ramp is read from a comment.
+- The last lane's deck ends at its last free column or vehicle. A pillar beyond that needs no hull.
 - Only one mistake in a sketch is reported at a time. Tabs are refused, as they hide the columns.

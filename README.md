@@ -98,7 +98,8 @@ The plan shows the deck on arrival. Vehicles drawn with `X` are blocked, and tho
 their way. The others leave here if they have a number, or stay aboard if they have just a code. On
 a terminal these are red, yellow, green and plain, unless `NO_COLOR` is set. Vehicles are numbered
 in reading order, and columns are the sketch's own. A lane change begins when the vehicle's nose is
-at the column given.
+at the column given. Where two ports have exactly the same name, a blocker's port is followed by its
+code, as in "(for Mariehamn, MB)".
 
 ## How far to trust it
 The proofs start at the characters of the drawing, and stop at the answer, before it's turned into

@@ -106,7 +106,9 @@ fn check_reason(drawn: Sample, entry: Entry, aboard: [Int]) -> List<Int> {
   blockers
 }
 
-fn name_of(stop: Call) -> Text { if stop.name.is_empty() { stop.code } else { stop.name } }
+fn name_of(stop: Call) -> Text {
+  if stop.name.is_empty() { stop.code } else { stop.name }
+}
 
 // The last port's come first, and each port's are in the order that the vehicle would reach them.
 fn describe_blockers(drawn: Sample, vehicle: Drawn, blockers: [Int]) -> Text {
@@ -117,7 +119,8 @@ fn describe_blockers(drawn: Sample, vehicle: Drawn, blockers: [Int]) -> Text {
       if vehicle.faces_right { other.left } else { -(other.left + other.length) }
     })
 
-    has_namesake = drawn.calls.any(other => other.code != stop.code and name_of(other) == name_of(stop))
+    has_namesake =
+      drawn.calls.any(other => other.code != stop.code and name_of(other) == name_of(stop))
     name = if has_namesake { "{name_of(stop)}, {stop.code}" } else { name_of(stop) }
     why = match (call - vehicle.call).sign() {
       1 => "for {name}"

@@ -115,7 +115,12 @@ fn random_calls(edit rng: random.Rng, ramps: Ramps, bare: [List<u8>]) -> List<Ca
       else => ramps.right
     }
 
-    name = if rng.below(2) == 0 { "" } else { names[index + rng.below(2)] }
+    name = match rng.below(5) {
+      0 | 1 => ""
+      2 => "Visby"  // So that the ferry often calls at one port twice.
+      else => names[index + rng.below(2)]
+    }
+
     calls.push(Call { code, name, ramp, is_on_the_right: ramp != ramps.left })
   }
 

@@ -1,7 +1,7 @@
 // Writes what happens at each port: the plan, the departure order, and what's blocked and why.
 import colors { ColorSupport }
 import unicode
-import ./deck { Deck, Vehicle, VehicleId, lane_number }
+import ./deck { Deck, Port, Vehicle, VehicleId, lane_number }
 import ./plan
 import ./voyage { Blocked, Departure, Voyage }
 
@@ -68,7 +68,7 @@ fn list_blockers(deck: Deck, call: Size, blockers: [VehicleId]) -> Text {
   by_port = blockers.sorted_by(id => -deck.vehicles[id].destination)
   groups = by_port.chunks_by(id => deck.vehicles[id].destination).map(group => {
     destination = deck.vehicles[group[0]].destination
-    name = deck.ports[destination].name
+    name = distinct_name(deck, deck.ports[destination])
     why_aboard = if destination > call {
       "for {name}"
     } else if destination < call {
@@ -81,6 +81,12 @@ fn list_blockers(deck: Deck, call: Size, blockers: [VehicleId]) -> Text {
   })
 
   groups.join(" and ")
+}
+
+// Two calls at one port are told apart by their codes.
+fn distinct_name(deck: Deck, stop: Port) -> Text {
+  is_shared = deck.ports.count(other => other.name == stop.name) > 1
+  if is_shared { "{stop.name}, {stop.code}" } else { stop.name }
 }
 
 fn label(id: VehicleId) -> Text { "#{id + 1}" }
