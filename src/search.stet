@@ -120,7 +120,6 @@ pub fn find_cause(deck: Deck, traffic: Traffic, id: VehicleId) -> Cause {
     }
   })
 
-  prove is_blocked_by(deck, traffic.is_aboard, id, route, blockers)
   :behind(without_spares(deck, traffic, id, blockers))
 }
 
@@ -288,7 +287,6 @@ fn Search.advance(
 
   // These come second so that, of two equal ways, the one that changed lanes earlier is kept.
   for at, way in turning {
-    invariant every tried in ways { @has_tried(tried, 0, by_lane) }
     invariant every done in 0..at {
       @has_tried(turning[done], -2, by_lane) and @has_tried(turning[done], 2, by_lane)
     }

@@ -243,11 +243,7 @@ proof fn keeps_up_after_a_move(
     and by_lane[lane] is some(next)
     and (search.keeps_up(next, rival, at) or search.keeps_up(next, rival, at + 1))
 
-  prove is_lawful_leg(search.deck, search.heading, rival[at], rival[at + 1])
   prove search.can_move(way.place, rows)
-  prove rival[at..][1..] == rival[at + 1..]
-  prove lane_changes(rival[at..])
-    == lane_changes(rival[at + 1..]) + if rival[at].top == rival[at + 1].top { 0 } else { 1 }
 }
 
 proof fn stays_matched(
@@ -284,10 +280,9 @@ proof fn stays_matched(
       }
     }
   } by {
-    if turns_at(rival, at) and back + 1 < earlier.size {
-      prove recent[back + 1].has(way)
-    } else if at + 1 < rival.size {
-      prove is_lawful_leg(search.deck, search.heading, rival[at], rival[at + 1])
+    // In the middle of a lane change, the same way still matches, one column further back.
+    is_mid_change = turns_at(rival, at) and back + 1 < earlier.size
+    if at + 1 < rival.size and not is_mid_change {
       keeps_up_after_a_move(search, rival, at, way, by_lane, changes)
     }
   }

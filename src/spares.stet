@@ -58,11 +58,6 @@ fn could_leave_without(deck: Deck, traffic: Traffic, id: VehicleId, moved: [Vehi
     thinned.remove(deck, other)
   }
 
-  prove every route: Route {
-    is_clear(deck, thinned.is_aboard, id, route)
-      == is_clear_but_for(deck, traffic.is_aboard, id, route, moved)
-  }
-
   clear_route(deck, thinned, id) is not none
 }
 

@@ -88,29 +88,10 @@ proof fn follows_a_move(
 
   claim search.is_followed(rival, other, front)
 
-  prove is_lawful_leg(search.deck, search.heading, rival[at], rival[at + 1])
-  prove every row: Int, column: Int {
-    if search.move_sweeps(place, rows, row, column) {
-      sweeps(rival[at], rival[at + 1], row, column)
-    }
-  }
-
   prove every row: Int, column: Int {
     if sweeps(rival[at], rival[at + 1], row, column)
         and search.traffic.occupant(row, column) is some(met) {
       met != other and (met == search.id or blockers.has(met))
-    }
-  } by {
-    if search.traffic.occupant(row, column) is some(met) {
-      prove met < search.deck.vehicles.size and search.deck.vehicles[met].area.covers(row, column)
-      prove not avoids(rival, search.deck.vehicles[met].area)
-    }
-  }
-
-  prove search.can_move_past(place, rows, blockers, other)
-  prove every next: Area {
-    if search.is_after_move(next, place, rows) {
-      search.is_on(next, rival, at) or search.is_on(next, rival, at + 1)
     }
   }
 }
@@ -144,8 +125,6 @@ proof fn stays_followed(
       search.is_followed(rival, other, front)
     }
   } by {
-    prove at + 1 < rival.size
-    prove is_lawful_leg(search.deck, search.heading, rival[at], rival[at + 1])
     follows_a_move(search, rival, at, blockers, other, place, front)
   }
 }
@@ -160,12 +139,6 @@ proof fn stay_needed(
   require every other in rest { named.has(other) }
   claim every kept in rest {
     if is_needed(deck, is_aboard, id, named, kept) { is_needed(deck, is_aboard, id, rest, kept) }
-  }
-
-  prove every route: Route {
-    if is_clear_but_for(deck, is_aboard, id, route, rest) {
-      is_clear_but_for(deck, is_aboard, id, route, named)
-    }
   }
 }
 
