@@ -49,8 +49,9 @@ between them lanes and lane lines take turns. Every row begins and ends with the
 | `//` | a comment, on its own line above or below the drawing |
 
 The last row has to reach at least as far right as the last lane's deck, whatever follows it, or the
-sketch is refused as cut short. One cut can't be seen: if a lane line begins with a wall that reaches
-that far, and the file stops just after the wall, it passes for the hull, and the lanes below are lost.
+sketch is refused as cut short. One cut can't be seen. If a lane line begins with a wall that spans
+the deck, and the file stops just after that wall, it passes for the hull, and the lanes below are
+lost.
 
 Draw a wide vehicle on each lane and lane line that it covers, with the code on at least one. The
 line that it hides counts as solid for the whole voyage.
@@ -145,4 +146,5 @@ each route again. If one failed it, the program would stop without printing a pl
   by its printed directions, and compare the lists and plans with the drawn deck. Colors are tested
   on one example.
 
-A packed deck of 500 cars takes about a tenth of a second, and one of 12,000 about a minute.
+A packed deck of 500 cars takes from a tenth of a second in ten lanes to half a second in one, and
+one of 12,000 takes up to about a minute.
