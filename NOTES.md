@@ -4,28 +4,32 @@
 None.
 
 ## Rules that must always hold
-1. A vehicle is listed as leaving only if its route is clear for its whole width and length, of
-   the hull, of pillars and of every vehicle that's still aboard when its turn comes.
+1. Every route, off or back on, is clear for the vehicle's whole width and length, of the hull, of
+   pillars and of every vehicle that's aboard when its turn comes.
 2. Vehicles only drive forward, change lanes only at marked openings, and leave by the ramp that's
    used at their own port. Each lane change has its whole run open and clear: a third of the
-   vehicle's length, rounded up.
-3. Vehicles for later ports stay where they are.
-4. Every drawn vehicle appears exactly once, as either unloaded or blocked.
-5. No vehicle is called blocked if some departure order would get it off.
+   vehicle's length, rounded up. The one exception is a shunt, which drives by the same rules to
+   the ramp in use here, and then backs in along the same route.
+3. Vehicles for other ports stay where they are, unless they're shunted. Each that's shunted is back
+   in its own place before the ferry sails. A kept vehicle is never shunted, nor is any without
+   `--shunt`.
+4. Every drawn vehicle counts exactly once, as either unloaded or blocked. A shunt is neither.
+5. No vehicle is called blocked if some departure order, with any permitted shunts, would get it off.
 6. The blockers that are named are really in the way: with them gone, the vehicle could leave, and
    with any one of them left in place, it couldn't.
 7. A sketch that can't be read for certain is refused, with the place of the mistake. Nothing is
    guessed or skipped.
 8. A sketch whose last row stops short of the last lane's deck is refused, with the place.
+9. No shunt is needless: with any one left out, fewer vehicles could be unloaded at that port.
 
 ## Other rules
-- A vehicle that misses its port stays parked for the rest of the voyage.
+- A vehicle that misses its port stays aboard for the rest of the voyage.
 - No vehicle pulls forward just to let another pass.
 - The line under a wide vehicle counts as solid.
 - A wide vehicle may drive astride a lane line. To change lanes, it needs an opening in the line
   that it straddles as well as in the one that it moves onto.
 - A wide vehicle needs its ramp drawn in one column, on the lane lines as well as the lanes.
-- A ramp is at one end of the deck, and any ramp but a vehicle's own is a wall to it.
+- A ramp is at one end of the deck, and any ramp but the one in use is a wall.
 - Vehicles are tried nearest the ramp first, and each takes the clear route with the fewest lane
   changes. One that can't go yet is tried again after the rest.
 - A vehicle's blockers are chosen from the route that runs into vehicles least often. Then, from the
@@ -34,8 +38,16 @@ None.
 - A vehicle that faces away from its ramp, or couldn't reach it on an empty deck, is blocked, and
   has no blockers.
 - A blocked vehicle that's also in another's way is drawn as blocked.
+- Shunts are chosen by starting with all that could be made, and going through them once. Each is
+  dropped if no fewer would be unloaded with only the others remaining, even if that leaves some of
+  those others unable to move. First come those that wouldn't be named as blockers if nothing were
+  shunted at this port, and then those that would, each group from the highest number down.
+- A vehicle that's still blocked is explained with the shunted vehicles back in place. One that's
+  both shunted and in its way is drawn as shunted.
+- `--keep` may be given more than once, and the lists add up. A number has to be written as it's
+  printed, with no `#`, sign, space or leading zero, so that `1,001` isn't read as vehicle 1.
 - A number that doesn't fit in its vehicle is left off the plan. The lists for that vehicle's own
-  port give its lane and columns.
+  port, and for any where it's shunted, give its lane and columns.
 - Port codes are case-sensitive, and a port can be listed only once. A second call needs its own code.
 - A port that's listed without a name has its code for one, also when names are compared.
 - A port's name can't have the words "via ramp" or "via ramps", in any case or spacing, since a line
