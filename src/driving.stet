@@ -45,14 +45,16 @@ pub spec fn meets_ramp(deck: Deck, heading: Heading, place: Area, ramp: Ramp) ->
   every row in place.top..=place.bottom { cell_at(deck, row, column) == :ramp(ramp) }
 }
 
-// Whether the route would take the vehicle to its own port's ramp if the deck were empty.
-pub spec fn is_lawful(deck: Deck, id: VehicleId, route: [Area]) -> Bool {
+pub spec fn port_of(deck: Deck, id: Int) -> Int { deck.vehicles.get(id)?.destination else -1 }
+
+// Whether the route would take the vehicle to the ramp that's used at a call, on an empty deck.
+pub spec fn is_lawful(deck: Deck, call: Int, id: VehicleId, route: [Area]) -> Bool {
   vehicle = deck.vehicles.get(id) else return false
-  destination = deck.ports.get(vehicle.destination) else return false
+  stop = deck.ports.get(call) else return false
 
   route.size > 0
     and route[0] == vehicle.area
-    and meets_ramp(deck, vehicle.heading, route[route.size - 1], destination.ramp)
+    and meets_ramp(deck, vehicle.heading, route[route.size - 1], stop.ramp)
     and every leg in 1..route.size {
       is_lawful_leg(deck, vehicle.heading, route[leg - 1], route[leg])
     }
@@ -71,8 +73,14 @@ pub spec fn avoids(route: [Area], parked: Area) -> Bool {
 
 // Whether the route would take the vehicle off while the others that are aboard stay where they
 // are.
-pub spec fn is_clear(deck: Deck, is_aboard: [Bool], id: VehicleId, route: [Area]) -> Bool {
-  is_lawful(deck, id, route) and every other, parked in deck.vehicles {
+pub spec fn is_clear(
+  deck: Deck,
+  is_aboard: [Bool],
+  call: Int,
+  id: VehicleId,
+  route: [Area],
+) -> Bool {
+  is_lawful(deck, call, id, route) and every other, parked in deck.vehicles {
     if other != id and is_aboard.get(other) == true { avoids(route, parked.area) }
   }
 }
@@ -84,16 +92,22 @@ pub spec fn lane_changes(route: [Area]) -> Int {
   lane_changes(route[1..]) + if route[0].top == route[1].top { 0 } else { 1 }
 }
 
-pub fn is_safe_route(deck: Deck, is_aboard: [Bool], id: VehicleId, route: [Area]) -> Bool {
+pub fn is_safe_route(
+  deck: Deck,
+  is_aboard: [Bool],
+  call: Size,
+  id: VehicleId,
+  route: [Area],
+) -> Bool {
   require is_aboard.size == deck.vehicles.size, id < deck.vehicles.size
-  claim if result { is_lawful(deck, id, route) }
+  claim if result { is_lawful(deck, call, id, route) }
   claim if result {
     every other, parked in deck.vehicles {
       if other != id and is_aboard[other] { avoids(route, parked.area) }
     }
   }
 
-  if not follows_the_rules(deck, id, route) { return false }
+  if not follows_the_rules(deck, call, id, route) { return false }
   for other, parked in deck.vehicles {
     if other != id and is_aboard[other] and hits(route, parked.area) { return false }
   }
@@ -101,8 +115,8 @@ pub fn is_safe_route(deck: Deck, is_aboard: [Bool], id: VehicleId, route: [Area]
   true
 }
 
-fn follows_the_rules(deck: Deck, id: VehicleId, route: [Area]) -> Bool {
-  claim if result { is_lawful(deck, id, route) }
+fn follows_the_rules(deck: Deck, call: Size, id: VehicleId, route: [Area]) -> Bool {
+  claim if result { is_lawful(deck, call, id, route) }
 
   vehicle = deck.vehicles[id]
   if route.is_empty() or route[0] != vehicle.area { return false }
@@ -110,7 +124,7 @@ fn follows_the_rules(deck: Deck, id: VehicleId, route: [Area]) -> Bool {
     if not can_drive(deck, vehicle.heading, route[leg - 1], route[leg]) { return false }
   }
 
-  is_at_ramp(deck, vehicle.heading, route[route.size - 1], deck.ports[vehicle.destination].ramp)
+  is_at_ramp(deck, vehicle.heading, route[route.size - 1], deck.ports[call].ramp)
 }
 
 fn can_drive(deck: Deck, heading: Heading, from: Area, to: Area) -> Bool {

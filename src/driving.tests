@@ -12,7 +12,7 @@ fn is_safe(rows: [Str], corners: [(Int, Int)], others_are_aboard: Bool = true) -
     right: left + parked.right - parked.left,
   })
 
-  is_safe_route(deck, List.filled(deck.vehicles.size, others_are_aboard), 0, route)
+  is_safe_route(deck, List.filled(deck.vehicles.size, others_are_aboard), 0, 0, route)
 }
 
 test "a route runs from where the vehicle is parked to its own ramp" {
@@ -23,6 +23,12 @@ test "a route runs from where the vehicle is parked to its own ramp" {
   expect not is_safe(["#[T>.....1"], [(1, 2), (1, 6)])
   expect not is_safe(["#[T>.....1"], [(1, 1), (1, 5)])
   expect not is_safe(["1[T>.....2"], [(1, 1), (1, 6)])
+}
+
+test "at another port, a route has to end at the ramp that's used there" {
+  deck = read_sketch("port A via ramp 1\nport T via ramp 2\n#####\n#[T>1\n#---#\n#[T>2\n#####")
+  (call, id) = (each(0, 1), each(0, 1))
+  expect is_safe_route(deck, [true, true], call, id, [deck.vehicles[id].area]) == (call == id)
 }
 
 test "a vehicle can't reverse" { expect not is_safe(["#.[T>....1"], [(1, 2), (1, 1), (1, 6)]) }

@@ -1,10 +1,11 @@
-// Finds a vehicle's route to its ramp, or what stops it. Every move goes forward, so the search
+// Finds a vehicle's route to a ramp, or what stops it. Every move goes forward, so the search
 // sweeps along the deck, and keeps the best way into each lane at the current column.
 part search_proof, spares, spares_proof
 
 import ./deck { Area, Cell, Deck, Heading, Ramp, VehicleId, lane_number }
 import ./driving {
-  Route, avoids, cell_at, is_clear, is_lawful, is_lawful_leg, lane_changes, meets_ramp, sweeps,
+  Route, avoids, cell_at, is_clear, is_lawful, is_lawful_leg, lane_changes, meets_ramp, port_of,
+  sweeps,
 }
 import ./traffic { Traffic }
 
@@ -23,7 +24,7 @@ spec fn is_blocked_by(
   route: [Area],
   blockers: [VehicleId],
 ) -> Bool {
-  is_lawful(deck, id, route) and every other: VehicleId {
+  is_lawful(deck, port_of(deck, id), id, route) and every other: VehicleId {
     blockers.has(other)
       == (other != id
         and is_aboard.get(other) == true
@@ -40,7 +41,7 @@ spec fn is_clear_but_for(
   route: [Area],
   blockers: [VehicleId],
 ) -> Bool {
-  is_lawful(deck, id, route) and every other in 0..deck.vehicles.size {
+  is_lawful(deck, port_of(deck, id), id, route) and every other in 0..deck.vehicles.size {
     if other != id and is_aboard.get(other) == true and not blockers.has(other) {
       avoids(route, deck.vehicles[other].area)
     }
@@ -72,27 +73,27 @@ pub spec fn is_cause(deck: Deck, is_aboard: [Bool], id: VehicleId, cause: Cause)
   match cause {
     :facing_away => faces_away(deck, id)
     :dead_end(_) => not faces_away(deck, id)
-      and every route: Route { not is_lawful(deck, id, route) }
+      and every route: Route { not is_lawful(deck, port_of(deck, id), id, route) }
     :behind(blockers) => (any route: Route { is_blocked_by(deck, is_aboard, id, route, blockers) })
       and every kept in blockers { is_needed(deck, is_aboard, id, blockers, kept) }
   }
 }
 
-// Returns a clear route with the fewest lane changes.
-pub fn clear_route(deck: Deck, traffic: Traffic, id: VehicleId) -> Route? {
+// Returns a clear route to the ramp that's used at a call, with the fewest lane changes.
+pub fn clear_route(deck: Deck, traffic: Traffic, call: Size, id: VehicleId) -> Route? {
   proved require traffic.shows(deck)
-  claim if result is some(route) { is_clear(deck, traffic.is_aboard, id, route) }
+  claim if result is some(route) { is_clear(deck, traffic.is_aboard, call, id, route) }
   claim every rival: Route {
-    if is_clear(deck, traffic.is_aboard, id, rival) {
+    if is_clear(deck, traffic.is_aboard, call, id, rival) {
       result is some(route) and lane_changes(route) <= lane_changes(rival)
     }
   }
 
-  search = Search.new(deck, traffic, id, goes_through_vehicles: false)
+  search = Search.new(deck, traffic, call, id, goes_through_vehicles: false)
 
   // The search is proved in terms of cells, and these claims are in terms of vehicles.
   prove every route: Route {
-    is_clear(deck, traffic.is_aboard, id, route) == search.is_route(route)
+    is_clear(deck, traffic.is_aboard, call, id, route) == search.is_route(route)
   } by {
     clear_means_free_cells(search, route)
   }
@@ -109,7 +110,7 @@ pub fn find_cause(deck: Deck, traffic: Traffic, id: VehicleId) -> Cause {
   vehicle = deck.vehicles[id]
   if vehicle.heading != deck.ports[vehicle.destination].ramp_end { return :facing_away }
 
-  outcome = Search.new(deck, traffic, id, goes_through_vehicles: true).run()
+  outcome = Search.new(deck, traffic, vehicle.destination, id, goes_through_vehicles: true).run()
   route = outcome.route else return :dead_end(outcome.furthest_column)
 
   blockers = vehicles_on(deck, traffic, route, id).sorted_by(other => {
@@ -174,6 +175,7 @@ data Outcome { route: Route?, furthest_column: Int }
 type Search {
   deck: read Deck,
   traffic: read Traffic,
+  call: Size,
   id: VehicleId,
   start: Area,
   heading: Heading,
@@ -183,16 +185,23 @@ type Search {
   claim @id < @deck.vehicles.size and @start == @deck.vehicles[@id].area
   claim @traffic.shows(@deck)
   claim @heading == @deck.vehicles[@id].heading
-  claim @ramp == @deck.ports[@deck.vehicles[@id].destination].ramp
+  claim @call < @deck.ports.size and @ramp == @deck.ports[@call].ramp
 
-fn Search.new(deck: Deck, traffic: Traffic, id: VehicleId, goes_through_vehicles: Bool) -> Search {
+fn Search.new(
+  deck: Deck,
+  traffic: Traffic,
+  call: Size,
+  id: VehicleId,
+  goes_through_vehicles: Bool,
+) -> Search {
   proved require traffic.shows(deck)
 
   vehicle = deck.vehicles[id]
-  ramp = deck.ports[vehicle.destination].ramp
+  ramp = deck.ports[call].ramp
   Search {
     deck,
     traffic,
+    call,
     id,
     start: vehicle.area,
     heading: vehicle.heading,

@@ -11,13 +11,13 @@ fn deck_of(rows: [Str]) -> Deck {
 // Returns the top left corner of each place on the first vehicle's route, or nothing.
 fn corners(rows: [Str]) -> List<(Int, Int)> {
   deck = deck_of(rows)
-  route = clear_route(deck, Traffic(deck), 0) else return []
+  route = clear_route(deck, Traffic(deck), 0, 0) else return []
   route.map(place => (place.top, place.left))
 }
 
 fn cause(rows: [Str], id: VehicleId = 0) -> Cause {
   deck = deck_of(rows)
-  expect clear_route(deck, Traffic(deck), id) is none
+  expect clear_route(deck, Traffic(deck), 0, id) is none
   find_cause(deck, Traffic(deck), id)
 }
 
@@ -30,6 +30,13 @@ test "a vehicle goes straight if it can" {
 test "a vehicle goes around a pillar, and back, by the openings" {
   expect corners(["#[T>...O......1", "#-::::---::::-#", "#.............#"])
     == [(1, 1), (1, 2), (3, 3), (3, 9), (1, 10), (1, 11)]
+}
+
+test "at another port, a vehicle drives to the ramp that's used there, if it faces it" {
+  ports = "port A via ramp 1\nport B via ramp 2\nport T via ramp 3"
+  deck = read_sketch("{ports}\n######\n1[T>.3\n#::::#\n#....2\n######")
+  (call, last_row) = each((0, none), (1, 3), (2, 1))
+  expect clear_route(deck, Traffic(deck), call, 0)?.last()?.top == last_row
 }
 
 test "a wide vehicle changes lanes where both of its lines are open" {

@@ -153,7 +153,7 @@ spec fn Search.has_tried_ramp(self, ways: [Way], best: Way?) -> Bool {
 }
 
 spec fn Search.is_route(self, route: [Area]) -> Bool {
-  is_lawful(@deck, @id, route) and @are_legs(route)
+  is_lawful(@deck, @call, @id, route) and @are_legs(route)
 }
 
 // Whether this is the rival's place number `at`, or on a straight leg from there to the next.
@@ -191,15 +191,15 @@ spec fn Search.is_matched(self, rival: [Area], recent: [List<Way>], best: Way?) 
 
 proof fn clear_means_free_cells(search: Search, route: [Area]) {
   require not search.goes_through_vehicles
-  claim if is_clear(search.deck, search.traffic.is_aboard, search.id, route) {
+  claim if is_clear(search.deck, search.traffic.is_aboard, search.call, search.id, route) {
     search.is_route(route)
   }
 
   claim if search.is_route(route) {
-    is_clear(search.deck, search.traffic.is_aboard, search.id, route)
+    is_clear(search.deck, search.traffic.is_aboard, search.call, search.id, route)
   }
 
-  if not is_clear(search.deck, search.traffic.is_aboard, search.id, route) { return }
+  if not is_clear(search.deck, search.traffic.is_aboard, search.call, search.id, route) { return }
   prove every leg in 1..route.size {
     every row: Int, column: Int {
       if sweeps(route[leg - 1], route[leg], row, column) { search.may_enter(row, column) }

@@ -17,7 +17,8 @@ fn without_spares(
   claim every kept in result { is_needed(deck, traffic.is_aboard, id, result, kept) }
 
   // A search for each blocker would be too slow on a packed deck, where hardly any can be avoided.
-  avoidable = Search.new(deck, traffic, id, goes_through_vehicles: true).avoidable(chosen)
+  call = deck.vehicles[id].destination
+  avoidable = Search.new(deck, traffic, call, id, goes_through_vehicles: true).avoidable(chosen)
   highest_first = avoidable.keys().sorted_by(other => -other)
   var named = copy chosen
   for at, other in highest_first {
@@ -58,7 +59,7 @@ fn could_leave_without(deck: Deck, traffic: Traffic, id: VehicleId, moved: [Vehi
     thinned.remove(deck, other)
   }
 
-  clear_route(deck, thinned, id) is not none
+  clear_route(deck, thinned, deck.vehicles[id].destination, id) is not none
 }
 
 // For each place that a sweep has yet to move on from, the blockers that some way to it avoids.
@@ -66,6 +67,7 @@ type Front = Map<Area, Set<VehicleId>>
 
 // Returns each blocker that the vehicle could get past if all the others were gone, in one sweep.
 fn Search.avoidable(self, blockers: [VehicleId]) -> Set<VehicleId> {
+  proved require @call == port_of(@deck, @id)
   claim every other in blockers {
     if other < @deck.vehicles.size and not result.has(other) {
       is_needed(@deck, @traffic.is_aboard, @id, blockers, other)

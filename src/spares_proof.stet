@@ -3,7 +3,8 @@
 part of search
 
 spec fn Search.gets_past(self, rival: [Area], blockers: [VehicleId], other: VehicleId) -> Bool {
-  blockers.has(other)
+  @call == port_of(@deck, @id)
+    and blockers.has(other)
     and other < @deck.vehicles.size
     and is_clear_but_for(@deck, @traffic.is_aboard, @id, rival, blockers)
     and avoids(rival, @deck.vehicles[other].area)

@@ -2,7 +2,7 @@
 part voyage_proof
 
 import ./deck { Area, Deck, VehicleId }
-import ./driving { Route, avoids, is_clear, is_lawful, is_safe_route, lane_changes }
+import ./driving { Route, avoids, is_clear, is_lawful, is_safe_route, lane_changes, port_of }
 import ./search { Cause, clear_route, find_cause, is_cause }
 import ./traffic { Traffic }
 
@@ -22,7 +22,7 @@ spec fn times_blocked(blocked: [Blocked], id: Int) -> Int {
 
 // Whether a route is lawful, and avoids the parking place of every vehicle that isn't in `earlier`.
 spec fn is_clear_after(deck: Deck, earlier: [Departure], id: VehicleId, route: [Area]) -> Bool {
-  is_lawful(deck, id, route) and every other, parked in deck.vehicles {
+  is_lawful(deck, port_of(deck, id), id, route) and every other, parked in deck.vehicles {
     other == id or times_unloaded(earlier, other) > 0 or avoids(route, parked.area)
   }
 }
@@ -44,8 +44,6 @@ spec fn is_straightest(deck: Deck, earlier: [Departure], departure: Departure) -
 spec fn are_straightest(deck: Deck, departures: [Departure]) -> Bool {
   every turn, departure in departures { is_straightest(deck, departures[..turn], departure) }
 }
-
-spec fn port_of(deck: Deck, id: Int) -> Int { deck.vehicles.get(id)?.destination else -1 }
 
 spec fn is_in_port_order(deck: Deck, departures: [Departure]) -> Bool {
   every turn in 1..departures.size {
@@ -154,8 +152,8 @@ fn unload(deck: Deck, call: Size, edit departures: List<Departure>, edit traffic
       }
 
       if not traffic.is_aboard[id] { continue }
-      route = clear_route(deck, traffic, id) else continue
-      if not is_safe_route(deck, traffic.is_aboard, id, route) {
+      route = clear_route(deck, traffic, call, id) else continue
+      if not is_safe_route(deck, traffic.is_aboard, call, id, route) {
         panic("the search found an unsafe route")
       }
 

@@ -8,7 +8,7 @@ spec fn accounts_for(departures: [Departure], is_aboard: [Bool]) -> Bool {
 }
 
 spec fn is_stuck(deck: Deck, is_aboard: [Bool], id: VehicleId) -> Bool {
-  every route: Route { not is_clear(deck, is_aboard, id, route) }
+  every route: Route { not is_clear(deck, is_aboard, port_of(deck, id), id, route) }
 }
 
 spec fn are_stuck(deck: Deck, is_aboard: [Bool], call: Int) -> Bool {
@@ -45,6 +45,6 @@ proof fn no_order_does_better(
 
   // Those that went before it are for this port or an earlier one, so they've all left here too.
   prove if port_of(deck, last.vehicle) == call {
-    is_clear(deck, is_aboard, last.vehicle, last.route)
+    is_clear(deck, is_aboard, call, last.vehicle, last.route)
   }
 }
