@@ -98,6 +98,13 @@ pub fn can_leave(drawn: Sample, id: Int, aboard: [Int]) -> Bool {
   cheapest_exit(drawn, id, aboard) is not none
 }
 
+// A shunted vehicle drives just as it would if it were bound for this call.
+pub fn with_shunts(drawn: Sample, call: Int, shunted: [Int]) -> Sample {
+  var changed = copy drawn
+  for id in shunted { changed.vehicles[id].call = call }
+  changed
+}
+
 // Returns the vehicles that leave at a call, in order. They're tried nearest the ramp first, and
 // one that can't go yet is tried again after the rest.
 pub fn departure_order(drawn: Sample, call: Int, on_arrival: [Int]) -> List<Int> {
@@ -116,6 +123,44 @@ pub fn departure_order(drawn: Sample, call: Int, on_arrival: [Int]) -> List<Int>
 
     if order.size == gone_before { return order }
   }
+}
+
+pub fn count_unloaded(drawn: Sample, call: Int, on_arrival: [Int], shunted: [Int]) -> Int {
+  departure_order(with_shunts(drawn, call, shunted), call, on_arrival)
+    .count(id => drawn.vehicles[id].call == call)
+}
+
+// Returns all that could be shunted at a call, perhaps after other shunts, in order of number.
+pub fn shuntable(drawn: Sample, call: Int, on_arrival: [Int], kept: [Int]) -> List<Int> {
+  permitted = on_arrival.filter(id => {
+    vehicle = drawn.vehicles[id]
+    faces_the_ramp = vehicle.faces_right == drawn.calls[call].is_on_the_right
+    vehicle.call != call and faces_the_ramp and not kept.has(id)
+  })
+
+  order = departure_order(with_shunts(drawn, call, permitted), call, on_arrival)
+  permitted.filter(id => order.has(id))
+}
+
+// Goes through `all` once, and drops each that could stay put with no fewer unloaded. `named` has
+// those that would be blockers if nothing were shunted, which come second.
+pub fn drop_shunts(
+  drawn: Sample,
+  call: Int,
+  on_arrival: [Int],
+  all: [Int],
+  named: [Int],
+) -> List<Int> {
+  most = count_unloaded(drawn, call, on_arrival, all)
+  highest_first = all.reversed()
+  var shunted = copy all
+  for id in highest_first.filter(id => not named.has(id))
+      + highest_first.filter(id => named.has(id)) {
+    rest = shunted.filter(other => other != id)
+    if count_unloaded(drawn, call, on_arrival, rest) >= most { shunted = rest }
+  }
+
+  shunted
 }
 
 // `aboard` has the vehicles that are left once the blocked one's port has been unloaded.

@@ -105,6 +105,46 @@ pub fn jam(seed: u64) -> Sample {
   drawn
 }
 
+// A short, crowded deck for three ports, which mostly use one ramp, so that shunts are often
+// needed.
+pub fn mixed_load(seed: u64) -> Sample {
+  var rng = random.new(seed)
+  shape = Shape { lanes: rng.between(2, 4), length: rng.between(16, 32), is_slalom: false }
+  usual_end = rng.below(2) == 0
+  calls = ["A", "B", "C"].map(code => {
+    is_on_the_right = usual_end != (rng.below(8) == 0)
+    name = if rng.below(3) == 0 { "Visby" } else { "" }
+    Call { code, name, ramp: if is_on_the_right { '2' } else { '1' }, is_on_the_right }
+  })
+
+  bare = bare_deck(edit rng, shape, Ramps { left: '1', right: '2', last_right: '2' })
+  var drawn = Sample { calls, bare }
+  for _ in 0..8 * shape.lanes {
+    call = rng.below(calls.size)
+    drawn.try_to_park(Drawn {
+      top: 1 + 2 * rng.below(shape.lanes),
+      left: 1 + rng.below(shape.length),
+      rows: if rng.below(6) == 0 { 3 } else { 1 },
+      length: rng.between(3, 5),
+      faces_right: calls[call].is_on_the_right != (rng.below(20) == 0),
+      call,
+    })
+  }
+
+  drawn.vehicles.sort_by(vehicle => (vehicle.top, vehicle.left))
+  drawn.draw(edit rng)
+  drawn
+}
+
+// Picks up to two vehicles, in any order, and perhaps the same one twice.
+pub fn some_vehicles(drawn: Sample, seed: u64) -> List<Size> {
+  if drawn.vehicles.is_empty() { return [] }
+
+  var rng = random.new(~seed)
+  count = rng.below(3)
+  List.filled_by(count, _ => Size(rng.below(drawn.vehicles.size)))
+}
+
 fn random_calls(edit rng: random.Rng, ramps: Ramps, bare: [List<u8>]) -> List<Call> {
   last_lane = bare[bare.size - 2]
   var calls = List<Call>()

@@ -49,6 +49,14 @@ pub fn Traffic.remove(edit self, deck: Deck, id: VehicleId) {
   @fill(deck.vehicles[id].area, none)
 }
 
+pub fn Traffic.put_back(edit self, deck: Deck, id: VehicleId) {
+  proved require @shows(deck)
+  claim @shows(deck) and @is_aboard == (old @is_aboard).with_item_at(id, true)
+
+  @is_aboard[id] = true
+  @fill(deck.vehicles[id].area, id)
+}
+
 fn Traffic.fill(edit self, area: Area, occupant: VehicleId?) {
   claim every row: Int, column: Int {
     @occupant(row, column)

@@ -1,41 +1,61 @@
 // Unloads the deck at each port in turn.
-part voyage_proof
+part shunts, voyage_proof
 
 import ./deck { Area, Deck, VehicleId }
 import ./driving { Route, avoids, is_clear, is_lawful, is_safe_route, lane_changes, port_of }
 import ./search { Cause, clear_route, find_cause, is_cause }
+import ./shunting { Shunting }
 import ./traffic { Traffic }
 
-pub data Departure { vehicle: VehicleId, route: Route }
+// A vehicle drives ashore at a call. It's unloaded if that's its own port, and otherwise shunted.
+pub data Departure { vehicle: VehicleId, call: Size, route: Route }
 pub data Blocked { vehicle: VehicleId, cause: Cause }
 
-// Both lists run through the whole voyage, a port at a time.
-pub data Voyage { departures: List<Departure>, blocked: List<Blocked> }
+// Each list runs through the whole voyage, a port at a time. `reloadings` has the departures that
+// are shunts, in the order that they back in again along their routes.
+pub data Voyage { departures: List<Departure>, reloadings: List<Departure>, blocked: List<Blocked> }
 
-spec fn times_unloaded(departures: [Departure], id: Int) -> Int {
-  departures.count(departure => departure.vehicle == id)
+pub fn Departure.is_shunt(self, deck: Deck) -> Bool { deck.vehicles[@vehicle].destination != @call }
+
+spec fn times_at(departures: [Departure], call: Int, id: Int) -> Int {
+  departures.count(departure => departure.vehicle == id and departure.call == call)
+}
+
+spec fn times_unloaded(deck: Deck, departures: [Departure], id: Int) -> Int {
+  times_at(departures, port_of(deck, id), id)
 }
 
 spec fn times_blocked(blocked: [Blocked], id: Int) -> Int {
   blocked.count(entry => entry.vehicle == id)
 }
 
-// Whether a route is lawful, and avoids the parking place of every vehicle that isn't in `earlier`.
-spec fn is_clear_after(deck: Deck, earlier: [Departure], id: VehicleId, route: [Area]) -> Bool {
-  is_lawful(deck, port_of(deck, id), id, route) and every other, parked in deck.vehicles {
-    other == id or times_unloaded(earlier, other) > 0 or avoids(route, parked.area)
+// Whether a vehicle has been unloaded, or shunted at this call. An earlier call's shunts are back.
+spec fn is_ashore(deck: Deck, earlier: [Departure], call: Int, id: Int) -> Bool {
+  times_unloaded(deck, earlier, id) > 0 or times_at(earlier, call, id) > 0
+}
+
+// Whether a route is lawful, and avoids the parking place of every vehicle that isn't ashore.
+spec fn is_clear_after(
+  deck: Deck,
+  earlier: [Departure],
+  call: Int,
+  id: VehicleId,
+  route: [Area],
+) -> Bool {
+  is_lawful(deck, call, id, route) and every other, parked in deck.vehicles {
+    other == id or is_ashore(deck, earlier, call, other) or avoids(route, parked.area)
   }
 }
 
 spec fn is_workable(deck: Deck, departures: [Departure]) -> Bool {
   every turn, departure in departures {
-    is_clear_after(deck, departures[..turn], departure.vehicle, departure.route)
+    is_clear_after(deck, departures[..turn], departure.call, departure.vehicle, departure.route)
   }
 }
 
 spec fn is_straightest(deck: Deck, earlier: [Departure], departure: Departure) -> Bool {
   every rival: Route {
-    if is_clear_after(deck, earlier, departure.vehicle, rival) {
+    if is_clear_after(deck, earlier, departure.call, departure.vehicle, rival) {
       lane_changes(departure.route) <= lane_changes(rival)
     }
   }
@@ -45,16 +65,27 @@ spec fn are_straightest(deck: Deck, departures: [Departure]) -> Bool {
   every turn, departure in departures { is_straightest(deck, departures[..turn], departure) }
 }
 
-spec fn is_in_port_order(deck: Deck, departures: [Departure]) -> Bool {
-  every turn in 1..departures.size {
-    port_of(deck, departures[turn - 1].vehicle) <= port_of(deck, departures[turn].vehicle)
+spec fn is_in_port_order(departures: [Departure]) -> Bool {
+  every turn in 1..departures.size { departures[turn - 1].call <= departures[turn].call }
+}
+
+// Whether each vehicle leaves only at its own port, unless it may be shunted.
+spec fn is_permitted(deck: Deck, shunting: Shunting, departures: [Departure]) -> Bool {
+  every departure in departures {
+    departure.call == port_of(deck, departure.vehicle)
+      or (shunting is :on(kept) and not kept.has(departure.vehicle))
   }
+}
+
+// Whether a crew could carry out these departures, and would be allowed to.
+spec fn is_possible(deck: Deck, shunting: Shunting, order: [Departure]) -> Bool {
+  is_workable(deck, order) and is_in_port_order(order) and is_permitted(deck, shunting, order)
 }
 
 // Says for each vehicle whether it's aboard as the ferry sails from a port.
 spec fn aboard_after(deck: Deck, departures: [Departure], call: Int) -> [Bool] {
   range_list(0, deck.vehicles.size)
-    .map(id => port_of(deck, id) > call or times_unloaded(departures, id) == 0)
+    .map(id => port_of(deck, id) > call or times_unloaded(deck, departures, id) == 0)
 }
 
 spec fn are_explained(deck: Deck, departures: [Departure], blocked: [Blocked]) -> Bool {
@@ -68,20 +99,23 @@ spec fn are_explained(deck: Deck, departures: [Departure], blocked: [Blocked]) -
   }
 }
 
-pub fn plan_voyage(deck: Deck) -> Voyage {
+pub fn plan_voyage(deck: Deck, shunting: Shunting = :off) -> Voyage {
   claim is_workable(deck, result.departures)
 
   // No vehicle gets out of the way for an earlier port's traffic by leaving before it.
-  claim is_in_port_order(deck, result.departures)
+  claim is_in_port_order(result.departures)
+
+  // A kept vehicle is never shunted, nor is any if shunting is off.
+  claim is_permitted(deck, shunting, result.departures)
 
   claim every id in 0..deck.vehicles.size {
-    times_unloaded(result.departures, id) + times_blocked(result.blocked, id) == 1
+    times_unloaded(deck, result.departures, id) + times_blocked(result.blocked, id) == 1
   }
 
-  // No vehicle is called blocked if some other departure order, by any routes, would get it off.
+  // No vehicle is called blocked if some other order, by any routes and shunts, would get it off.
   claim every order: List<Departure> {
-    if is_workable(deck, order) and is_in_port_order(deck, order) {
-      every departure in order { times_blocked(result.blocked, departure.vehicle) == 0 }
+    if is_possible(deck, shunting, order) {
+      every entry in result.blocked { times_unloaded(deck, order, entry.vehicle) == 0 }
     }
   }
 
@@ -92,7 +126,9 @@ pub fn plan_voyage(deck: Deck) -> Voyage {
   // No route that's clear at a vehicle's turn has fewer lane changes than the one it's given.
   claim are_straightest(deck, result.departures)
 
-  var traffic = Traffic(deck), departures = List<Departure>(), blocked = List<Blocked>()
+  may_shunt = List.filled_by(deck.vehicles.size, id => shunting.allows(id))
+  var traffic = Traffic(deck), blocked = List<Blocked>()
+  var departures = List<Departure>(), reloadings = List<Departure>()
   for call in 0..deck.ports.size {
     invariant every id in 0..deck.vehicles.size {
       times_blocked(blocked, id)
@@ -100,55 +136,62 @@ pub fn plan_voyage(deck: Deck) -> Voyage {
     }
 
     invariant every order: List<Departure> {
-      if is_workable(deck, order) and is_in_port_order(deck, order) {
-        has_kept_up(deck, traffic.is_aboard, order, call)
-      }
+      if is_possible(deck, shunting, order) { has_kept_up(deck, traffic.is_aboard, order, call) }
     }
 
     spec earlier = departures
-    unload(deck, call, edit departures, edit traffic)
+    is_shunted = choose_shunts(deck, call, traffic, may_shunt)
+    unload(deck, call, is_shunted, edit departures, edit traffic)
+    reload(deck, call, departures, edit reloadings, edit traffic)
     prove every past in -1..call {
       aboard_after(deck, departures, past) == aboard_after(deck, earlier, past)
     }
 
     prove aboard_after(deck, departures, call) == traffic.is_aboard
     prove every order: List<Departure> {
-      if is_workable(deck, order) and is_in_port_order(deck, order) {
+      if is_possible(deck, shunting, order) {
         has_kept_up(deck, traffic.is_aboard, order, call + 1)
       }
     } by {
-      no_order_does_better(deck, traffic.is_aboard, order, call, order.size)
+      no_order_does_better(deck, traffic.is_aboard, order, call, may_shunt, order.size)
     }
 
     blocked.append(left_behind(deck, call, traffic))
   }
 
-  Voyage { departures, blocked }
+  Voyage { departures, reloadings, blocked }
 }
 
 // Drives off every vehicle that can leave at this call. A departure never blocks another vehicle,
 // so trying them all until none can go unloads as many as any order would.
-fn unload(deck: Deck, call: Size, edit departures: List<Departure>, edit traffic: Traffic) {
-  proved require accounts_for(departures, traffic.is_aboard)
-  proved require is_workable(deck, departures), is_in_port_order(deck, departures)
-  proved require every departure in departures { port_of(deck, departure.vehicle) <= call }
+fn unload(
+  deck: Deck,
+  call: Size,
+  is_shunted: [Bool],
+  edit departures: List<Departure>,
+  edit traffic: Traffic,
+) {
+  proved require accounts_for(deck, departures, call, traffic.is_aboard)
+  proved require is_workable(deck, departures), is_in_port_order(departures)
+  proved require every departure in departures { departure.call <= call }
   proved require traffic.shows(deck), are_straightest(deck, departures)
   claim traffic.shows(deck) and are_straightest(deck, departures)
-  claim are_stuck(deck, traffic.is_aboard, call)
-  claim accounts_for(departures, traffic.is_aboard)
-  claim is_workable(deck, departures) and is_in_port_order(deck, departures)
-  claim every departure in departures { port_of(deck, departure.vehicle) <= call }
+  claim are_stuck(deck, traffic.is_aboard, call, is_shunted)
+  claim accounts_for(deck, departures, call, traffic.is_aboard)
+  claim is_workable(deck, departures) and is_in_port_order(departures)
+  claim every departure in departures { departure.call <= call }
   claim every id in 0..deck.vehicles.size {
-    port_of(deck, id) == call or traffic.is_aboard[id] == (old traffic.is_aboard)[id]
+    may_leave(deck, call, is_shunted, id) or traffic.is_aboard[id] == (old traffic.is_aboard)[id]
   }
 
-  queue = nearest_the_ramp_first(deck, call)
+  queue = nearest_the_ramp_first(deck, call, is_shunted)
   loop {
-    unloaded_before = departures.size
+    gone_before = departures.size
     for at, id in queue {
-      invariant is_workable(deck, departures) and accounts_for(departures, traffic.is_aboard)
-      invariant departures.size > unloaded_before or every tried in queue[..at] {
-        if traffic.is_aboard[tried] { is_stuck(deck, traffic.is_aboard, tried) }
+      invariant is_workable(deck, departures)
+        and accounts_for(deck, departures, call, traffic.is_aboard)
+      invariant departures.size > gone_before or every tried in queue[..at] {
+        if traffic.is_aboard[tried] { is_stuck(deck, traffic.is_aboard, call, tried) }
       }
 
       if not traffic.is_aboard[id] { continue }
@@ -157,23 +200,45 @@ fn unload(deck: Deck, call: Size, edit departures: List<Departure>, edit traffic
         panic("the search found an unsafe route")
       }
 
-      departures.push(Departure { vehicle: id, route })
+      departures.push(Departure { vehicle: id, call, route })
       traffic.remove(deck, id)
     }
 
-    if departures.size == unloaded_before { return }
+    if departures.size == gone_before { return }
   }
 }
 
-fn nearest_the_ramp_first(deck: Deck, call: Size) -> List<VehicleId> {
-  claim every id in result { port_of(deck, id) == call }
+// Backs this call's shunts in again, last off, first on. Each then finds only vehicles aboard that
+// were there as it left, so its route is still clear.
+fn reload(
+  deck: Deck,
+  call: Size,
+  departures: [Departure],
+  edit reloadings: List<Departure>,
+  edit traffic: Traffic,
+) {
+  proved require traffic.shows(deck)
+
+  for departure in reverse departures {
+    if departure.call == call and departure.is_shunt(deck) {
+      reloadings.push(departure)
+      traffic.put_back(deck, departure.vehicle)
+    }
+  }
+}
+
+fn nearest_the_ramp_first(deck: Deck, call: Size, is_shunted: [Bool]) -> List<VehicleId> {
+  claim every id in result {
+    id < deck.vehicles.size and may_leave(deck, call, is_shunted, id)
+  }
+
   claim every id in 0..deck.vehicles.size {
-    if port_of(deck, id) == call { result.has(id) }
+    if may_leave(deck, call, is_shunted, id) { result.has(id) }
   }
 
   var ids = List<VehicleId>()
   for id, vehicle in deck.vehicles {
-    if vehicle.destination == call { ids.push(id) }
+    if vehicle.destination == call or is_shunted[id] { ids.push(id) }
   }
 
   ramp_end = deck.ports[call].ramp_end

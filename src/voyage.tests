@@ -1,12 +1,15 @@
-import ./model { check_cause, departure_order, fewest_changes, first_choices }
-import ./random_decks { Sample, jam, sample }
+import ./model {
+  check_cause, count_unloaded, departure_order, drop_shunts, fewest_changes, first_choices,
+  shuntable, with_shunts,
+}
+import ./random_decks { Sample, jam, mixed_load, sample, some_vehicles }
 import ./sketch { read_sketch }
 
 // The ferry calls at A, by ramp 1, and then at B, by ramp 2.
-fn outcome(rows: [Str]) -> (List<VehicleId>, List<Blocked>) {
+fn outcome(rows: [Str], shunting: Shunting = :off) -> (List<VehicleId>, List<Blocked>) {
   hull = "#".repeat(rows[0].size)
   deck = read_sketch("port A via ramp 1\nport B via ramp 2\n{hull}\n{rows.join("\n")}\n{hull}")
-  voyage = plan_voyage(deck)
+  voyage = plan_voyage(deck, shunting)
   (voyage.departures.map(departure => departure.vehicle), voyage.blocked)
 }
 
@@ -40,18 +43,70 @@ test "a vehicle waits for one that's farther from the ramp to make room" {
     == ([1, 0], [])
 }
 
+test "a vehicle is shunted only if it frees another, faces the ramp and isn't kept" {
+  expect outcome(["2[B>[A>[B>1"], :on([])).0 == [2, 1]
+  expect outcome(["2[B>[A>[B>1"], :on([2])).0 == []
+  expect outcome(["2[A><B][B>1"], :on([])).0 == []
+}
+
+test "a vehicle that has missed its port can be shunted, and stays aboard" {
+  expect outcome(["2<A].<B].1"], :on([])) == ([0, 1], [Blocked { vehicle: 0, cause: :facing_away }])
+}
+
 fn change_count(route: Route) -> Int { route.chunks_by(place => place.top).size - 1 }
 
+pub fn expected_shunts(drawn: Sample, call: Int, aboard: [Int], kept: [Int]) -> List<Int> {
+  all = shuntable(drawn, call, aboard, kept)
+  shunted = drop_shunts(drawn, call, aboard, all, unaided_blockers(drawn, call, aboard))
+
+  // As many are unloaded as with every shunt, and fewer with any one left out.
+  most = count_unloaded(drawn, call, aboard, all)
+  expect count_unloaded(drawn, call, aboard, shunted) == most
+  for id in shunted {
+    expect count_unloaded(drawn, call, aboard, shunted.filter(other => other != id)) < most
+  }
+
+  shunted
+}
+
+// Returns the blockers that are named if nothing is shunted at this call. The model leaves the
+// choice between equally good routes open, so this asks the search, and checks what it says.
+fn unaided_blockers(drawn: Sample, call: Int, on_arrival: [Int]) -> List<Int> {
+  unloaded = departure_order(drawn, call, on_arrival)
+  aboard = on_arrival.filter(id => not unloaded.has(id))
+  deck = read_sketch(drawn.sketch())
+  var traffic = Traffic(deck)
+  for id in 0..drawn.vehicles.size {
+    if not aboard.has(id) { traffic.remove(deck, id) }
+  }
+
+  aboard.filter(id => drawn.vehicles[id].call == call).flat_map(id => {
+    cause = find_cause(deck, traffic, Size(id))
+    check_cause(drawn, id, aboard, cause)
+    if cause is :behind(blockers) { blockers.map(other => Int(other)) } else { List<Int>() }
+  })
+}
+
 // Replays the program's answer in the model.
-fn check_against_model(drawn: Sample, voyage: Voyage) {
+fn check_against_model(drawn: Sample, voyage: Voyage, shunting: Shunting = :off) {
   var aboard = List.filled_by(drawn.vehicles.size, id => Int(id))
   for call in 0..drawn.calls.size {
-    departures = voyage.departures.filter(entry => drawn.vehicles[entry.vehicle].call == call)
-    expect departures.map(entry => Int(entry.vehicle)) == departure_order(drawn, call, aboard)
+    shunted = match shunting {
+      :off => List<Int>()
+      :on(kept) => expected_shunts(drawn, call, aboard, kept.map(id => Int(id)))
+    }
+
+    here = with_shunts(drawn, call, shunted)
+    departures = voyage.departures.filter(entry => entry.call == call)
+    expect departures.map(entry => Int(entry.vehicle)) == departure_order(here, call, aboard)
     for departure in departures {
-      expect fewest_changes(drawn, departure.vehicle, aboard) == change_count(departure.route)
+      expect fewest_changes(here, departure.vehicle, aboard) == change_count(departure.route)
       aboard.retain(id => id != departure.vehicle)
     }
+
+    expect voyage.reloadings.filter(entry => entry.call == call)
+      == departures.filter(entry => shunted.has(entry.vehicle)).reversed()
+    aboard = (aboard + shunted).sorted()
 
     blocked = voyage.blocked.filter(entry => drawn.vehicles[entry.vehicle].call == call)
     expect blocked.map(entry => Int(entry.vehicle))
@@ -111,4 +166,49 @@ test "in jams, where the first choice of blockers may have spares, none is named
   }
 
   expect spared >= 20
+}
+
+fn checked_shunts(drawn: Sample, kept: [VehicleId]) -> Voyage {
+  voyage = plan_voyage(read_sketch(drawn.sketch()), :on(kept))
+  check_against_model(drawn, voyage, :on(kept))
+  voyage
+}
+
+test "a voyage with shunts agrees with the model" (seed: u64) {
+  drawn = if each(false, true) { mixed_load(seed) } else { sample(seed) }
+  _ = checked_shunts(drawn, some_vehicles(drawn, seed))
+}
+
+test "mixed loads reach the hard cases of shunting, and agree with the model there" {
+  set_time_limit(120s)
+  var weaving = 0, wide = 0, missed = 0, repeated = 0, blockers_too = 0, order_matters = 0
+  for seed in 0..4_000 {
+    drawn = mixed_load(u64(seed))
+    kept = some_vehicles(drawn, u64(seed))
+    voyage = checked_shunts(drawn, kept)
+    for shunt in voyage.reloadings {
+      if change_count(shunt.route) > 0 { weaving += 1 }
+      if drawn.vehicles[shunt.vehicle].rows > 1 { wide += 1 }
+      if drawn.vehicles[shunt.vehicle].call < shunt.call { missed += 1 }
+      if voyage.reloadings.count(other => other.vehicle == shunt.vehicle) > 1 { repeated += 1 }
+      blockers_too += voyage.blocked.count(entry => {
+        drawn.vehicles[entry.vehicle].call == shunt.call
+          and entry.cause is :behind(blockers)
+          and blockers.has(shunt.vehicle)
+      })
+    }
+
+    // The first port's shunts would be different ones if the blockers didn't come last.
+    aboard = List.filled_by(drawn.vehicles.size, id => Int(id))
+    all = shuntable(drawn, 0, aboard, kept.map(id => Int(id)))
+    shunted = voyage.reloadings.filter(shunt => shunt.call == 0).map(shunt => Int(shunt.vehicle))
+    if shunted.sorted() != drop_shunts(drawn, 0, aboard, all, []) { order_matters += 1 }
+  }
+
+  expect weaving >= 50
+  expect wide >= 50
+  expect missed >= 50
+  expect repeated >= 50
+  expect blockers_too >= 50
+  expect order_matters >= 50
 }

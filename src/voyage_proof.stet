@@ -1,26 +1,35 @@
 // Why unloading in any order, until no more can go, gets off as many vehicles as the best order.
 part of voyage
 
-spec fn accounts_for(departures: [Departure], is_aboard: [Bool]) -> Bool {
+spec fn accounts_for(deck: Deck, departures: [Departure], call: Int, is_aboard: [Bool]) -> Bool {
   every id in 0..is_aboard.size {
-    times_unloaded(departures, id) == if is_aboard[id] { 0 } else { 1 }
+    times_unloaded(deck, departures, id) <= 1
+      and is_aboard[id] != is_ashore(deck, departures, call, id)
   }
 }
 
-spec fn is_stuck(deck: Deck, is_aboard: [Bool], id: VehicleId) -> Bool {
-  every route: Route { not is_clear(deck, is_aboard, port_of(deck, id), id, route) }
+spec fn is_stuck(deck: Deck, is_aboard: [Bool], call: Int, id: VehicleId) -> Bool {
+  every route: Route { not is_clear(deck, is_aboard, call, id, route) }
 }
 
-spec fn are_stuck(deck: Deck, is_aboard: [Bool], call: Int) -> Bool {
+spec fn may_leave(deck: Deck, call: Int, is_shunted: [Bool], id: Int) -> Bool {
+  port_of(deck, id) == call or is_shunted.get(id) == true
+}
+
+spec fn are_stuck(deck: Deck, is_aboard: [Bool], call: Int, is_shunted: [Bool]) -> Bool {
   every id in 0..is_aboard.size {
-    if is_aboard[id] and port_of(deck, id) == call { is_stuck(deck, is_aboard, id) }
+    if is_aboard[id] and may_leave(deck, call, is_shunted, id) {
+      is_stuck(deck, is_aboard, call, id)
+    }
   }
 }
 
 // Whether every vehicle that `order` unloads before this call has left.
 spec fn has_kept_up(deck: Deck, is_aboard: [Bool], order: [Departure], call: Int) -> Bool {
   every departure in order {
-    if port_of(deck, departure.vehicle) < call { is_aboard.get(departure.vehicle) == false }
+    if port_of(deck, departure.vehicle) == departure.call < call {
+      is_aboard.get(departure.vehicle) == false
+    }
   }
 }
 
@@ -31,20 +40,19 @@ proof fn no_order_does_better(
   is_aboard: [Bool],
   order: [Departure],
   call: Int,
+  is_shunted: [Bool],
   turns: Int,
 ) {
   require is_aboard.size == deck.vehicles.size, 0 <= turns <= order.size
-  require is_workable(deck, order), is_in_port_order(deck, order)
-  require has_kept_up(deck, is_aboard, order, call), are_stuck(deck, is_aboard, call)
+  require is_workable(deck, order), is_in_port_order(order)
+  require has_kept_up(deck, is_aboard, order, call), are_stuck(deck, is_aboard, call, is_shunted)
   claim has_kept_up(deck, is_aboard, order[..turns], call + 1)
 
   if turns == 0 { return }
-  no_order_does_better(deck, is_aboard, order, call, turns - 1)
+  no_order_does_better(deck, is_aboard, order, call, is_shunted, turns - 1)
 
   last = order[turns - 1]
 
   // Those that went before it are for this port or an earlier one, so they've all left here too.
-  prove if port_of(deck, last.vehicle) == call {
-    is_clear(deck, is_aboard, call, last.vehicle, last.route)
-  }
+  prove if last.call == call { is_clear(deck, is_aboard, call, last.vehicle, last.route) }
 }

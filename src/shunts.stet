@@ -1,0 +1,68 @@
+// Chooses the vehicles to shunt at one port, by rehearsing the unloading without each in turn.
+part of voyage
+
+// Says for each vehicle whether to shunt it. Starts with all that could be shunted, and drops each
+// that could stay put, with no fewer unloaded.
+fn choose_shunts(deck: Deck, call: Size, traffic: Traffic, may_shunt: [Bool]) -> List<Bool> {
+  proved require traffic.shows(deck)
+
+  var is_shunted = List.filled_by(deck.vehicles.size, id => {
+    may_shunt[id] and traffic.is_aboard[id] and deck.vehicles[id].destination != call
+  })
+
+  if not is_shunted.has(true) { return is_shunted }
+
+  best = rehearse(deck, call, traffic, is_shunted)
+  for id in blockers_last(deck, call, traffic) {
+    if not is_shunted[id] { continue }
+
+    is_shunted[id] = false
+    if strands_more(deck, call, rehearse(deck, call, traffic, is_shunted), best) {
+      is_shunted[id] = true
+    }
+  }
+
+  is_shunted
+}
+
+// Returns every vehicle, from the highest number down, except that those which would be named as
+// blockers if nothing were shunted come last. So they're the likeliest to be shunted.
+fn blockers_last(deck: Deck, call: Size, traffic: Traffic) -> List<VehicleId> {
+  proved require traffic.shows(deck)
+
+  unaided = rehearse(deck, call, traffic, List.filled(deck.vehicles.size, false))
+  var named = Set<VehicleId>()
+  for entry in left_behind(deck, call, unaided) {
+    if entry.cause is :behind(blockers) { named.extend(blockers) }
+  }
+
+  List.filled_by(deck.vehicles.size, id => Size(id)).sorted_by(id => (named.has(id), -id))
+}
+
+// Returns what's left aboard once this port's vehicles and the shunted ones have left, if they can.
+fn rehearse(deck: Deck, call: Size, on_arrival: Traffic, is_shunted: [Bool]) -> Traffic {
+  proved require on_arrival.shows(deck)
+
+  var traffic = copy on_arrival
+  queue = nearest_the_ramp_first(deck, call, is_shunted)
+  loop {
+    var has_moved = false
+    for id in queue {
+      if traffic.is_aboard[id] and clear_route(deck, traffic, call, id) is not none {
+        traffic.remove(deck, id)
+        has_moved = true
+      }
+    }
+
+    if not has_moved { return traffic }
+  }
+}
+
+// Whether one of this port's vehicles is left aboard, which gets off at best.
+fn strands_more(deck: Deck, call: Size, left: Traffic, best: Traffic) -> Bool {
+  for id, vehicle in deck.vehicles {
+    if vehicle.destination == call and left.is_aboard[id] and not best.is_aboard[id] { return true }
+  }
+
+  false
+}
