@@ -1,9 +1,10 @@
-// ferry-deck [SKETCH]
+// ferry-deck [--shunt] [SKETCH]
 import cli
 import io
 import system
 import terminal
 import ./report { write_report }
+import ./shunting { Shunting }
 import ./sketch { read_sketch }
 import ./voyage { plan_voyage }
 
@@ -11,6 +12,7 @@ import ./voyage { plan_voyage }
 // Exits with 0 if every vehicle gets off, 1 if any is blocked, and 2 if the sketch can't be read.
 data Options {
   sketch: cli.FileOrDash?,  // the sketch, which is otherwise read from standard input
+  shunt: Bool,  // free trapped vehicles by driving others ashore, and backing them in again
 }
 
 Options is cli.Cli { sketch as "SKETCH" }
@@ -24,8 +26,9 @@ fn main() -> u8 {
     return stop(2, "{name}:{e.line}:{e.column}: {e.message}")
   }
 
-  voyage = plan_voyage(deck)
-  report = write_report(deck, voyage, terminal.palette(:output))
+  shunting: Shunting = if options.shunt { :on([]) } else { :off }
+  voyage = plan_voyage(deck, shunting)
+  report = write_report(deck, shunting, voyage, terminal.palette(:output))
   io.with_stdout(add => add(report)) catch e { return stop(3, "the output is incomplete: {e}") }
 
   if voyage.blocked.is_empty() { 0 } else { 1 }

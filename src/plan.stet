@@ -2,6 +2,7 @@
 import colors { ColorSupport }
 import extra/tui
 import ./deck { Cell, Deck, Vehicle, VehicleId, is_lane_row, lane_number }
+import ./shunting { Shunting }
 import ./source { text_of }
 import ./voyage { Voyage }
 
@@ -11,13 +12,15 @@ table Role | ink: Char? | color: tui.Color | key: Str {
   blocked  | 'X'        | :red             | "X2X> is blocked"
   blocker  | '!'        | :yellow          | "!3!> is in the way"
   staying  | none       | :usual           | "[ABC> stays aboard"
+  shunted  | '*'        | :cyan            | "*4*> is shunted"
 }
 
 // One character of the plan. `role` is that of the vehicle which stands there.
 data Mark { symbol: Char, role: Role? = none }
 
-pub fn key(palette: ColorSupport) -> Text {
-  "Key: " + Role.all.map(role => paint(role.key, role, palette)).join("   ")
+pub fn key(shunting: Shunting, palette: ColorSupport) -> Text {
+  roles = Role.all.filter(role => role is not :shunted or shunting is :on(_))
+  "Key: " + roles.map(role => paint(role.key, role, palette)).join("   ")
 }
 
 fn paint(text: Str, role: Role?, palette: ColorSupport) -> Text {
@@ -48,14 +51,14 @@ pub fn draw_plan(deck: Deck, voyage: Voyage, call: Size, palette: ColorSupport) 
   lines
 }
 
-// A vehicle has no role once it has left. One that's blocked shows as that, even if it's also in
-// another's way.
+// A vehicle has no role once it has left. One that's blocked or shunted shows as that, even if it's
+// also in another's way.
 fn roles_at(deck: Deck, voyage: Voyage, call: Size) -> List<Role?> {
   var roles: List<Role?> = List.filled(deck.vehicles.size, :staying)
   for departure in voyage.departures {
-    destination = deck.vehicles[departure.vehicle].destination
-    if destination < call { roles[departure.vehicle] = none }
-    if destination == call { roles[departure.vehicle] = :leaving }
+    if departure.is_shunt(deck) { continue }
+    if departure.call < call { roles[departure.vehicle] = none }
+    if departure.call == call { roles[departure.vehicle] = :leaving }
   }
 
   for entry in voyage.blocked {
@@ -65,6 +68,10 @@ fn roles_at(deck: Deck, voyage: Voyage, call: Size) -> List<Role?> {
     for id in blockers {
       if deck.vehicles[id].destination != call { roles[id] = :blocker }
     }
+  }
+
+  for shunt in voyage.reloadings {
+    if shunt.call == call { roles[shunt.vehicle] = :shunted }
   }
 
   roles

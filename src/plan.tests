@@ -49,3 +49,9 @@ test "on a terminal, the blocked are red, their blockers yellow and those that l
   expect plan_at(0, sketch, :ansi16).lines()[2].replace("\u{1b}", "^")
     == "1 #^[0;1;31mX1>^[0m.^[0;1;33m!2>^[0m.^[0;32m[3>^[0m1"
 }
+
+test "on a terminal, a shunted vehicle is cyan" {
+  deck = read_sketch("port A via ramp 1\nport B via ramp 1\n#########\n#[A>.[B>1\n#########")
+  expect draw_plan(deck, plan_voyage(deck, :on([])), 0, :ansi16)[2].replace("\u{1b}", "^")
+    == "1 #^[0;32m[1>^[0m.^[0;36m*2>^[0m1"
+}

@@ -1,30 +1,38 @@
-// Writes what happens at each port: the plan, the departure order, and what's blocked and why.
+// Writes what happens at each port: the plan, the orders off and back on, and what's blocked and
+// why.
 import colors { ColorSupport }
 import unicode
 import ./deck { Deck, Port, Vehicle, VehicleId, lane_number }
 import ./plan
+import ./shunting { Shunting }
 import ./voyage { Blocked, Departure, Voyage }
 
-pub fn write_report(deck: Deck, voyage: Voyage, palette: ColorSupport) -> Text {
+pub fn write_report(deck: Deck, shunting: Shunting, voyage: Voyage, palette: ColorSupport) -> Text {
   var report = ""
   for call, stop in deck.ports {
-    departures = voyage.departures.filter(entry => deck.vehicles[entry.vehicle].destination == call)
+    departures = voyage.departures.filter(entry => entry.call == call)
+    reloadings = voyage.reloadings.filter(entry => entry.call == call)
     blocked = voyage.blocked.filter(entry => deck.vehicles[entry.vehicle].destination == call)
 
     name = if stop.name == stop.code { stop.code } else { "{stop.name} ({stop.code})" }
-    report.add("{name}, by ramp {stop.ramp}: {tally(departures.size, blocked.size)}\n\n")
+    counts = tally(shunting, departures.size, reloadings.size, blocked.size)
+    report.add("{name}, by ramp {stop.ramp}: {counts}\n\n")
     for line in plan.draw_plan(deck, voyage, call, palette) { report.add("  {line}\n") }
     report.add("\n")
     report.add(section("Departure order", departures.map(entry => departure_row(deck, entry))))
+    report.add(section("Reloading order", reloadings.map(entry => reloading_row(deck, entry))))
     report.add(section("Blocked", blocked.map(entry => blocked_row(deck, entry))))
   }
 
   total = deck.vehicles.size.with_noun("vehicle")
-  report + "{plan.key(palette)}\n{total}: {tally(voyage.departures.size, voyage.blocked.size)}\n"
+  counts = tally(shunting, voyage.departures.size, voyage.reloadings.size, voyage.blocked.size)
+  report + "{plan.key(shunting, palette)}\n{total}: {counts}\n"
 }
 
-fn tally(unloaded: Int, blocked: Int) -> Text {
-  "{unloaded.with_commas()} unloaded, {blocked.with_commas()} blocked"
+// The shunts are among the departures, but don't count as unloaded.
+fn tally(shunting: Shunting, departures: Int, shunts: Int, blocked: Int) -> Text {
+  counts = "{(departures - shunts).with_commas()} unloaded, {blocked.with_commas()} blocked"
+  if shunting is :off { counts } else { "{counts}, {shunts.with_noun("shunt")}" }
 }
 
 fn section(title: Str, rows: [List<Text>]) -> Text {
@@ -47,7 +55,13 @@ fn departure_row(deck: Deck, departure: Departure) -> List<Text> {
   }
 
   directions = if changes.is_empty() { "straight ahead" } else { changes.join(", then ") }
-  [label(departure.vehicle), parking_place(vehicle), directions]
+  prefix = if departure.is_shunt(deck) { "shunt: " } else { "" }
+  [label(departure.vehicle), parking_place(vehicle), "{prefix}{directions}"]
+}
+
+fn reloading_row(deck: Deck, shunt: Departure) -> List<Text> {
+  vehicle = deck.vehicles[shunt.vehicle]
+  [label(shunt.vehicle), parking_place(vehicle), why_aboard(deck, shunt.call, vehicle.destination)]
 }
 
 fn blocked_row(deck: Deck, blocked: Blocked) -> List<Text> {
@@ -68,19 +82,21 @@ fn list_blockers(deck: Deck, call: Size, blockers: [VehicleId]) -> Text {
   by_port = blockers.sorted_by(id => -deck.vehicles[id].destination)
   groups = by_port.chunks_by(id => deck.vehicles[id].destination).map(group => {
     destination = deck.vehicles[group[0]].destination
-    name = distinct_name(deck, deck.ports[destination])
-    why_aboard = if destination > call {
-      "for {name}"
-    } else if destination < call {
-      "missed {name}"
-    } else {
-      "also blocked"
-    }
-
-    "{group.map(label).join(", ")} ({why_aboard})"
+    "{group.map(label).join(", ")} ({why_aboard(deck, call, destination)})"
   })
 
   groups.join(" and ")
+}
+
+fn why_aboard(deck: Deck, call: Size, destination: Size) -> Text {
+  name = distinct_name(deck, deck.ports[destination])
+  if destination > call {
+    "for {name}"
+  } else if destination < call {
+    "missed {name}"
+  } else {
+    "also blocked"
+  }
 }
 
 // Two calls at one port are told apart by their codes.

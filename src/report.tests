@@ -29,7 +29,7 @@ pub fn check_report(drawn: Sample, report: Str) -> List<Page> {
 
 fn checked_pages(drawn: Sample) -> List<Page> {
   deck = read_sketch(drawn.sketch())
-  check_report(drawn, write_report(deck, plan_voyage(deck), :plain))
+  check_report(drawn, write_report(deck, :off, plan_voyage(deck), :plain))
 }
 
 test "the printed report is true of the drawn deck" (seed: u64) { _ = checked_pages(sample(seed)) }
@@ -66,5 +66,6 @@ test "a blocker's port has its code just if another port has exactly the same na
   // The other port needn't be the blocked vehicle's, or have any vehicles.
   ports = "port A via ramp 1\nport B Visby via ramp 1\nport C {other_name} via ramp 1"
   deck = read_sketch("{ports}\n########\n#[A>[B>1\n########")
-  expect write_report(deck, plan_voyage(deck), :plain).contains("blocked by #2 (for {shown})\n")
+  expect write_report(deck, :off, plan_voyage(deck), :plain)
+    .contains("blocked by #2 (for {shown})\n")
 }
