@@ -1,21 +1,22 @@
-// ferry-deck [--shunt] [SKETCH]
+// ferry-deck [--shunt [--keep 3,7]] [SKETCH]
 import cli
 import io
 import system
 import terminal
 import ./report { write_report }
-import ./shunting { Shunting }
+import ./shunting { Shunting, read_kept }
 import ./sketch { read_sketch }
 import ./voyage { plan_voyage }
 
 // Reads a sketch of a ferry's deck, and prints each port's departure order and blocked vehicles.
-// Exits with 0 if every vehicle gets off, 1 if any is blocked, and 2 if the sketch can't be read.
+// Exits with 0 if every vehicle gets off, 1 if any is blocked, and 2 for a bad sketch or option.
 data Options {
   sketch: cli.FileOrDash?,  // the sketch, which is otherwise read from standard input
   shunt: Bool,  // free trapped vehicles by driving others ashore, and backing them in again
-}
+  keep: List<Text>,  // never shunt the vehicles with these numbers, as in 3,7
+} where shunt or keep.is_empty(), "--keep needs --shunt"
 
-Options is cli.Cli { sketch as "SKETCH" }
+Options is cli.Cli { sketch as "SKETCH", keep as "--keep NUMBERS" }
 
 fn main() -> u8 {
   options = cli.read<Options>("ferry-deck") catch e { return cli.report(e) }
@@ -26,7 +27,11 @@ fn main() -> u8 {
     return stop(2, "{name}:{e.line}:{e.column}: {e.message}")
   }
 
-  shunting: Shunting = if options.shunt { :on([]) } else { :off }
+  kept = read_kept(options.keep, deck.vehicles.size) catch e {
+    return stop(2, "--keep: '{e.text}' isn't the number of a vehicle in this sketch")
+  }
+
+  shunting: Shunting = if options.shunt { :on(kept) } else { :off }
   voyage = plan_voyage(deck, shunting)
   report = write_report(deck, shunting, voyage, terminal.palette(:output))
   io.with_stdout(add => add(report)) catch e { return stop(3, "the output is incomplete: {e}") }

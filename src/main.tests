@@ -829,3 +829,159 @@ test "a vehicle is shunted only if it can reach the ramp that's in use" with sce
 
   check_answer(sketch, 1, stdout, "--shunt")
 }
+
+test "a kept vehicle stays put, and others are shunted in its place" with scenarios {
+  stdout = """
+    Mariehamn (MHQ), by ramp 1: 1 unloaded, 0 blocked, 2 shunts
+
+        1       10        20        30
+        ##############################
+      1 #............*1**>..*2**>....1
+        #-:::::::--------------------1
+      2 #.[3==>.......[TKU========>..1
+        ##############################
+
+      Departure order
+        #2  lane 1, columns 21-25  shunt: straight ahead
+        #1  lane 1, columns 14-18  shunt: straight ahead
+        #3  lane 2, columns 3-7    to lane 1 at column 7
+
+      Reloading order
+        #1  lane 1, columns 14-18  for Turku
+        #2  lane 1, columns 21-25  for Turku
+
+    Turku (TKU), by ramp 1: 3 unloaded, 0 blocked, 0 shunts
+
+        1       10        20        30
+        ##############################
+      1 #............[1==>..[2==>....1
+        #-:::::::--------------------1
+      2 #.............[4 TKU =====>..1
+        ##############################
+
+      Departure order
+        #4  lane 2, columns 15-27  straight ahead
+        #2  lane 1, columns 21-25  straight ahead
+        #1  lane 1, columns 14-18  straight ahead
+
+    Key: [1=> leaves here   X2X> is blocked   !3!> is in the way   [ABC> stays aboard   *4*> is shunted
+    4 vehicles: 4 unloaded, 0 blocked, 2 shunts
+
+    """
+
+  with_tool(() => {
+    write_file("evening.deck", two_ways_out)
+    expect run_command("--shunt --keep 4 evening.deck") == CommandResult { stdout }
+  })
+}
+
+test "a kept vehicle still leaves at its own port, and one that missed its port is shunted"
+    with scenarios {
+  sketch = """
+    port MA Mariehamn via ramp 1
+    port TKU Turku via ramp 1
+    port MB Mariehamn via ramp 1
+
+    ##############################
+    #.[TKU>.[MA=>.[TKU>.[MB=>....1
+    #----------------------------1
+    #.[MA=>......................1
+    ##############################
+
+    """
+
+  stdout = """
+    Mariehamn (MA), by ramp 1: 1 unloaded, 1 blocked, 0 shunts
+
+        1       10        20        30
+        ##############################
+      1 #.[TKU>.X2XX>.!3!!>.!4!!>....1
+        #----------------------------1
+      2 #.[5==>......................1
+        ##############################
+
+      Departure order
+        #5  lane 2, columns 3-7  straight ahead
+
+      Blocked
+        #2  lane 1, columns 9-13  blocked by #4 (for Mariehamn, MB) and #3 (for Turku)
+
+    Turku (TKU), by ramp 1: 2 unloaded, 0 blocked, 2 shunts
+
+        1       10        20        30
+        ##############################
+      1 #.[1==>.*2**>.[3==>.*4**>....1
+        #----------------------------1
+      2 #............................1
+        ##############################
+
+      Departure order
+        #4  lane 1, columns 21-25  shunt: straight ahead
+        #3  lane 1, columns 15-19  straight ahead
+        #2  lane 1, columns 9-13   shunt: straight ahead
+        #1  lane 1, columns 3-7    straight ahead
+
+      Reloading order
+        #2  lane 1, columns 9-13   missed Mariehamn, MA
+        #4  lane 1, columns 21-25  for Mariehamn, MB
+
+    Mariehamn (MB), by ramp 1: 1 unloaded, 0 blocked, 0 shunts
+
+        1       10        20        30
+        ##############################
+      1 #.......[MA=>.......[4==>....1
+        #----------------------------1
+      2 #............................1
+        ##############################
+
+      Departure order
+        #4  lane 1, columns 21-25  straight ahead
+
+    Key: [1=> leaves here   X2X> is blocked   !3!> is in the way   [ABC> stays aboard   *4*> is shunted
+    5 vehicles: 4 unloaded, 1 blocked, 2 shunts
+
+    """
+
+  check_answer(sketch, 1, stdout, "--shunt --keep 5,3")
+}
+
+test "the order and repeats of --keep don't matter, and several lists add up" with scenarios {
+  with_tool(() => {
+    both = run_command("--shunt --keep 2,4", input: two_ways_out)
+    expect both.exit_code == 1
+    for args in ["--shunt --keep 4,2,4", "--keep 2 --shunt --keep 4", "--shunt --keep=4,2"] {
+      expect run_command(args, input: two_ways_out) == both
+    }
+  })
+}
+
+test "--keep refuses anything but this sketch's numbers, and quotes the bad part" with scenarios {
+  (list, part) = each(
+    ("4,57", "57"),
+    ("5", "5"),
+    ("0", "0"),
+    ("-1", "-1"),
+    ("+1", "+1"),
+    ("#1", "#1"),
+    ("1,001", "001"),
+    ("1-3", "1-3"),
+    ("1;2", "1;2"),
+    ("1,x,y", "x"),
+    ("1,", ""),
+    (",1", ""),
+    ("1,,2", ""),
+    ("", ""),
+    ("18446744073709551617", "18446744073709551617"),
+  )
+
+  with_tool(() => {
+    expect run_command("--shunt --keep={list}", input: two_ways_out)
+      == refused("--keep: '{part}' isn't the number of a vehicle in this sketch")
+  })
+}
+
+test "--keep is refused without --shunt" with scenarios {
+  with_tool(() => {
+    expect run_command("--keep 1 clear.deck") == refused("--keep needs --shunt (see --help)")
+  })
+}

@@ -26,8 +26,16 @@ sed 's/\[S>\[T>/[T>[S>/' clear.deck > trapped.deck
 expect_exit 1 "$PROGRAM" < trapped.deck
 expect_text out 'blocked by #2 (for S)'
 
+expect_exit 0 "$PROGRAM" --shunt trapped.deck
+expect_text out '2 vehicles: 2 unloaded, 0 blocked, 1 shunt'
+expect_exit 1 "$PROGRAM" --shunt --keep 2 trapped.deck
+expect_exit 2 "$PROGRAM" --shunt --keep '1, 2' trapped.deck
+expect_text err "' 2'"
+
 expect_exit 2 "$PROGRAM" missing
 expect_text err 'no such file or folder'
 
 expect_exit 0 "$PROGRAM" --help
 expect_text out usage
+expect_text out --shunt
+expect_text out --keep
