@@ -1,6 +1,6 @@
 // These tests run the real main on a simulated machine.
 import server/scenarios { CommandResult, run_command, start_command, write_file }
-import ./random_decks { sample }
+import ./random_decks { mixed_load, sample, some_vehicles }
 import ./report { check_report }
 
 const clear_deck = """
@@ -480,6 +480,20 @@ test "prints a true report, and exits with 1 just if it lists a blocked vehicle"
   with_tool(() => {
     result = run_command("", input: drawn.sketch())
     pages = check_report(drawn, result.stdout)
+    expect result.exit_code == if pages.all(page => page.blocked.is_empty()) { 0 } else { 1 }
+    expect result.stderr == ""
+  })
+}
+
+test "with shunts too, prints a true report, and exits with 1 just if a vehicle is blocked" (
+  seed: u64,
+) with scenarios {
+  drawn = if each(false, true) { mixed_load(seed) } else { sample(seed) }
+  kept = some_vehicles(drawn, seed)
+  keep = if kept.is_empty() { "" } else { " --keep {kept.map(id => "{id + 1}").join(",")}" }
+  with_tool(() => {
+    result = run_command("--shunt{keep}", input: drawn.sketch())
+    pages = check_report(drawn, result.stdout, :on(kept))
     expect result.exit_code == if pages.all(page => page.blocked.is_empty()) { 0 } else { 1 }
     expect result.stderr == ""
   })

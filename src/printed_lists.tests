@@ -1,12 +1,18 @@
 // Reads the printed lists as the crew would, and follows them over the drawn deck.
-import ./model { check_cause, departure_order, fewest_changes, is_at_its_ramp, move }
+import ./model { check_cause, departure_order, fewest_changes, is_at_its_ramp, move, with_shunts }
 import ./random_decks { Call, Drawn, Sample }
 
-// A line of a list. `words` has the directions, or the reason that the vehicle is blocked.
+// A line of a list. `words` has the directions, or why the vehicle is aboard or blocked.
 pub data Entry { id: Int, words: Text }
 
 // What's printed for one port.
-pub data Page { heading: Text, plan: List<Text>, departures: List<Entry>, blocked: List<Entry> }
+pub data Page {
+  heading: Text,
+  plan: List<Text>,
+  departures: List<Entry>,
+  reloadings: List<Entry>,
+  blocked: List<Entry>,
+}
 
 // Returns a page for each port, and the lines that follow them.
 pub fn read_pages(drawn: Sample, report: Str) -> (List<Page>, Text) {
@@ -15,8 +21,9 @@ pub fn read_pages(drawn: Sample, report: Str) -> (List<Page>, Text) {
     heading = paragraphs.remove(0)
     plan = paragraphs.remove(0).lines().map(line => "{line}")
     departures = read_list(drawn, edit paragraphs, "  Departure order\n")
+    reloadings = read_list(drawn, edit paragraphs, "  Reloading order\n")
     blocked = read_list(drawn, edit paragraphs, "  Blocked\n")
-    pages.push(Page { heading, plan, departures, blocked })
+    pages.push(Page { heading, plan, departures, reloadings, blocked })
   }
 
   (pages, paragraphs.join("\n\n"))
@@ -48,23 +55,40 @@ fn lanes_of(vehicle: Drawn) -> Text {
 }
 
 // Checks one port's lists, and returns the vehicles that they name as blockers.
-pub fn check_lists(drawn: Sample, call: Int, on_arrival: [Int], page: Page) -> List<Int> {
-  expect page.departures.map(entry => entry.id) == departure_order(drawn, call, on_arrival)
+pub fn check_lists(
+  drawn: Sample,
+  call: Int,
+  on_arrival: [Int],
+  shunted: [Int],
+  page: Page,
+) -> List<Int> {
+  here = with_shunts(drawn, call, shunted)
+  order = departure_order(here, call, on_arrival)
+  expect page.departures.map(entry => entry.id) == order
+  expect page.reloadings.map(entry => entry.id) == order.filter(id => shunted.has(id)).reversed()
 
-  var aboard = copy on_arrival
+  var aboard = copy on_arrival, directions = Map<Int, Entry>()
   for entry in page.departures {
+    expect entry.words.starts_with("shunt: ") == shunted.has(entry.id)
+    directions[entry.id] = Entry { ..entry, words: entry.words.trim_prefix("shunt: ") }
     aboard.retain(id => id != entry.id)
-    drive_off(drawn, entry, aboard)
+    expect drive_off(here, directions[entry.id], aboard) == fewest_changes(here, entry.id, aboard)
+  }
+
+  // Backing in sweeps the same deck as driving off.
+  for entry in page.reloadings {
+    expect entry.words == why_aboard(drawn, call, drawn.vehicles[entry.id].call)
+    _ = drive_off(here, directions[entry.id], aboard)
+    aboard.push(entry.id)
   }
 
   expect page.blocked.map(entry => entry.id) == aboard.filter(id => drawn.vehicles[id].call == call)
   page.blocked.flat_map(entry => check_reason(drawn, entry, aboard))
 }
 
-fn drive_off(drawn: Sample, entry: Entry, others: [Int]) {
+// Returns the number of lane changes.
+fn drive_off(drawn: Sample, entry: Entry, others: [Int]) -> Int {
   changes = entry.words.split_text(", then ").filter(words => words != "straight ahead")
-  expect fewest_changes(drawn, entry.id, others) == changes.size
-
   var vehicle = drawn.vehicles[entry.id]
   for change in changes {
     ["to", _, lanes, "at", "column", column] = change.words().list() else panic("unclear: {change}")
@@ -77,6 +101,7 @@ fn drive_off(drawn: Sample, entry: Entry, others: [Int]) {
   }
 
   while not is_at_its_ramp(drawn, vehicle) { vehicle = drive(drawn, vehicle, vehicle.top, others) }
+  changes.size
 }
 
 fn drive(drawn: Sample, vehicle: Drawn, top: Int, others: [Int]) -> Drawn {
@@ -110,24 +135,28 @@ fn name_of(stop: Call) -> Text {
   if stop.name.is_empty() { stop.code } else { stop.name }
 }
 
+fn why_aboard(drawn: Sample, call: Int, destination: Int) -> Text {
+  stop = drawn.calls[destination]
+  has_namesake =
+    drawn.calls.any(other => other.code != stop.code and name_of(other) == name_of(stop))
+  name = if has_namesake { "{name_of(stop)}, {stop.code}" } else { name_of(stop) }
+  match (destination - call).sign() {
+    1 => "for {name}"
+    0 => "also blocked"
+    else => "missed {name}"
+  }
+}
+
 // The last port's come first, and each port's are in the order that the vehicle would reach them.
 fn describe_blockers(drawn: Sample, vehicle: Drawn, blockers: [Int]) -> Text {
   var groups = List<Text>()
-  for call, stop in reverse drawn.calls {
+  for call in reverse 0..drawn.calls.size {
     ids = blockers.filter(id => drawn.vehicles[id].call == call).sorted_by(id => {
       other = drawn.vehicles[id]
       if vehicle.faces_right { other.left } else { -(other.left + other.length) }
     })
 
-    has_namesake =
-      drawn.calls.any(other => other.code != stop.code and name_of(other) == name_of(stop))
-    name = if has_namesake { "{name_of(stop)}, {stop.code}" } else { name_of(stop) }
-    why = match (call - vehicle.call).sign() {
-      1 => "for {name}"
-      0 => "also blocked"
-      else => "missed {name}"
-    }
-
+    why = why_aboard(drawn, vehicle.call, call)
     if not ids.is_empty() {
       groups.push("{ids.map(id => "#{id + 1}").join(", ")} ({why})")
     }

@@ -8,7 +8,17 @@ pub fn check_plan(drawn: Sample, on_arrival: [Int], page: Page, blockers: [Int])
   for id in on_arrival {
     is_leaving = page.departures.any(entry => entry.id == id)
     is_blocked = page.blocked.any(entry => entry.id == id)
-    ink = if is_blocked { "X" } else if blockers.has(id) { "!" } else { "=" }
+    is_shunted = page.reloadings.any(entry => entry.id == id)
+    ink = if is_shunted {
+      "*"
+    } else if is_blocked {
+      "X"
+    } else if blockers.has(id) {
+      "!"
+    } else {
+      "="
+    }
+
     draw(edit rows, drawn, id, ink, has_number: is_leaving or ink != "=")
   }
 

@@ -1,35 +1,43 @@
 // Checks the printed report for random decks, from its text alone.
 import ./printed_lists { Page, check_lists, read_pages }
 import ./printed_plans { check_plan }
-import ./random_decks { Sample, sample }
+import ./random_decks { Sample, mixed_load, sample, some_vehicles }
 import ./sketch { read_sketch }
-import ./voyage { plan_voyage }
+import ./voyage { expected_shunts, plan_voyage }
 
 // Returns the report's pages.
-pub fn check_report(drawn: Sample, report: Str) -> List<Page> {
+pub fn check_report(drawn: Sample, report: Str, shunting: Shunting = :off) -> List<Page> {
   (pages, ending) = read_pages(drawn, report)
   var aboard = List.filled_by(drawn.vehicles.size, id => Int(id))
   for call, page in pages {
     stop = drawn.calls[call]
     name = if stop.name.is_empty() { stop.code } else { "{stop.name} ({stop.code})" }
-    counts = "{page.departures.size} unloaded, {page.blocked.size} blocked"
+    shunted = expected_shunts(drawn, call, aboard, shunting)
+    unloaded = page.departures.map(entry => entry.id).filter(id => not shunted.has(id))
+    counts = "{unloaded.size} unloaded, {page.blocked.size} blocked{shunts(shunting, shunted.size)}"
     expect page.heading == "{name}, by ramp {Char(stop.ramp)}: {counts}"
 
-    blockers = check_lists(drawn, call, aboard, page)
+    blockers = check_lists(drawn, call, aboard, shunted, page)
     check_plan(drawn, aboard, page, blockers)
-    aboard.retain(id => not page.departures.any(entry => entry.id == id))
+    aboard.retain(id => not unloaded.has(id))
   }
 
   total = drawn.vehicles.size
   vehicles = if total == 1 { "1 vehicle" } else { "{total} vehicles" }
+  all_shunts = shunts(shunting, pages.sum(page => page.reloadings.size))
   expect ending.lines()[1..]
-    == ["{vehicles}: {total - aboard.size} unloaded, {aboard.size} blocked"]
+    == ["{vehicles}: {total - aboard.size} unloaded, {aboard.size} blocked{all_shunts}"]
+  expect ending.lines()[0].ends_with("   *4*> is shunted") == (shunting is :on(_))
   pages
 }
 
-fn checked_pages(drawn: Sample) -> List<Page> {
+fn shunts(shunting: Shunting, count: Int) -> Text {
+  if shunting is :off { "" } else if count == 1 { ", 1 shunt" } else { ", {count} shunts" }
+}
+
+fn checked_pages(drawn: Sample, shunting: Shunting = :off) -> List<Page> {
   deck = read_sketch(drawn.sketch())
-  check_report(drawn, write_report(deck, :off, plan_voyage(deck), :plain))
+  check_report(drawn, write_report(deck, shunting, plan_voyage(deck, shunting), :plain), shunting)
 }
 
 test "the printed report is true of the drawn deck" (seed: u64) { _ = checked_pages(sample(seed)) }
@@ -57,6 +65,22 @@ test "the random decks reach each kind of direction and reason, and the report i
 
     expect rare == []
   }
+}
+
+test "mixed loads reach each kind of line about a shunt, and the report is true there" {
+  set_time_limit(120s)
+  var lines = List<Text>()
+  for seed in 0..6_000 {
+    drawn = mixed_load(u64(seed))
+    for page in checked_pages(drawn, :on(some_vehicles(drawn, u64(seed)))) {
+      lines.extend((page.departures + page.reloadings).map(entry => entry.words))
+    }
+  }
+
+  kinds: List<Str> = [
+    "shunt: straight", "shunt: to lane ", "for C", "missed A", "for Visby, ", "missed Visby, ",
+  ]
+  expect kinds.filter(words => lines.count(line => line.starts_with(words)) < 10) == []
 }
 
 test "a blocker's port has its code just if another port has exactly the same name" {

@@ -55,8 +55,9 @@ test "a vehicle that has missed its port can be shunted, and stays aboard" {
 
 fn change_count(route: Route) -> Int { route.chunks_by(place => place.top).size - 1 }
 
-pub fn expected_shunts(drawn: Sample, call: Int, aboard: [Int], kept: [Int]) -> List<Int> {
-  all = shuntable(drawn, call, aboard, kept)
+pub fn expected_shunts(drawn: Sample, call: Int, aboard: [Int], shunting: Shunting) -> List<Int> {
+  :on(kept) = shunting else return []
+  all = shuntable(drawn, call, aboard, kept.map(id => Int(id)))
   shunted = drop_shunts(drawn, call, aboard, all, unaided_blockers(drawn, call, aboard))
 
   // As many are unloaded as with every shunt, and fewer with any one left out.
@@ -91,11 +92,7 @@ fn unaided_blockers(drawn: Sample, call: Int, on_arrival: [Int]) -> List<Int> {
 fn check_against_model(drawn: Sample, voyage: Voyage, shunting: Shunting = :off) {
   var aboard = List.filled_by(drawn.vehicles.size, id => Int(id))
   for call in 0..drawn.calls.size {
-    shunted = match shunting {
-      :off => List<Int>()
-      :on(kept) => expected_shunts(drawn, call, aboard, kept.map(id => Int(id)))
-    }
-
+    shunted = expected_shunts(drawn, call, aboard, shunting)
     here = with_shunts(drawn, call, shunted)
     departures = voyage.departures.filter(entry => entry.call == call)
     expect departures.map(entry => Int(entry.vehicle)) == departure_order(here, call, aboard)
