@@ -12,14 +12,14 @@ fn choose_shunts(deck: Deck, call: Size, traffic: Traffic, may_shunt: [Bool]) ->
 
   if not is_shunted.has(true) { return is_shunted }
 
-  best = rehearse(deck, call, traffic, is_shunted)
-  for id in blockers_last(deck, call, traffic) {
+  var routes = List.filled(deck.vehicles.size, Route())
+  best = rehearse(deck, call, traffic, is_shunted, edit routes)
+  for id in blockers_last(deck, call, traffic, edit routes) {
     if not is_shunted[id] { continue }
 
     is_shunted[id] = false
-    if strands_more(deck, call, rehearse(deck, call, traffic, is_shunted), best) {
-      is_shunted[id] = true
-    }
+    left = rehearse(deck, call, traffic, is_shunted, edit routes)
+    if strands_more(deck, call, left, best) { is_shunted[id] = true }
   }
 
   is_shunted
@@ -27,10 +27,15 @@ fn choose_shunts(deck: Deck, call: Size, traffic: Traffic, may_shunt: [Bool]) ->
 
 // Returns every vehicle, from the highest number down, except that those which would be named as
 // blockers if nothing were shunted come last. So they're the likeliest to be shunted.
-fn blockers_last(deck: Deck, call: Size, traffic: Traffic) -> List<VehicleId> {
+fn blockers_last(
+  deck: Deck,
+  call: Size,
+  traffic: Traffic,
+  edit routes: [Route],
+) -> List<VehicleId> {
   proved require traffic.shows(deck)
 
-  unaided = rehearse(deck, call, traffic, List.filled(deck.vehicles.size, false))
+  unaided = rehearse(deck, call, traffic, List.filled(deck.vehicles.size, false), edit routes)
   var named = Set<VehicleId>()
   for entry in left_behind(deck, call, unaided) {
     if entry.cause is :behind(blockers) { named.extend(blockers) }
@@ -40,7 +45,15 @@ fn blockers_last(deck: Deck, call: Size, traffic: Traffic) -> List<VehicleId> {
 }
 
 // Returns what's left aboard once this port's vehicles and the shunted ones have left, if they can.
-fn rehearse(deck: Deck, call: Size, on_arrival: Traffic, is_shunted: [Bool]) -> Traffic {
+// `routes` has the last that each took. It's usually still clear, and quicker to check than to
+// find.
+fn rehearse(
+  deck: Deck,
+  call: Size,
+  on_arrival: Traffic,
+  is_shunted: [Bool],
+  edit routes: [Route],
+) -> Traffic {
   proved require on_arrival.shows(deck)
 
   var traffic = copy on_arrival
@@ -48,10 +61,13 @@ fn rehearse(deck: Deck, call: Size, on_arrival: Traffic, is_shunted: [Bool]) -> 
   loop {
     var has_moved = false
     for id in queue {
-      if traffic.is_aboard[id] and clear_route(deck, traffic, call, id) is not none {
-        traffic.remove(deck, id)
-        has_moved = true
+      if not traffic.is_aboard[id] { continue }
+      if not is_safe_route(deck, traffic.is_aboard, call, id, routes[id]) {
+        routes[id] = clear_route(deck, traffic, call, id) else continue
       }
+
+      traffic.remove(deck, id)
+      has_moved = true
     }
 
     if not has_moved { return traffic }
