@@ -4,22 +4,38 @@ part of voyage
 // Says for each vehicle whether to shunt it. Starts with all that could be shunted, and drops each
 // that could stay put, with no fewer unloaded.
 fn choose_shunts(deck: Deck, call: Size, traffic: Traffic, may_shunt: [Bool]) -> List<Bool> {
-  proved require traffic.shows(deck)
+  proved require traffic.shows(deck), may_shunt.size == deck.vehicles.size
+  claim is_within(result, may_shunt)
+  claim every id in 0..deck.vehicles.size {
+    if port_of(deck, id) == call and is_trapped(deck, call, traffic.is_aboard, result, id) {
+      is_trapped(deck, call, traffic.is_aboard, may_shunt, id)
+    }
+  }
 
   var is_shunted = List.filled_by(deck.vehicles.size, id => {
     may_shunt[id] and traffic.is_aboard[id] and deck.vehicles[id].destination != call
   })
 
+  proof stays_trapped(deck, call, traffic.is_aboard, may_shunt, is_shunted)
   if not is_shunted.has(true) { return is_shunted }
 
   var routes = List.filled(deck.vehicles.size, Route())
   best = rehearse(deck, call, traffic, is_shunted, edit routes)
   for id in blockers_last(deck, call, traffic, edit routes) {
+    invariant is_within(is_shunted, may_shunt)
+    invariant every own in 0..deck.vehicles.size {
+      if port_of(deck, own) == call and is_trapped(deck, call, traffic.is_aboard, is_shunted, own) {
+        best.is_aboard[own]
+      }
+    }
+
     if not is_shunted[id] { continue }
+    spec before = is_shunted
 
     is_shunted[id] = false
     left = rehearse(deck, call, traffic, is_shunted, edit routes)
     if strands_more(deck, call, left, best) { is_shunted[id] = true }
+    prove is_shunted[id] == (is_shunted == before)
   }
 
   is_shunted
@@ -55,27 +71,54 @@ fn rehearse(
   edit routes: [Route],
 ) -> Traffic {
   proved require on_arrival.shows(deck)
+  claim result.shows(deck) and every id in 0..deck.vehicles.size {
+    result.is_aboard[id] == is_trapped(deck, call, on_arrival.is_aboard, is_shunted, id)
+  }
 
   var traffic = copy on_arrival
   queue = nearest_the_ramp_first(deck, call, is_shunted)
   loop {
+    invariant traffic.shows(deck) and is_within(traffic.is_aboard, on_arrival.is_aboard)
+    invariant every jam: List<Bool> {
+      if is_jam(deck, call, on_arrival.is_aboard, is_shunted, jam) {
+        is_within(jam, traffic.is_aboard)
+      }
+    }
+
     var has_moved = false
-    for id in queue {
+    for at, id in queue {
+      invariant traffic.shows(deck) and is_within(traffic.is_aboard, on_arrival.is_aboard)
+      invariant every jam: List<Bool> {
+        if is_jam(deck, call, on_arrival.is_aboard, is_shunted, jam) {
+          is_within(jam, traffic.is_aboard)
+        }
+      }
+
+      invariant has_moved or every tried in queue[..at] {
+        if traffic.is_aboard[tried] { is_stuck(deck, traffic.is_aboard, call, tried) }
+      }
+
       if not traffic.is_aboard[id] { continue }
       if not is_safe_route(deck, traffic.is_aboard, call, id, routes[id]) {
         routes[id] = clear_route(deck, traffic, call, id) else continue
       }
 
+      proof is_in_no_jam(deck, call, traffic.is_aboard, is_shunted, id, routes[id])
       traffic.remove(deck, id)
       has_moved = true
     }
 
+    prove has_moved or is_jam(deck, call, on_arrival.is_aboard, is_shunted, traffic.is_aboard)
     if not has_moved { return traffic }
   }
 }
 
 // Whether one of this port's vehicles is left aboard, which gets off at best.
 fn strands_more(deck: Deck, call: Size, left: Traffic, best: Traffic) -> Bool {
+  claim result == any id in 0..deck.vehicles.size {
+    port_of(deck, id) == call and left.is_aboard.get(id) == true and best.is_aboard.get(id) == false
+  }
+
   for id, vehicle in deck.vehicles {
     if vehicle.destination == call and left.is_aboard[id] and not best.is_aboard[id] { return true }
   }

@@ -29,9 +29,15 @@ spec fn times_blocked(blocked: [Blocked], id: Int) -> Int {
   blocked.count(entry => entry.vehicle == id)
 }
 
-// Whether a vehicle has been unloaded, or shunted at this call. An earlier call's shunts are back.
+// Counts the times that a vehicle has driven off at this call, or been unloaded at an earlier one.
+// An earlier call's shunts don't count, since they're back aboard.
+spec fn times_ashore(deck: Deck, earlier: [Departure], call: Int, id: Int) -> Int {
+  unloaded_before = if port_of(deck, id) < call { times_unloaded(deck, earlier, id) } else { 0 }
+  unloaded_before + times_at(earlier, call, id)
+}
+
 spec fn is_ashore(deck: Deck, earlier: [Departure], call: Int, id: Int) -> Bool {
-  times_unloaded(deck, earlier, id) > 0 or times_at(earlier, call, id) > 0
+  times_ashore(deck, earlier, call, id) > 0
 }
 
 // Whether a route is lawful, and avoids the parking place of every vehicle that isn't ashore.
@@ -139,10 +145,24 @@ pub fn plan_voyage(deck: Deck, shunting: Shunting = :off) -> Voyage {
       if is_possible(deck, shunting, order) { has_kept_up(deck, traffic.is_aboard, order, call) }
     }
 
-    spec earlier = departures
+    invariant traffic.shows(deck) and accounts_for(deck, departures, call, traffic.is_aboard)
+    invariant every departure in departures { departure.call < call }
+    invariant is_possible(deck, shunting, departures) and are_straightest(deck, departures)
+    invariant are_explained(deck, departures, blocked)
+    invariant every entry in blocked { 0 <= port_of(deck, entry.vehicle) < call }
+
+    spec (earlier, on_arrival) = (departures, traffic.is_aboard)
     is_shunted = choose_shunts(deck, call, traffic, may_shunt)
     unload(deck, call, is_shunted, edit departures, edit traffic)
+    prove every id in 0..deck.vehicles.size {
+      if traffic.is_aboard[id] { is_trapped(deck, call, on_arrival, is_shunted, id) }
+    }
+
     reload(deck, call, departures, edit reloadings, edit traffic)
+    prove every id in 0..deck.vehicles.size {
+      port_of(deck, id) == call or traffic.is_aboard[id] == on_arrival[id]
+    }
+
     prove every past in -1..call {
       aboard_after(deck, departures, past) == aboard_after(deck, earlier, past)
     }
@@ -153,7 +173,7 @@ pub fn plan_voyage(deck: Deck, shunting: Shunting = :off) -> Voyage {
         has_kept_up(deck, traffic.is_aboard, order, call + 1)
       }
     } by {
-      no_order_does_better(deck, traffic.is_aboard, order, call, may_shunt, order.size)
+      no_order_does_better(deck, on_arrival, order, call, may_shunt)
     }
 
     blocked.append(left_behind(deck, call, traffic))
@@ -176,12 +196,14 @@ fn unload(
   proved require every departure in departures { departure.call <= call }
   proved require traffic.shows(deck), are_straightest(deck, departures)
   claim traffic.shows(deck) and are_straightest(deck, departures)
-  claim are_stuck(deck, traffic.is_aboard, call, is_shunted)
+  claim is_jam(deck, call, old traffic.is_aboard, is_shunted, traffic.is_aboard)
   claim accounts_for(deck, departures, call, traffic.is_aboard)
   claim is_workable(deck, departures) and is_in_port_order(departures)
   claim every departure in departures { departure.call <= call }
-  claim every id in 0..deck.vehicles.size {
-    may_leave(deck, call, is_shunted, id) or traffic.is_aboard[id] == (old traffic.is_aboard)[id]
+  claim differ_only_at(old departures, departures, call)
+    and (old departures).is_prefix_of(departures)
+  claim every departure in departures[(old departures).size..] {
+    departure.call == call and may_leave(deck, call, is_shunted, departure.vehicle)
   }
 
   queue = nearest_the_ramp_first(deck, call, is_shunted)
@@ -217,9 +239,20 @@ fn reload(
   edit reloadings: List<Departure>,
   edit traffic: Traffic,
 ) {
-  proved require traffic.shows(deck)
+  proved require traffic.shows(deck), accounts_for(deck, departures, call, traffic.is_aboard)
+  claim traffic.shows(deck) and every id in 0..deck.vehicles.size {
+    traffic.is_aboard[id]
+      == ((old traffic.is_aboard)[id]
+        or (port_of(deck, id) != call and times_at(departures, call, id) > 0))
+  }
 
-  for departure in reverse departures {
+  for turn, departure in reverse departures {
+    invariant traffic.shows(deck) and every id in 0..deck.vehicles.size {
+      traffic.is_aboard[id]
+        == ((old traffic.is_aboard)[id]
+          or (port_of(deck, id) != call and times_at(departures[turn..], call, id) > 0))
+    }
+
     if departure.call == call and departure.is_shunt(deck) {
       reloadings.push(departure)
       traffic.put_back(deck, departure.vehicle)

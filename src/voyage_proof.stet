@@ -1,10 +1,18 @@
 // Why unloading in any order, until no more can go, gets off as many vehicles as the best order.
+// What's left is a jam, in which each vehicle that may leave is held up by the others. No order can
+// get a vehicle out of a jam, since one of them would have to go first.
 part of voyage
 
 spec fn accounts_for(deck: Deck, departures: [Departure], call: Int, is_aboard: [Bool]) -> Bool {
   every id in 0..is_aboard.size {
-    times_unloaded(deck, departures, id) <= 1
-      and is_aboard[id] != is_ashore(deck, departures, call, id)
+    times_ashore(deck, departures, call, id) == if is_aboard[id] { 0 } else { 1 }
+  }
+}
+
+// Whether two lists of departures differ at no call but this one.
+spec fn differ_only_at(before: [Departure], after: [Departure], call: Int) -> Bool {
+  every other: Int, id: Int {
+    other == call or times_at(after, other, id) == times_at(before, other, id)
   }
 }
 
@@ -24,35 +32,114 @@ spec fn are_stuck(deck: Deck, is_aboard: [Bool], call: Int, is_shunted: [Bool]) 
   }
 }
 
-// Whether every vehicle that `order` unloads before this call has left.
-spec fn has_kept_up(deck: Deck, is_aboard: [Bool], order: [Departure], call: Int) -> Bool {
-  every departure in order {
-    if port_of(deck, departure.vehicle) == departure.call < call {
-      is_aboard.get(departure.vehicle) == false
-    }
+spec fn is_within(few: [Bool], many: [Bool]) -> Bool {
+  few.size == many.size and every id in 0..few.size { many[id] or not few[id] }
+}
+
+spec fn is_jam(deck: Deck, call: Int, on_arrival: [Bool], is_shunted: [Bool], jam: [Bool]) -> Bool {
+  is_within(jam, on_arrival) and are_stuck(deck, jam, call, is_shunted)
+}
+
+spec fn is_trapped(deck: Deck, call: Int, on_arrival: [Bool], is_shunted: [Bool], id: Int) -> Bool {
+  any jam: List<Bool> {
+    is_jam(deck, call, on_arrival, is_shunted, jam) and jam.get(id) == true
   }
 }
 
-// Once all the vehicles that went before it in `order` have left, a vehicle has a clear route, and
-// so it can't be one of those that are stuck.
-proof fn no_order_does_better(
+// Whether every vehicle that `order` unloads before this call has left.
+spec fn has_kept_up(deck: Deck, is_aboard: [Bool], order: [Departure], call: Int) -> Bool {
+  every id in 0..is_aboard.size {
+    if port_of(deck, id) < call and is_aboard[id] { times_unloaded(deck, order, id) == 0 }
+  }
+}
+
+spec fn shunts_only(deck: Deck, order: [Departure], call: Int, is_shunted: [Bool]) -> Bool {
+  every departure in order {
+    if departure.call == call { may_leave(deck, call, is_shunted, departure.vehicle) }
+  }
+}
+
+proof fn no_order_breaks_a_jam(
   deck: Deck,
-  is_aboard: [Bool],
+  jam: [Bool],
   order: [Departure],
   call: Int,
   is_shunted: [Bool],
   turns: Int,
 ) {
-  require is_aboard.size == deck.vehicles.size, 0 <= turns <= order.size
-  require is_workable(deck, order), is_in_port_order(order)
-  require has_kept_up(deck, is_aboard, order, call), are_stuck(deck, is_aboard, call, is_shunted)
-  claim has_kept_up(deck, is_aboard, order[..turns], call + 1)
+  require jam.size == deck.vehicles.size, 0 <= turns <= order.size
+  require is_workable(deck, order), shunts_only(deck, order, call, is_shunted)
+  require has_kept_up(deck, jam, order, call), are_stuck(deck, jam, call, is_shunted)
+  claim every id in 0..jam.size {
+    if jam[id] { times_at(order[..turns], call, id) == 0 }
+  }
 
   if turns == 0 { return }
-  no_order_does_better(deck, is_aboard, order, call, is_shunted, turns - 1)
+  no_order_breaks_a_jam(deck, jam, order, call, is_shunted, turns - 1)
 
+  // None that went before it is in the jam, so its route is clear of the jam, and it isn't in it.
   last = order[turns - 1]
+  prove every id in 0..jam.size {
+    if jam[id] { not is_ashore(deck, order[..turns - 1], call, id) }
+  }
 
-  // Those that went before it are for this port or an earlier one, so they've all left here too.
-  prove if last.call == call { is_clear(deck, is_aboard, call, last.vehicle, last.route) }
+  prove if last.call == call { is_clear(deck, jam, call, last.vehicle, last.route) }
+}
+
+proof fn no_order_does_better(
+  deck: Deck,
+  on_arrival: [Bool],
+  order: [Departure],
+  call: Int,
+  is_shunted: [Bool],
+) {
+  require on_arrival.size == deck.vehicles.size, has_kept_up(deck, on_arrival, order, call)
+  require is_workable(deck, order), shunts_only(deck, order, call, is_shunted)
+  claim every id in 0..on_arrival.size {
+    if is_trapped(deck, call, on_arrival, is_shunted, id) { times_at(order, call, id) == 0 }
+  }
+
+  prove every jam: List<Bool> {
+    if is_jam(deck, call, on_arrival, is_shunted, jam) {
+      every id in 0..jam.size {
+        if jam[id] { times_at(order, call, id) == 0 }
+      }
+    }
+  } by {
+    no_order_breaks_a_jam(deck, jam, order, call, is_shunted, order.size)
+  }
+}
+
+// A route that's clear of all that's aboard is clear of any jam among them.
+proof fn is_in_no_jam(
+  deck: Deck,
+  call: Int,
+  is_aboard: [Bool],
+  is_shunted: [Bool],
+  id: VehicleId,
+  route: [Area],
+) {
+  require is_clear(deck, is_aboard, call, id, route), may_leave(deck, call, is_shunted, id)
+  claim every jam: List<Bool> {
+    if is_jam(deck, call, is_aboard, is_shunted, jam) { jam.get(id) != true }
+  }
+
+  prove every jam: List<Bool> {
+    if is_within(jam, is_aboard) { is_clear(deck, jam, call, id, route) }
+  }
+}
+
+// Shunting fewer vehicles frees none.
+proof fn stays_trapped(deck: Deck, call: Int, on_arrival: [Bool], few: [Bool], many: [Bool]) {
+  require every id in 0..on_arrival.size {
+    if on_arrival[id] and may_leave(deck, call, few, id) { may_leave(deck, call, many, id) }
+  }
+
+  claim every id in 0..on_arrival.size {
+    if is_trapped(deck, call, on_arrival, many, id) { is_trapped(deck, call, on_arrival, few, id) }
+  }
+
+  prove every jam: List<Bool> {
+    if is_jam(deck, call, on_arrival, many, jam) { is_jam(deck, call, on_arrival, few, jam) }
+  }
 }
