@@ -105,6 +105,32 @@ spec fn are_explained(deck: Deck, departures: [Departure], blocked: [Blocked]) -
   }
 }
 
+// Whether each shunt is reloaded once, by its own route and at its own call, and nothing else is.
+spec fn are_reloaded(deck: Deck, departures: [Departure], reloadings: [Departure]) -> Bool {
+  (every reloading in reloadings { departures.has(reloading) }) and every call: Int, id: Int {
+    times_at(reloadings, call, id)
+      == if port_of(deck, id) == call { 0 } else { times_at(departures, call, id) }
+  }
+}
+
+// Whether a route back in avoids every vehicle that has stayed aboard, or has already backed in.
+spec fn is_clear_back(
+  deck: Deck,
+  departures: [Departure],
+  earlier: [Departure],
+  back: Departure,
+) -> Bool {
+  every other, parked in deck.vehicles {
+    is_away =
+      is_ashore(deck, departures, back.call, other) and times_at(earlier, back.call, other) == 0
+    other == back.vehicle or is_away or avoids(back.route, parked.area)
+  }
+}
+
+spec fn are_clear_back(deck: Deck, departures: [Departure], reloadings: [Departure]) -> Bool {
+  every turn, back in reloadings { is_clear_back(deck, departures, reloadings[..turn], back) }
+}
+
 pub fn plan_voyage(deck: Deck, shunting: Shunting = :off) -> Voyage {
   claim is_workable(deck, result.departures)
 
@@ -113,6 +139,16 @@ pub fn plan_voyage(deck: Deck, shunting: Shunting = :off) -> Voyage {
 
   // A kept vehicle is never shunted, nor is any if shunting is off.
   claim is_permitted(deck, shunting, result.departures)
+
+  // No vehicle drives off twice at one call, or is shunted after it has been unloaded.
+  claim every call in 0..deck.ports.size {
+    every id in 0..deck.vehicles.size { times_ashore(deck, result.departures, call, id) <= 1 }
+  }
+
+  // Each shunted vehicle is back in its own place before the ferry sails, and hits nothing on the
+  // way.
+  claim are_reloaded(deck, result.departures, result.reloadings)
+  claim are_clear_back(deck, result.departures, result.reloadings)
 
   claim every id in 0..deck.vehicles.size {
     times_unloaded(deck, result.departures, id) + times_blocked(result.blocked, id) == 1
@@ -148,6 +184,12 @@ pub fn plan_voyage(deck: Deck, shunting: Shunting = :off) -> Voyage {
     invariant traffic.shows(deck) and accounts_for(deck, departures, call, traffic.is_aboard)
     invariant every departure in departures { departure.call < call }
     invariant is_possible(deck, shunting, departures) and are_straightest(deck, departures)
+    invariant every past in 0..call {
+      every id in 0..deck.vehicles.size { times_ashore(deck, departures, past, id) <= 1 }
+    }
+
+    invariant are_reloaded(deck, departures, reloadings)
+      and are_clear_back(deck, departures, reloadings)
     invariant are_explained(deck, departures, blocked)
     invariant every entry in blocked { 0 <= port_of(deck, entry.vehicle) < call }
 
@@ -158,7 +200,10 @@ pub fn plan_voyage(deck: Deck, shunting: Shunting = :off) -> Voyage {
       if traffic.is_aboard[id] { is_trapped(deck, call, on_arrival, is_shunted, id) }
     }
 
+    spec reloaded_earlier = reloadings
+    proof stay_clear_back(deck, earlier, departures, reloadings, call)
     reload(deck, call, departures, edit reloadings, edit traffic)
+    prove every id: Int { times_at(earlier, call, id) == 0 }
     prove every id in 0..deck.vehicles.size {
       port_of(deck, id) == call or traffic.is_aboard[id] == on_arrival[id]
     }
@@ -240,6 +285,12 @@ fn reload(
   edit traffic: Traffic,
 ) {
   proved require traffic.shows(deck), accounts_for(deck, departures, call, traffic.is_aboard)
+  proved require is_workable(deck, departures), are_clear_back(deck, departures, reloadings)
+  proved require every back in reloadings { back.call < call and departures.has(back) }
+  claim are_clear_back(deck, departures, reloadings)
+    and differ_only_at(old reloadings, reloadings, call)
+  claim every back in reloadings { departures.has(back) }
+  claim has_reloaded(deck, departures, call, reloadings)
   claim traffic.shows(deck) and every id in 0..deck.vehicles.size {
     traffic.is_aboard[id]
       == ((old traffic.is_aboard)[id]
@@ -247,6 +298,10 @@ fn reload(
   }
 
   for turn, departure in reverse departures {
+    invariant are_clear_back(deck, departures, reloadings)
+      and differ_only_at(old reloadings, reloadings, call)
+    invariant every back in reloadings { departures.has(back) }
+    invariant has_reloaded(deck, departures[turn..], call, reloadings)
     invariant traffic.shows(deck) and every id in 0..deck.vehicles.size {
       traffic.is_aboard[id]
         == ((old traffic.is_aboard)[id]
@@ -254,6 +309,7 @@ fn reload(
     }
 
     if departure.call == call and departure.is_shunt(deck) {
+      proof is_still_clear(deck, departures, turn, reloadings)
       reloadings.push(departure)
       traffic.put_back(deck, departure.vehicle)
     }

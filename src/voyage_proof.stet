@@ -143,3 +143,44 @@ proof fn stays_trapped(deck: Deck, call: Int, on_arrival: [Bool], few: [Bool], m
     if is_jam(deck, call, on_arrival, many, jam) { is_jam(deck, call, on_arrival, few, jam) }
   }
 }
+
+spec fn has_reloaded(
+  deck: Deck,
+  departures: [Departure],
+  call: Int,
+  reloadings: [Departure],
+) -> Bool {
+  every id: Int {
+    times_at(reloadings, call, id)
+      == if port_of(deck, id) == call { 0 } else { times_at(departures, call, id) }
+  }
+}
+
+// Those that were ashore as a vehicle left haven't left since, so they aren't back before it is.
+proof fn is_still_clear(deck: Deck, departures: [Departure], turn: Int, reloadings: [Departure]) {
+  require 0 <= turn < departures.size, is_workable(deck, departures)
+
+  spec back = departures[turn]
+
+  require has_reloaded(deck, departures[turn + 1..], back.call, reloadings)
+  require every id in 0..deck.vehicles.size { times_ashore(deck, departures, back.call, id) <= 1 }
+
+  claim is_clear_back(deck, departures, reloadings, back)
+
+  prove every call: Int, id: Int {
+    times_at(departures, call, id)
+      >= times_at(departures[..turn], call, id) + times_at(departures[turn + 1..], call, id)
+  }
+}
+
+proof fn stay_clear_back(
+  deck: Deck,
+  before: [Departure],
+  after: [Departure],
+  reloadings: [Departure],
+  call: Int,
+) {
+  require are_clear_back(deck, before, reloadings), differ_only_at(before, after, call)
+  require every back in reloadings { back.call < call }
+  claim are_clear_back(deck, after, reloadings)
+}
