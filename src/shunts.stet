@@ -12,6 +12,10 @@ fn choose_shunts(deck: Deck, call: Size, traffic: Traffic, may_shunt: [Bool]) ->
     }
   }
 
+  claim every id in 0..deck.vehicles.size {
+    if result[id] { frees_another(deck, call, traffic.is_aboard, result, id) }
+  }
+
   var is_shunted = List.filled_by(deck.vehicles.size, id => {
     may_shunt[id] and traffic.is_aboard[id] and deck.vehicles[id].destination != call
   })
@@ -21,7 +25,14 @@ fn choose_shunts(deck: Deck, call: Size, traffic: Traffic, may_shunt: [Bool]) ->
 
   var routes = List.filled(deck.vehicles.size, Route())
   best = rehearse(deck, call, traffic, is_shunted, edit routes)
-  for id in blockers_last(deck, call, traffic, edit routes) {
+  order = blockers_last(deck, call, traffic, edit routes)
+  for at, id in order {
+    invariant every other in 0..deck.vehicles.size {
+      if is_shunted[other] and order[..at].has(other) {
+        strands_without(deck, call, traffic.is_aboard, is_shunted, other, best.is_aboard)
+      }
+    }
+
     invariant is_within(is_shunted, may_shunt)
     invariant every own in 0..deck.vehicles.size {
       if port_of(deck, own) == call and is_trapped(deck, call, traffic.is_aboard, is_shunted, own) {
@@ -36,6 +47,19 @@ fn choose_shunts(deck: Deck, call: Size, traffic: Traffic, may_shunt: [Bool]) ->
     left = rehearse(deck, call, traffic, is_shunted, edit routes)
     if strands_more(deck, call, left, best) { is_shunted[id] = true }
     prove is_shunted[id] == (is_shunted == before)
+    prove every other in 0..deck.vehicles.size {
+      if strands_without(deck, call, traffic.is_aboard, before, other, best.is_aboard) {
+        strands_without(deck, call, traffic.is_aboard, is_shunted, other, best.is_aboard)
+      }
+    } by {
+      stays_trapped(
+        deck,
+        call,
+        traffic.is_aboard,
+        is_shunted.with_item_at(other, false),
+        before.with_item_at(other, false),
+      )
+    }
   }
 
   is_shunted
@@ -50,6 +74,7 @@ fn blockers_last(
   edit routes: [Route],
 ) -> List<VehicleId> {
   proved require traffic.shows(deck)
+  claim every id in 0..deck.vehicles.size { result.has(id) }
 
   unaided = rehearse(deck, call, traffic, List.filled(deck.vehicles.size, false), edit routes)
   var named = Set<VehicleId>()

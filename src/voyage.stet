@@ -131,6 +131,46 @@ spec fn are_clear_back(deck: Deck, departures: [Departure], reloadings: [Departu
   every turn, back in reloadings { is_clear_back(deck, departures, reloadings[..turn], back) }
 }
 
+// Whether all that `order` shunts at this shunt's call are other vehicles that `departures` does.
+spec fn leaves_out(
+  deck: Deck,
+  departures: [Departure],
+  shunt: Departure,
+  order: [Departure],
+) -> Bool {
+  every other in order {
+    if other.call == shunt.call and port_of(deck, other.vehicle) != shunt.call {
+      other.vehicle != shunt.vehicle and times_at(departures, shunt.call, other.vehicle) > 0
+    }
+  }
+}
+
+// Whether any order that leaves this shunt out fails to unload a vehicle that `departures` does
+// there.
+spec fn is_needed(
+  deck: Deck,
+  shunting: Shunting,
+  departures: [Departure],
+  shunt: Departure,
+) -> Bool {
+  every order: List<Departure> {
+    if is_possible(deck, shunting, order) and leaves_out(deck, departures, shunt, order) {
+      any id in 0..deck.vehicles.size {
+        port_of(deck, id) == shunt.call
+          and times_at(departures, shunt.call, id) > 0
+          and times_at(order, shunt.call, id) == 0
+      }
+    }
+  }
+}
+
+spec fn are_needed(deck: Deck, shunting: Shunting, departures: [Departure]) -> Bool {
+  every departure in departures {
+    port_of(deck, departure.vehicle) == departure.call
+      or is_needed(deck, shunting, departures, departure)
+  }
+}
+
 pub fn plan_voyage(deck: Deck, shunting: Shunting = :off) -> Voyage {
   claim is_workable(deck, result.departures)
 
@@ -161,6 +201,10 @@ pub fn plan_voyage(deck: Deck, shunting: Shunting = :off) -> Voyage {
     }
   }
 
+  // No shunt is needless. By the claim above, no order unloads a vehicle that this one doesn't, so
+  // with any shunt left out, fewer are unloaded at that port.
+  claim are_needed(deck, shunting, result.departures)
+
   // Each cause is true of the deck as the ferry sails from that vehicle's port. So the blockers are
   // really in the way: with them gone, the vehicle could leave, and with any one left, it couldn't.
   claim are_explained(deck, result.departures, result.blocked)
@@ -190,6 +234,7 @@ pub fn plan_voyage(deck: Deck, shunting: Shunting = :off) -> Voyage {
 
     invariant are_reloaded(deck, departures, reloadings)
       and are_clear_back(deck, departures, reloadings)
+    invariant are_needed(deck, shunting, departures)
     invariant are_explained(deck, departures, blocked)
     invariant every entry in blocked { 0 <= port_of(deck, entry.vehicle) < call }
 
@@ -200,10 +245,26 @@ pub fn plan_voyage(deck: Deck, shunting: Shunting = :off) -> Voyage {
       if traffic.is_aboard[id] { is_trapped(deck, call, on_arrival, is_shunted, id) }
     }
 
-    spec reloaded_earlier = reloadings
+    prove every id: Int { times_at(earlier, call, id) == 0 }
+    prove every id in 0..deck.vehicles.size {
+      if times_at(departures, call, id) > 0 { may_leave(deck, call, is_shunted, id) }
+    }
+
+    prove every departure in departures {
+      if port_of(deck, departure.vehicle) != departure.call {
+        is_needed(deck, shunting, departures, departure)
+      }
+    } by {
+      if departure.call == call {
+        is_needed_if_it_frees(deck, shunting, on_arrival, is_shunted, departures, departure)
+      } else {
+        prove earlier.has(departure)
+        stays_needed(deck, shunting, earlier, departures, call, departure)
+      }
+    }
+
     proof stay_clear_back(deck, earlier, departures, reloadings, call)
     reload(deck, call, departures, edit reloadings, edit traffic)
-    prove every id: Int { times_at(earlier, call, id) == 0 }
     prove every id in 0..deck.vehicles.size {
       port_of(deck, id) == call or traffic.is_aboard[id] == on_arrival[id]
     }

@@ -184,3 +184,90 @@ proof fn stay_clear_back(
   require every back in reloadings { back.call < call }
   claim are_clear_back(deck, after, reloadings)
 }
+
+// Whether leaving out one shunt would trap a vehicle for this port that isn't among `left`.
+spec fn strands_without(
+  deck: Deck,
+  call: Int,
+  on_arrival: [Bool],
+  is_shunted: [Bool],
+  shunt: Int,
+  left: [Bool],
+) -> Bool {
+  0 <= shunt < is_shunted.size and any id in 0..deck.vehicles.size {
+    port_of(deck, id) == call
+      and left.get(id) == false
+      and is_trapped(deck, call, on_arrival, is_shunted.with_item_at(shunt, false), id)
+  }
+}
+
+// Whether a vehicle for this port gets off with all the shunts, but is trapped without this one.
+spec fn frees_another(
+  deck: Deck,
+  call: Int,
+  on_arrival: [Bool],
+  is_shunted: [Bool],
+  shunt: Int,
+) -> Bool {
+  0 <= shunt < is_shunted.size and any id in 0..deck.vehicles.size {
+    port_of(deck, id) == call
+      and not is_trapped(deck, call, on_arrival, is_shunted, id)
+      and is_trapped(deck, call, on_arrival, is_shunted.with_item_at(shunt, false), id)
+  }
+}
+
+proof fn is_needed_if_it_frees(
+  deck: Deck,
+  shunting: Shunting,
+  on_arrival: [Bool],
+  is_shunted: [Bool],
+  departures: [Departure],
+  shunt: Departure,
+) {
+  spec call = shunt.call
+
+  require on_arrival.size == deck.vehicles.size
+  require frees_another(deck, call, on_arrival, is_shunted, shunt.vehicle)
+  require every order: List<Departure> {
+    if is_possible(deck, shunting, order) { has_kept_up(deck, on_arrival, order, call) }
+  }
+
+  require every id in 0..deck.vehicles.size {
+    if times_at(departures, call, id) > 0 {
+      may_leave(deck, call, is_shunted, id)
+    } else {
+      port_of(deck, id) != call or is_trapped(deck, call, on_arrival, is_shunted, id)
+    }
+  }
+
+  claim is_needed(deck, shunting, departures, shunt)
+
+  spec rest = is_shunted.with_item_at(shunt.vehicle, false)
+  prove every order: List<Departure> {
+    if is_possible(deck, shunting, order) and leaves_out(deck, departures, shunt, order) {
+      every id in 0..deck.vehicles.size {
+        if is_trapped(deck, call, on_arrival, rest, id) { times_at(order, call, id) == 0 }
+      }
+    }
+  } by {
+    no_order_does_better(deck, on_arrival, order, call, rest)
+  }
+}
+
+proof fn stays_needed(
+  deck: Deck,
+  shunting: Shunting,
+  before: [Departure],
+  after: [Departure],
+  call: Int,
+  shunt: Departure,
+) {
+  require is_needed(deck, shunting, before, shunt),
+    differ_only_at(before, after, call),
+    shunt.call != call
+  claim is_needed(deck, shunting, after, shunt)
+
+  prove every order: List<Departure> {
+    if leaves_out(deck, after, shunt, order) { leaves_out(deck, before, shunt, order) }
+  }
+}
