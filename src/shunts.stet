@@ -27,13 +27,13 @@ fn choose_shunts(deck: Deck, call: Size, traffic: Traffic, may_shunt: [Bool]) ->
   best = rehearse(deck, call, traffic, is_shunted, edit routes)
   order = blockers_last(deck, call, traffic, edit routes)
   for at, id in order {
+    // Dropping a shunt frees no vehicle, so one that was needed stays so, and one pass is enough.
     invariant every other in 0..deck.vehicles.size {
       if is_shunted[other] and order[..at].has(other) {
         strands_without(deck, call, traffic.is_aboard, is_shunted, other, best.is_aboard)
       }
     }
 
-    invariant is_within(is_shunted, may_shunt)
     invariant every own in 0..deck.vehicles.size {
       if port_of(deck, own) == call and is_trapped(deck, call, traffic.is_aboard, is_shunted, own) {
         best.is_aboard[own]
@@ -41,25 +41,10 @@ fn choose_shunts(deck: Deck, call: Size, traffic: Traffic, may_shunt: [Bool]) ->
     }
 
     if not is_shunted[id] { continue }
-    spec before = is_shunted
 
     is_shunted[id] = false
     left = rehearse(deck, call, traffic, is_shunted, edit routes)
     if strands_more(deck, call, left, best) { is_shunted[id] = true }
-    prove is_shunted[id] == (is_shunted == before)
-    prove every other in 0..deck.vehicles.size {
-      if strands_without(deck, call, traffic.is_aboard, before, other, best.is_aboard) {
-        strands_without(deck, call, traffic.is_aboard, is_shunted, other, best.is_aboard)
-      }
-    } by {
-      stays_trapped(
-        deck,
-        call,
-        traffic.is_aboard,
-        is_shunted.with_item_at(other, false),
-        before.with_item_at(other, false),
-      )
-    }
   }
 
   is_shunted
@@ -113,11 +98,6 @@ fn rehearse(
     var has_moved = false
     for at, id in queue {
       invariant traffic.shows(deck) and is_within(traffic.is_aboard, on_arrival.is_aboard)
-      invariant every jam: List<Bool> {
-        if is_jam(deck, call, on_arrival.is_aboard, is_shunted, jam) {
-          is_within(jam, traffic.is_aboard)
-        }
-      }
 
       invariant has_moved or every tried in queue[..at] {
         if traffic.is_aboard[tried] { is_stuck(deck, traffic.is_aboard, call, tried) }

@@ -245,11 +245,6 @@ pub fn plan_voyage(deck: Deck, shunting: Shunting = :off) -> Voyage {
       if traffic.is_aboard[id] { is_trapped(deck, call, on_arrival, is_shunted, id) }
     }
 
-    prove every id: Int { times_at(earlier, call, id) == 0 }
-    prove every id in 0..deck.vehicles.size {
-      if times_at(departures, call, id) > 0 { may_leave(deck, call, is_shunted, id) }
-    }
-
     prove every departure in departures {
       if port_of(deck, departure.vehicle) != departure.call {
         is_needed(deck, shunting, departures, departure)
@@ -263,14 +258,9 @@ pub fn plan_voyage(deck: Deck, shunting: Shunting = :off) -> Voyage {
       }
     }
 
-    proof stay_clear_back(deck, earlier, departures, reloadings, call)
     reload(deck, call, departures, edit reloadings, edit traffic)
     prove every id in 0..deck.vehicles.size {
       port_of(deck, id) == call or traffic.is_aboard[id] == on_arrival[id]
-    }
-
-    prove every past in -1..call {
-      aboard_after(deck, departures, past) == aboard_after(deck, earlier, past)
     }
 
     prove aboard_after(deck, departures, call) == traffic.is_aboard
@@ -359,9 +349,6 @@ fn reload(
   }
 
   for turn, departure in reverse departures {
-    invariant are_clear_back(deck, departures, reloadings)
-      and differ_only_at(old reloadings, reloadings, call)
-    invariant every back in reloadings { departures.has(back) }
     invariant has_reloaded(deck, departures[turn..], call, reloadings)
     invariant traffic.shows(deck) and every id in 0..deck.vehicles.size {
       traffic.is_aboard[id]

@@ -77,12 +77,13 @@ proof fn no_order_breaks_a_jam(
   if turns == 0 { return }
   no_order_breaks_a_jam(deck, jam, order, call, is_shunted, turns - 1)
 
-  // None that went before it is in the jam, so its route is clear of the jam, and it isn't in it.
-  last = order[turns - 1]
   prove every id in 0..jam.size {
     if jam[id] { not is_ashore(deck, order[..turns - 1], call, id) }
   }
 
+  last = order[turns - 1]
+
+  // None that went before the last is in the jam. So it has a route past the jam, and isn't stuck.
   prove if last.call == call { is_clear(deck, jam, call, last.vehicle, last.route) }
 }
 
@@ -110,7 +111,6 @@ proof fn no_order_does_better(
   }
 }
 
-// A route that's clear of all that's aboard is clear of any jam among them.
 proof fn is_in_no_jam(
   deck: Deck,
   call: Int,
@@ -124,6 +124,7 @@ proof fn is_in_no_jam(
     if is_jam(deck, call, is_aboard, is_shunted, jam) { jam.get(id) != true }
   }
 
+  // A route that's clear of all that's aboard is clear of any jam among them.
   prove every jam: List<Bool> {
     if is_within(jam, is_aboard) { is_clear(deck, jam, call, id, route) }
   }
@@ -137,10 +138,6 @@ proof fn stays_trapped(deck: Deck, call: Int, on_arrival: [Bool], few: [Bool], m
 
   claim every id in 0..on_arrival.size {
     if is_trapped(deck, call, on_arrival, many, id) { is_trapped(deck, call, on_arrival, few, id) }
-  }
-
-  prove every jam: List<Bool> {
-    if is_jam(deck, call, on_arrival, many, jam) { is_jam(deck, call, on_arrival, few, jam) }
   }
 }
 
@@ -171,18 +168,6 @@ proof fn is_still_clear(deck: Deck, departures: [Departure], turn: Int, reloadin
     times_at(departures, call, id)
       >= times_at(departures[..turn], call, id) + times_at(departures[turn + 1..], call, id)
   }
-}
-
-proof fn stay_clear_back(
-  deck: Deck,
-  before: [Departure],
-  after: [Departure],
-  reloadings: [Departure],
-  call: Int,
-) {
-  require are_clear_back(deck, before, reloadings), differ_only_at(before, after, call)
-  require every back in reloadings { back.call < call }
-  claim are_clear_back(deck, after, reloadings)
 }
 
 // Whether leaving out one shunt would trap a vehicle for this port that isn't among `left`.
@@ -266,8 +251,4 @@ proof fn stays_needed(
     differ_only_at(before, after, call),
     shunt.call != call
   claim is_needed(deck, shunting, after, shunt)
-
-  prove every order: List<Departure> {
-    if leaves_out(deck, after, shunt, order) { leaves_out(deck, before, shunt, order) }
-  }
 }
