@@ -2,14 +2,15 @@
 
 Reads a sketch of a ferry's vehicle deck, and finds which vehicles will be trapped behind traffic
 for a later port. For each port it prints a plan, a departure order that works, and the vehicles
-that are blocked, with what blocks them.
+that are blocked, with what blocks them. With `--shunt`, it also plans how to free them.
 
     stet release -o out/ferry-deck
     out/ferry-deck examples/baltic.deck
+    out/ferry-deck --shunt --keep 3,7 examples/baltic.deck
 
 With no file, it reads standard input. It exits with 0 if every vehicle gets off, 1 if any is
-blocked, 2 if the sketch can't be read, and 3 if the output couldn't be written. A closed pipe, as
-after `| head`, ends it with 141.
+blocked, 2 if the sketch can't be read or an option is wrong, and 3 if the output couldn't be
+written. A closed pipe, as after `| head`, ends it with 141.
 
 ## Drawing a sketch
 This is examples/baltic.deck:
@@ -102,13 +103,67 @@ in reading order, and columns are the sketch's own. A lane change begins when th
 at the column given. Where two ports have exactly the same name, a blocker's port is followed by its
 code, as in "(for Mariehamn, MB)".
 
+## Shunting
+With `--shunt`, the crew may drive a vehicle ashore at a port that isn't its own, unload the others,
+and back it in again. It drives forward, by the usual rules, to the ramp in use there, so it has to
+face that ramp and be able to reach it, perhaps after other shunts. It backs in along the same route
+to its own place. A vehicle may be shunted at several ports, even after it has missed its own.
+
+`--keep 3,7` names vehicles, by their printed numbers, that must never be shunted, such as trailers
+without a driver. They still leave at their own ports. Order and repeats don't matter. Anything but
+this sketch's numbers, separated by commas, is refused, and so is `--keep` without `--shunt`.
+
+Every vehicle that any shunting could get off is unloaded. The plan starts with all that could be
+shunted, and goes through them once, dropping each that could stay put with no fewer unloaded. It
+tries those that would be named as blockers last, and each group from the highest number down. So no
+shunt is needless, but **they aren't always the fewest possible:** another choice may need fewer.
+
+This is what `--shunt --keep 3` prints for the first port:
+
+```
+Mariehamn (MHQ), by ramp 1: 6 unloaded, 1 blocked, 1 shunt
+
+    1       10        20        30        40        50        60
+    ########################################################
+  1 #..X1 MHQ XXX>..[2==>......!3 TKU !!>..................###
+    #---------------:::::::----------------:::::::::::::::---###
+  2 #..[TKU>.................O..[5==>..........................#
+    #----------::::::::::::::::----------------::::::::::::::::#
+  3 2..<HEL=======]............................[7 MHQ =====>...1
+    2--<==========]----------O------------O--------------------1
+  4 2..<==========]..<HEL]......[TKU===========>.....[10=>.....1
+    #----------------------------------------------:::::::-----#
+  5 #..[11=>..[12=>..*13*>..................................####
+    #########################################################
+
+  Departure order
+     #7  lane 3, columns 44-56  straight ahead
+    #10  lane 4, columns 50-54  straight ahead
+     #5  lane 2, columns 29-33  to lane 3 at column 48
+    #13  lane 5, columns 18-22  shunt: to lane 4 at column 52
+     #2  lane 1, columns 17-21  to lane 2 at column 21, then to lane 3 at column 23
+    #12  lane 5, columns 11-15  to lane 4 at column 52
+    #11  lane 5, columns 4-8    to lane 4 at column 52
+
+  Reloading order
+    #13  lane 5, columns 18-22  for Turku
+
+  Blocked
+    #1  lane 1, columns 4-14  blocked by #3 (for Turku)
+```
+
+A shunted vehicle is drawn with `*`, and is cyan on a terminal, even if it's also in the way. It
+takes its turn like any other, and the reloading order is last off, first on. A shunt doesn't count
+as unloaded, and a vehicle counts as a shunt each time. One that's still blocked is explained on the
+deck as the ferry sails, with the shunted vehicles back in place.
+
 ## How far to trust it
 The proofs start at the characters of the drawing, and stop at the answer, before it's turned into
 text. They cover every run that gives an answer. That a run ends without a crash is only tested.
 
 They're about the deck as it's drawn, and the rules of driving above: a line under a wide vehicle is
-solid, and a vehicle either drives all the way off at its own port or doesn't move. A crew may get
-more vehicles off.
+solid, and a vehicle either drives all the way off, at its own port or as a shunt, or doesn't move.
+A crew may get more vehicles off.
 
 **Proved** of any drawing that's accepted (src/notation.stet says what each character means):
 - Each vehicle that's read is drawn there, with that size, heading and port code. None is dropped,
@@ -116,23 +171,34 @@ more vehicles off.
 - Every other character is read as the deck, wall, pillar, line, opening or ramp that it stands for.
 - Its last row reaches at least as far right as the last lane's deck.
 
-**Proved** of the answer (the claims are on `plan_voyage`, and the rules in src/driving.stet):
-- Every vehicle appears exactly once, as either unloaded or blocked.
+**Proved** of the answer, with shunts or without (the claims are on `plan_voyage`, and the rules in
+src/driving.stet):
+- Every vehicle counts exactly once, as either unloaded or blocked.
 - Each route starts where the vehicle is parked, goes only forward, changes lanes only where the
-  whole run is open, and meets its own port's ramp with the vehicle's whole width.
+  whole run is open, and meets the ramp in use at that port with the vehicle's whole width.
 - Over its whole width and length, the vehicle touches no wall or pillar, and no place where another
-  is parked that hasn't left before it. No vehicle leaves before one that's unloaded at an earlier
-  port. So vehicles for later ports can stay where they are.
-- No vehicle is called blocked if any departure order that keeps those rules would get it off.
+  is parked that isn't ashore at its turn. No vehicle leaves before one that's unloaded at an
+  earlier port. So vehicles for later ports can stay where they are, unless they're shunted.
+- No vehicle is called blocked if any departure order that keeps those rules would get it off, with
+  any shunts that are permitted.
 - No route that's clear at a vehicle's turn has fewer lane changes than the one that it's given.
-- A vehicle's blockers are still aboard once its port is unloaded, and are just the vehicles that
+- A vehicle's blockers are aboard as the ferry sails from its port, and are just the vehicles that
   stand on one route to its ramp. With them gone, it could leave, and with any one of them left in
   place, it couldn't.
 - A vehicle that's said to have no way to its ramp has none, even on an empty deck. One that's said
   to face away does face away from the end at which its ramp was read to be.
 
+**Proved** of shunting:
+- A kept vehicle is never shunted, nor is any when shunting is off. Reading the options, to find
+  which those are, is only tested.
+- No vehicle drives off twice at one port, or is shunted after it has been unloaded.
+- Each shunted vehicle is reloaded once, at the same port and along its own route, to its own place.
+  On the way it touches no vehicle that has stayed aboard or has already backed in.
+- No shunt is needless: with any one left out, and only that port's others made, fewer vehicles
+  could be unloaded there, by any order and any routes.
+
 **Also checked on every run:** a separate check, which is proved to pass no unsafe route, looks at
-each route again. If one failed it, the program would stop without printing a plan.
+each route off again. If one failed it, the program would stop without printing a plan.
 
 **Only tested,** on examples and on thousands of random decks:
 - Splitting the file into lines, leaving out comments, and reading the ports: their order, codes,
@@ -142,9 +208,13 @@ each route again. If one failed it, the program would stop without printing a pl
 - That vehicles are tried nearest the ramp first, that the blockers come from the route with the
   fewest collisions, that spare ones are dropped from the highest number down, and the column at
   which a dead end stops a vehicle. These are compared with a plain model.
+- The order in which shunts are dropped, and that they're reloaded last off, first on. These are
+  compared with the same model.
 - All that's printed, and the exit code. The tests read the report's text, drive each vehicle off
-  by its printed directions, and compare the lists and plans with the drawn deck. Colors are tested
-  on one example.
+  and back on by its printed directions, and compare the lists and plans with the drawn deck. Each
+  color is tested on one example.
 
 A packed deck of 500 cars takes from a tenth of a second in ten lanes to half a second in one, and
-one of 12,000 takes up to about a minute.
+one of 12,000 takes up to about two minutes. With `--shunt`, and three ports mixed at random, 115
+cars take under a tenth of a second, 500 in ten lanes up to about four seconds, and 1,500 about a
+minute.
