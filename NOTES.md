@@ -14,7 +14,8 @@ None.
    in its own place before the ferry sails. A kept vehicle is never shunted, nor is any without
    `--shunt`.
 4. Every drawn vehicle counts exactly once, as either unloaded or blocked. A shunt is neither.
-5. No vehicle is called blocked if some departure order, with any permitted shunts, would get it off.
+5. No vehicle is called blocked if some departure order, with any permitted shunts, would get it
+   off.
 6. The blockers that are named are really in the way: with them gone, the vehicle could leave, and
    with any one of them left in place, it couldn't.
 7. A sketch that can't be read for certain is refused, with the place of the mistake. Nothing is
