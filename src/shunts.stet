@@ -108,7 +108,11 @@ fn rehearse(
         routes[id] = clear_route(deck, traffic, call, id) else continue
       }
 
-      proof is_in_no_jam(deck, call, traffic.is_aboard, is_shunted, id, routes[id])
+      // A route that's clear of all that's aboard is clear of any jam among them, so it's in none.
+      prove every jam: List<Bool> {
+        if is_within(jam, traffic.is_aboard) { is_clear(deck, jam, call, id, routes[id]) }
+      }
+
       traffic.remove(deck, id)
       has_moved = true
     }

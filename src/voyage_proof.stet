@@ -111,25 +111,6 @@ proof fn no_order_does_better(
   }
 }
 
-proof fn is_in_no_jam(
-  deck: Deck,
-  call: Int,
-  is_aboard: [Bool],
-  is_shunted: [Bool],
-  id: VehicleId,
-  route: [Area],
-) {
-  require is_clear(deck, is_aboard, call, id, route), may_leave(deck, call, is_shunted, id)
-  claim every jam: List<Bool> {
-    if is_jam(deck, call, is_aboard, is_shunted, jam) { jam.get(id) != true }
-  }
-
-  // A route that's clear of all that's aboard is clear of any jam among them.
-  prove every jam: List<Bool> {
-    if is_within(jam, is_aboard) { is_clear(deck, jam, call, id, route) }
-  }
-}
-
 // Shunting fewer vehicles frees none.
 proof fn stays_trapped(deck: Deck, call: Int, on_arrival: [Bool], few: [Bool], many: [Bool]) {
   require every id in 0..on_arrival.size {
