@@ -225,6 +225,7 @@ pub fn plan_voyage(deck: Deck, shunting: Shunting = :off) -> Voyage {
       if is_possible(deck, shunting, order) { has_kept_up(deck, traffic.is_aboard, order, call) }
     }
 
+    // On arrival, every shunt is back, so just the unloaded vehicles are missing.
     invariant traffic.shows(deck) and accounts_for(deck, departures, call, traffic.is_aboard)
     invariant every departure in departures { departure.call < call }
     invariant is_possible(deck, shunting, departures) and are_straightest(deck, departures)
