@@ -1,7 +1,11 @@
 # Notes
 
 ## Open questions about the spec
-None.
+- What should `--by-lane` do when a vehicle can't leave in its lane's turn, because its only ways
+  out are held by vehicles of a later lane? The ticket's order would then drive it into them, or
+  leave it aboard. Rules 1, 5 and 10 come first, so it waits, and the list goes through the lanes
+  again. Another choice would be to send it as soon as its way is clear, which breaks into the later
+  lane's turn.
 
 ## Rules that must always hold
 1. Every route, off or back on, is clear for the vehicle's whole width and length, of the hull, of
@@ -22,6 +26,7 @@ None.
    guessed or skipped.
 8. A sketch whose last row stops short of the last lane's deck is refused, with the place.
 9. No shunt is needless: with any one left out, fewer vehicles could be unloaded at that port.
+10. `--by-lane` never changes which vehicles are unloaded, shunted or blocked, at any port.
 
 ## Other rules
 - A vehicle that misses its port stays aboard for the rest of the voyage.
@@ -31,8 +36,11 @@ None.
   that it straddles as well as in the one that it moves onto.
 - A wide vehicle needs its ramp drawn in one column, on the lane lines as well as the lanes.
 - A ramp is at one end of the deck, and any ramp but the one in use is a wall.
-- Vehicles are tried nearest the ramp first, and each takes the clear route with the fewest lane
-  changes. One that can't go yet is tried again after the rest.
+- Vehicles are tried nearest the ramp first, or with `--by-lane`, from lane 1 up and nearest the
+  ramp first within each. A wide one belongs to its lowest-numbered lane. One that can't go yet is
+  tried again after the rest, in the same order.
+- Each vehicle takes the route with the fewest lane changes that's clear at its turn, so `--by-lane`
+  may change its directions.
 - A vehicle's blockers are chosen from the route that runs into vehicles least often. Then, from the
   highest number down, each is dropped if it could stay put while the others still named were moved.
   Moving different vehicles might free it too.
