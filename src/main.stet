@@ -1,4 +1,4 @@
-// ferry-deck [--shunt [--keep 3,7]] [SKETCH]
+// ferry-deck [--by-lane] [--shunt [--keep 3,7]] [SKETCH]
 import cli
 import io
 import system
@@ -6,12 +6,13 @@ import terminal
 import ./report { write_report }
 import ./shunting { Shunting, read_kept }
 import ./sketch { read_sketch }
-import ./voyage { plan_voyage }
+import ./voyage { Priority, plan_voyage }
 
 // Reads a sketch of a ferry's deck, and prints each port's departure order and blocked vehicles.
 // Exits with 0 if every vehicle gets off, 1 if any is blocked, and 2 for a bad sketch or option.
 data Options {
   sketch: cli.FileOrDash?,  // the sketch, which is otherwise read from standard input
+  by_lane: Bool,  // list departures lane by lane; one that can't go yet waits for another round
   shunt: Bool,  // free trapped vehicles by driving others ashore, and backing them in again
   keep: List<Text>,  // never shunt the vehicles with these numbers, as in 3,7
 } where shunt or keep.is_empty(), "--keep needs --shunt"
@@ -32,7 +33,8 @@ fn main() -> u8 {
   }
 
   shunting: Shunting = if options.shunt { :on(kept) } else { :off }
-  voyage = plan_voyage(deck, shunting)
+  priority: Priority = if options.by_lane { :by_lane } else { :by_distance }
+  voyage = plan_voyage(deck, shunting, priority)
   report = write_report(deck, shunting, voyage, terminal.palette(:output))
   io.with_stdout(add => add(report)) catch e { return stop(3, "the output is incomplete: {e}") }
 

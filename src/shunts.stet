@@ -86,7 +86,9 @@ fn rehearse(
   }
 
   var traffic = copy on_arrival
-  queue = nearest_the_ramp_first(deck, call, is_shunted)
+
+  // Every order leaves the same vehicles aboard, so a rehearsal needn't follow the crew's.
+  queue = line_up(deck, call, is_shunted, :by_distance)
   loop {
     invariant traffic.shows(deck) and is_within(traffic.is_aboard, on_arrival.is_aboard)
     invariant every jam: List<Bool> {

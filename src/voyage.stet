@@ -7,6 +7,9 @@ import ./search { Cause, clear_route, find_cause, is_cause }
 import ./shunting { Shunting }
 import ./traffic { Traffic }
 
+// Which vehicles are tried first: those nearest the ramp, or those in the lowest-numbered lane.
+pub type Priority = by_distance | by_lane
+
 // A vehicle drives ashore at a call. It's unloaded if that's its own port, and otherwise shunted.
 pub data Departure { vehicle: VehicleId, call: Size, route: Route }
 pub data Blocked { vehicle: VehicleId, cause: Cause }
@@ -171,7 +174,11 @@ spec fn are_needed(deck: Deck, shunting: Shunting, departures: [Departure]) -> B
   }
 }
 
-pub fn plan_voyage(deck: Deck, shunting: Shunting = :off) -> Voyage {
+pub fn plan_voyage(
+  deck: Deck,
+  shunting: Shunting = :off,
+  priority: Priority = :by_distance,
+) -> Voyage {
   claim is_workable(deck, result.departures)
 
   // No vehicle gets out of the way for an earlier port's traffic by leaving before it.
@@ -241,7 +248,7 @@ pub fn plan_voyage(deck: Deck, shunting: Shunting = :off) -> Voyage {
 
     spec (earlier, on_arrival) = (departures, traffic.is_aboard)
     is_shunted = choose_shunts(deck, call, traffic, may_shunt)
-    unload(deck, call, is_shunted, edit departures, edit traffic)
+    unload(deck, call, is_shunted, priority, edit departures, edit traffic)
     prove every id in 0..deck.vehicles.size {
       if traffic.is_aboard[id] { is_trapped(deck, call, on_arrival, is_shunted, id) }
     }
@@ -285,6 +292,7 @@ fn unload(
   deck: Deck,
   call: Size,
   is_shunted: [Bool],
+  priority: Priority,
   edit departures: List<Departure>,
   edit traffic: Traffic,
 ) {
@@ -303,7 +311,7 @@ fn unload(
     departure.call == call and may_leave(deck, call, is_shunted, departure.vehicle)
   }
 
-  queue = nearest_the_ramp_first(deck, call, is_shunted)
+  queue = line_up(deck, call, is_shunted, priority)
   loop {
     gone_before = departures.size
     for at, id in queue {
@@ -365,7 +373,8 @@ fn reload(
   }
 }
 
-fn nearest_the_ramp_first(deck: Deck, call: Size, is_shunted: [Bool]) -> List<VehicleId> {
+// Returns the vehicles that may leave at this call, in the order that they're tried.
+fn line_up(deck: Deck, call: Size, is_shunted: [Bool], priority: Priority) -> List<VehicleId> {
   claim every id in result {
     id < deck.vehicles.size and may_leave(deck, call, is_shunted, id)
   }
@@ -380,7 +389,11 @@ fn nearest_the_ramp_first(deck: Deck, call: Size, is_shunted: [Bool]) -> List<Ve
   }
 
   ramp_end = deck.ports[call].ramp_end
-  ids.sorted_by(id => -ramp_end.step() * deck.vehicles[id].area.nose(ramp_end))
+  ids.sort_by(id => -ramp_end.step() * deck.vehicles[id].area.nose(ramp_end))
+
+  // The sort is stable, so each lane's vehicles stay nearest the ramp first.
+  if priority is :by_lane { ids.sort_by(id => deck.vehicles[id].area.top) }
+  ids
 }
 
 fn left_behind(deck: Deck, call: Size, traffic: Traffic) -> List<Blocked> {

@@ -6,10 +6,14 @@ import ./random_decks { Sample, jam, mixed_load, sample, some_vehicles }
 import ./sketch { read_sketch }
 
 // The ferry calls at A, by ramp 1, and then at B, by ramp 2.
-fn outcome(rows: [Str], shunting: Shunting = :off) -> (List<VehicleId>, List<Blocked>) {
+fn outcome(
+  rows: [Str],
+  shunting: Shunting = :off,
+  priority: Priority = :by_distance,
+) -> (List<VehicleId>, List<Blocked>) {
   hull = "#".repeat(rows[0].size)
   deck = read_sketch("port A via ramp 1\nport B via ramp 2\n{hull}\n{rows.join("\n")}\n{hull}")
-  voyage = plan_voyage(deck, shunting)
+  voyage = plan_voyage(deck, shunting, priority)
   (voyage.departures.map(departure => departure.vehicle), voyage.blocked)
 }
 
@@ -51,6 +55,28 @@ test "a vehicle is shunted only if it frees another, faces the ramp and isn't ke
 
 test "a vehicle that has missed its port can be shunted, and stays aboard" {
   expect outcome(["2<A].<B].1"], :on([])) == ([0, 1], [Blocked { vehicle: 0, cause: :facing_away }])
+}
+
+test "by lane, a vehicle whose way out is held by a later lane waits for the next round" {
+  rows: List<Str> = [
+    "#[A>[A>...#",
+    "#---::::--#",
+    "#......[A>1",
+    "#---------1",
+    "2[A>[A>...1",
+  ]
+
+  expect outcome(rows, :off, :by_lane) == ([2, 4, 3, 1, 0], [])
+}
+
+test "by lane, a wide vehicle waits for one that's ahead of it in its second lane" {
+  rows: List<Str> = ["#[A>[A>....1", "#---[=>----1", "2[A>[=>[A>.1"]
+  expect outcome(rows, :off, :by_lane) == ([3, 1, 0, 2], [])
+}
+
+test "by lane, a vehicle waits for a shunt in a later lane" {
+  rows: List<Str> = ["#[A>......#", "#::::-----#", "2....[B>..1"]
+  expect outcome(rows, :on([]), :by_lane) == ([1, 0], [Blocked { vehicle: 1, cause: :facing_away }])
 }
 
 fn change_count(route: Route) -> Int { route.chunks_by(place => place.top).size - 1 }

@@ -39,3 +39,4 @@ expect_exit 0 "$PROGRAM" --help
 expect_text out usage
 expect_text out --shunt
 expect_text out --keep
+expect_text out --by-lane
