@@ -1,6 +1,7 @@
 // A slow, plain model, which drives vehicles over the drawn characters.
 import ./random_decks { Drawn, Sample }
 import ./search { Cause }
+import ./voyage { Priority }
 
 fn touches(a: Drawn, b: Drawn) -> Bool {
   max(a.top, b.top) < min(a.top + a.rows, b.top + b.rows)
@@ -105,14 +106,20 @@ pub fn with_shunts(drawn: Sample, call: Int, shunted: [Int]) -> Sample {
   changed
 }
 
-// Returns the vehicles that leave at a call, in order. They're tried nearest the ramp first, and
-// one that can't go yet is tried again after the rest.
-pub fn departure_order(drawn: Sample, call: Int, on_arrival: [Int]) -> List<Int> {
-  waiting = on_arrival.filter(id => drawn.vehicles[id].call == call).sorted_by(id => {
+// Returns the vehicles that leave at a call, in order. They're tried nearest the ramp first,
+// perhaps a lane at a time, and one that can't go yet is tried again after the rest.
+pub fn departure_order(
+  drawn: Sample,
+  call: Int,
+  on_arrival: [Int],
+  priority: Priority = :by_distance,
+) -> List<Int> {
+  nearest_first = on_arrival.filter(id => drawn.vehicles[id].call == call).sorted_by(id => {
     vehicle = drawn.vehicles[id]
     if drawn.calls[call].is_on_the_right { -(vehicle.left + vehicle.length) } else { vehicle.left }
   })
 
+  waiting = if priority is :by_lane { lane_by_lane(drawn, nearest_first) } else { nearest_first }
   var order = List<Int>()
   loop {
     gone_before = order.size
@@ -123,6 +130,19 @@ pub fn departure_order(drawn: Sample, call: Int, on_arrival: [Int]) -> List<Int>
 
     if order.size == gone_before { return order }
   }
+}
+
+// Goes through the lanes from the top, and takes each vehicle in the first that it covers.
+fn lane_by_lane(drawn: Sample, ids: [Int]) -> List<Int> {
+  var listed = List<Int>()
+  for row in 1..drawn.bare.size by 2 {
+    for id in ids {
+      vehicle = drawn.vehicles[id]
+      if vehicle.covers(row, vehicle.left) { listed.push_unique(id) }
+    }
+  }
+
+  listed
 }
 
 pub fn count_unloaded(drawn: Sample, call: Int, on_arrival: [Int], shunted: [Int]) -> Int {

@@ -1,6 +1,7 @@
 // Reads the printed lists as the crew would, and follows them over the drawn deck.
 import ./model { check_cause, departure_order, fewest_changes, is_at_its_ramp, move, with_shunts }
 import ./random_decks { Call, Drawn, Sample }
+import ./voyage { Priority }
 
 // A line of a list. `words` has the directions, or why the vehicle is aboard or blocked.
 pub data Entry { id: Int, words: Text }
@@ -60,10 +61,11 @@ pub fn check_lists(
   call: Int,
   on_arrival: [Int],
   shunted: [Int],
+  priority: Priority,
   page: Page,
 ) -> List<Int> {
   here = with_shunts(drawn, call, shunted)
-  order = departure_order(here, call, on_arrival)
+  order = departure_order(here, call, on_arrival, priority)
   expect page.departures.map(entry => entry.id) == order
   expect page.reloadings.map(entry => entry.id) == order.filter(id => shunted.has(id)).reversed()
 

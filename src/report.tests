@@ -1,12 +1,17 @@
 // Checks the printed report for random decks, from its text alone.
-import ./printed_lists { Page, check_lists, read_pages }
+import ./printed_lists { Entry, Page, check_lists, read_pages }
 import ./printed_plans { check_plan }
 import ./random_decks { Sample, mixed_load, sample, some_vehicles }
 import ./sketch { read_sketch }
-import ./voyage { expected_shunts, plan_voyage }
+import ./voyage { Priority, expected_shunts, plan_voyage }
 
 // Returns the report's pages.
-pub fn check_report(drawn: Sample, report: Str, shunting: Shunting = :off) -> List<Page> {
+pub fn check_report(
+  drawn: Sample,
+  report: Str,
+  shunting: Shunting = :off,
+  priority: Priority = :by_distance,
+) -> List<Page> {
   (pages, ending) = read_pages(drawn, report)
   var aboard = List.filled_by(drawn.vehicles.size, id => Int(id))
   for call, page in pages {
@@ -17,7 +22,7 @@ pub fn check_report(drawn: Sample, report: Str, shunting: Shunting = :off) -> Li
     counts = "{unloaded.size} unloaded, {page.blocked.size} blocked{shunts(shunting, shunted.size)}"
     expect page.heading == "{name}, by ramp {Char(stop.ramp)}: {counts}"
 
-    blockers = check_lists(drawn, call, aboard, shunted, page)
+    blockers = check_lists(drawn, call, aboard, shunted, priority, page)
     check_plan(drawn, aboard, page, blockers)
     aboard.retain(id => not unloaded.has(id))
   }
@@ -35,9 +40,14 @@ fn shunts(shunting: Shunting, count: Int) -> Text {
   if shunting is :off { "" } else if count == 1 { ", 1 shunt" } else { ", {count} shunts" }
 }
 
-fn checked_pages(drawn: Sample, shunting: Shunting = :off) -> List<Page> {
+fn checked_pages(
+  drawn: Sample,
+  shunting: Shunting = :off,
+  priority: Priority = :by_distance,
+) -> List<Page> {
   deck = read_sketch(drawn.sketch())
-  check_report(drawn, write_report(deck, shunting, plan_voyage(deck, shunting), :plain), shunting)
+  report = write_report(deck, shunting, plan_voyage(deck, shunting, priority), :plain)
+  check_report(drawn, report, shunting, priority)
 }
 
 test "the printed report is true of the drawn deck" (seed: u64) { _ = checked_pages(sample(seed)) }
@@ -81,6 +91,56 @@ test "mixed loads reach each kind of line about a shunt, and the report is true 
     "shunt: straight", "shunt: to lane ", "for C", "missed A", "for Visby, ", "missed Visby, ",
   ]
   expect kinds.filter(words => lines.count(line => line.starts_with(words)) < 10) == []
+}
+
+// Checks the report by lane, and that only its two orders differ from the usual one's.
+fn checked_pages_by_lane(drawn: Sample, shunting: Shunting) -> List<Page> {
+  pages = checked_pages(drawn, shunting, :by_lane)
+  deck = read_sketch(drawn.sketch())
+  (usual, _) = read_pages(drawn, write_report(deck, shunting, plan_voyage(deck, shunting), :plain))
+  expect pages.map(without_order) == usual.map(without_order)
+  pages
+}
+
+fn without_order(page: Page) -> Page {
+  Page {
+    ..page,
+    departures: page.departures
+      .sorted_by(entry => entry.id)
+      .map(entry => Entry { ..entry, words: "" }),
+    reloadings: page.reloadings.sorted_by(entry => entry.id),
+  }
+}
+
+test "by lane, the report is true, and only its orders and directions change" (seed: u64) {
+  drawn = if each(false, true) { mixed_load(seed) } else { sample(seed) }
+  _ = checked_pages_by_lane(
+    drawn,
+    if each(false, true) { :on(some_vehicles(drawn, seed)) } else { :off },
+  )
+}
+
+test "the random decks make vehicles wait for a later lane, and the report is true there" {
+  set_time_limit(120s)
+  var cars = 0, wide = 0, shunts_waiting = 0
+  for seed in 0..4_000 {
+    drawn = mixed_load(u64(seed))
+    for page in checked_pages_by_lane(drawn, :on(some_vehicles(drawn, u64(seed)))) {
+      for turn, entry in page.departures {
+        vehicle = drawn.vehicles[entry.id]
+        has_waited =
+          page.departures[..turn].any(other => drawn.vehicles[other.id].top > vehicle.top)
+        if not has_waited { continue }
+
+        if vehicle.rows == 1 { cars += 1 } else { wide += 1 }
+        if entry.words.starts_with("shunt: ") { shunts_waiting += 1 }
+      }
+    }
+  }
+
+  expect cars >= 50
+  expect wide >= 50
+  expect shunts_waiting >= 50
 }
 
 test "a blocker's port has its code just if another port has exactly the same name" {
