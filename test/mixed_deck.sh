@@ -1,7 +1,13 @@
 #!/bin/sh
 # With --shunt, a packed deck of 500 cars in ten lanes, with three ports mixed at random, takes ten
-# seconds at most. Open lines and cars of different lengths give the most routes to try.
+# seconds at most, and so it does with --by-lane too. Open lines and cars of different lengths give
+# the most routes to try.
 set -eu
+
+# Leaves out the directions and the order of the lines, but keeps each with its port.
+without_order() {
+  awk '/, by ramp / { port++ } { sub(/(straight ahead|to lane .*)$/, ""); print port, $0 }' "$1" | sort
+}
 
 for paint in - :; do
   for lengths in 1 3; do
@@ -39,5 +45,9 @@ for paint in - :; do
     shunts=$(grep -c 'shunt: ' out)
     [ "$(grep -c '  for [A-Z]*$' out)" = "$shunts" ]
     [ "$(tail -n 1 out)" = "500 vehicles: 500 unloaded, 0 blocked, $shunts shunts" ]
+
+    (ulimit -t 10; exec "$PROGRAM" --shunt --by-lane mixed.deck) > by_lane
+    without_order out > usual
+    without_order by_lane | diff usual -
   done
 done
