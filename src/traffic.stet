@@ -10,7 +10,25 @@ pub spec fn Traffic.occupant(self, row: Int, column: Int) -> VehicleId? {
 
 // Whether each vehicle that's aboard is on the cells where it's parked, and nothing else is on any.
 pub spec fn Traffic.shows(self, deck: Deck) -> Bool {
-  @is_aboard.size == deck.vehicles.size and @shows_first(deck, deck.vehicles.size)
+  @is_aboard.size == deck.vehicles.size and @shows_first(deck, deck.vehicles.size) and @spans(deck)
+}
+
+spec fn Traffic.spans(self, deck: Deck) -> Bool {
+  @occupants.size == deck.rows.size
+    and every row in 0..deck.rows.size { @occupants[row].size == deck.rows[row].size }
+}
+
+// The traffic keeps no trace of the order in which vehicles came and went.
+pub proof fn is_settled_by_whats_aboard(deck: Deck, a: Traffic, b: Traffic) {
+  require a.shows(deck), b.shows(deck), a.is_aboard == b.is_aboard
+  claim identical(a, b)
+
+  prove every row: Int, column: Int { a.occupant(row, column) == b.occupant(row, column) }
+  prove every row in 0..deck.rows.size { a.occupants[row] == b.occupants[row] } by {
+    prove every column in 0..deck.rows[row].size {
+      a.occupant(row, column) == b.occupant(row, column)
+    }
+  }
 }
 
 spec fn Traffic.shows_first(self, deck: Deck, count: Int) -> Bool {

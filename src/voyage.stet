@@ -5,7 +5,7 @@ import ./deck { Area, Deck, VehicleId }
 import ./driving { Route, avoids, is_clear, is_lawful, is_safe_route, lane_changes, port_of }
 import ./search { Cause, clear_route, find_cause, is_cause }
 import ./shunting { Shunting }
-import ./traffic { Traffic }
+import ./traffic { Traffic, is_settled_by_whats_aboard }
 
 // Which vehicles are tried first: those nearest the ramp, or those in the lowest-numbered lane.
 pub type Priority = by_distance | by_lane
@@ -219,7 +219,22 @@ pub fn plan_voyage(
   // No route that's clear at a vehicle's turn has fewer lane changes than the one it's given.
   claim are_straightest(deck, result.departures)
 
-  may_shunt = List.filled_by(deck.vehicles.size, id => shunting.allows(id))
+  // Which vehicles drive off at a call depends only on which are aboard on arrival.
+  claim every call in 0..deck.ports.size {
+    any arrival: Traffic {
+      arrival.shows(deck)
+        and arrival.is_aboard == aboard_after(deck, result.departures, call - 1)
+        and all_but_the_trapped(
+          deck,
+          call,
+          arrival.is_aboard,
+          choose_shunts(deck, call, arrival, permissions(deck, shunting)),
+          result.departures,
+        )
+    }
+  }
+
+  may_shunt = permissions(deck, shunting)
   var traffic = Traffic(deck), blocked = List<Blocked>()
   var departures = List<Departure>(), reloadings = List<Departure>()
   for call in 0..deck.ports.size {
@@ -246,11 +261,34 @@ pub fn plan_voyage(
     invariant are_explained(deck, departures, blocked)
     invariant every entry in blocked { 0 <= port_of(deck, entry.vehicle) < call }
 
+    invariant every past in 0..call {
+      any arrival: Traffic {
+        arrival.shows(deck)
+          and arrival.is_aboard == aboard_after(deck, departures, past - 1)
+          and all_but_the_trapped(
+            deck,
+            past,
+            arrival.is_aboard,
+            choose_shunts(deck, past, arrival, may_shunt),
+            departures,
+          )
+      }
+    }
+
+    prove aboard_after(deck, departures, call - 1) == traffic.is_aboard
     spec (earlier, on_arrival) = (departures, traffic.is_aboard)
     is_shunted = choose_shunts(deck, call, traffic, may_shunt)
     unload(deck, call, is_shunted, priority, edit departures, edit traffic)
     prove every id in 0..deck.vehicles.size {
       if traffic.is_aboard[id] { is_trapped(deck, call, on_arrival, is_shunted, id) }
+    }
+
+    prove all_but_the_trapped(deck, call, on_arrival, is_shunted, departures) by {
+      no_order_does_better(deck, on_arrival, departures, call, is_shunted)
+    }
+
+    prove every past in 0..=call {
+      aboard_after(deck, departures, past - 1) == aboard_after(deck, earlier, past - 1)
     }
 
     prove every departure in departures {
@@ -284,6 +322,46 @@ pub fn plan_voyage(
   }
 
   Voyage { departures, reloadings, blocked }
+}
+
+// Going lane by lane never changes which vehicles are unloaded, shunted or blocked, at any port.
+pub proof fn lanes_change_only_the_order(
+  deck: Deck,
+  shunting: Shunting,
+  usual: Voyage,
+  by_lane: Voyage,
+) {
+  require usual == plan_voyage(deck, shunting, :by_distance)
+  require by_lane == plan_voyage(deck, shunting, :by_lane)
+
+  claim every call in 0..deck.ports.size {
+    every id in 0..deck.vehicles.size {
+      times_at(by_lane.departures, call, id) == times_at(usual.departures, call, id)
+    }
+  }
+
+  claim every id in 0..deck.vehicles.size {
+    times_blocked(by_lane.blocked, id) == times_blocked(usual.blocked, id)
+  }
+
+  prove every id in 0..deck.vehicles.size {
+    times_unloaded(deck, by_lane.departures, id) == times_unloaded(deck, usual.departures, id)
+  }
+
+  prove every call in 0..deck.ports.size {
+    aboard_after(deck, by_lane.departures, call - 1)
+      == aboard_after(deck, usual.departures, call - 1)
+  }
+
+  prove every a: Traffic, b: Traffic {
+    if a.shows(deck) and b.shows(deck) and a.is_aboard == b.is_aboard { identical(a, b) }
+  } by {
+    is_settled_by_whats_aboard(deck, a, b)
+  }
+}
+
+fn permissions(deck: Deck, shunting: Shunting) -> List<Bool> {
+  List.filled_by(deck.vehicles.size, id => shunting.allows(id))
 }
 
 // Drives off every vehicle that can leave at this call. A departure never blocks another vehicle,

@@ -233,3 +233,21 @@ proof fn stays_needed(
     shunt.call != call
   claim is_needed(deck, shunting, after, shunt)
 }
+
+// Whether the vehicles that drive off at this call are just those aboard that aren't trapped.
+spec fn all_but_the_trapped(
+  deck: Deck,
+  call: Int,
+  on_arrival: [Bool],
+  is_shunted: [Bool],
+  departures: [Departure],
+) -> Bool {
+  every id in 0..on_arrival.size {
+    times_at(departures, call, id)
+      == if on_arrival[id] and not is_trapped(deck, call, on_arrival, is_shunted, id) {
+        1
+      } else {
+        0
+      }
+  }
+}
