@@ -206,8 +206,6 @@ proof fn clear_means_free_cells(search: Search, route: [Area]) {
     }
   } by {
     if search.traffic.occupant(row, column) is some(other) and other != search.id {
-      prove other < search.deck.vehicles.size
-        and search.deck.vehicles[other].area.covers(row, column)
       prove avoids(route, search.deck.vehicles[other].area)
     }
   }

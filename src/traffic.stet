@@ -22,13 +22,6 @@ spec fn Traffic.spans(self, deck: Deck) -> Bool {
 pub proof fn is_settled_by_whats_aboard(deck: Deck, a: Traffic, b: Traffic) {
   require a.shows(deck), b.shows(deck), a.is_aboard == b.is_aboard
   claim identical(a, b)
-
-  prove every row: Int, column: Int { a.occupant(row, column) == b.occupant(row, column) }
-  prove every row in 0..deck.rows.size { a.occupants[row] == b.occupants[row] } by {
-    prove every column in 0..deck.rows[row].size {
-      a.occupant(row, column) == b.occupant(row, column)
-    }
-  }
 }
 
 spec fn Traffic.shows_first(self, deck: Deck, count: Int) -> Bool {

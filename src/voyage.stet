@@ -275,7 +275,6 @@ pub fn plan_voyage(
       }
     }
 
-    prove aboard_after(deck, departures, call - 1) == traffic.is_aboard
     spec (earlier, on_arrival) = (departures, traffic.is_aboard)
     is_shunted = choose_shunts(deck, call, traffic, may_shunt)
     unload(deck, call, is_shunted, priority, edit departures, edit traffic)
@@ -298,13 +297,12 @@ pub fn plan_voyage(
     } by {
       if departure.call == call {
         is_needed_if_it_frees(deck, shunting, on_arrival, is_shunted, departures, departure)
-      } else {
-        prove earlier.has(departure)
-        stays_needed(deck, shunting, earlier, departures, call, departure)
       }
     }
 
     reload(deck, call, departures, edit reloadings, edit traffic)
+
+    // Every shunt is back, so only this port's vehicles have come or gone.
     prove every id in 0..deck.vehicles.size {
       port_of(deck, id) == call or traffic.is_aboard[id] == on_arrival[id]
     }

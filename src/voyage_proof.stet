@@ -220,20 +220,6 @@ proof fn is_needed_if_it_frees(
   }
 }
 
-proof fn stays_needed(
-  deck: Deck,
-  shunting: Shunting,
-  before: [Departure],
-  after: [Departure],
-  call: Int,
-  shunt: Departure,
-) {
-  require is_needed(deck, shunting, before, shunt),
-    differ_only_at(before, after, call),
-    shunt.call != call
-  claim is_needed(deck, shunting, after, shunt)
-}
-
 // Whether the vehicles that drive off at this call are just those aboard that aren't trapped.
 spec fn all_but_the_trapped(
   deck: Deck,
