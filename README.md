@@ -7,6 +7,7 @@ that are blocked, with what blocks them. With `--shunt`, it also plans how to fr
     stet release -o out/ferry-deck
     out/ferry-deck examples/baltic.deck
     out/ferry-deck --shunt --keep 3,7 examples/baltic.deck
+    out/ferry-deck --by-lane examples/baltic.deck
 
 With no file, it reads standard input. It exits with 0 if every vehicle gets off, 1 if any is
 blocked, 2 if the sketch can't be read or an option is wrong, and 3 if the output couldn't be
@@ -157,6 +158,29 @@ takes its turn like any other, and the reloading order is last off, first on. A 
 as unloaded, and a vehicle counts as a shunt each time. One that's still blocked is explained on the
 deck as the ferry sails, with the shunted vehicles back in place.
 
+## Lane by lane
+The departure order usually goes by distance from the ramp. With `--by-lane`, it goes through lane
+1, then lane 2, and so on, and within a lane it takes the vehicle nearest the ramp first, whichever
+end that's at. A vehicle belongs to the lane where it's parked, and a wide one to the
+lowest-numbered lane that it covers.
+
+**A vehicle whose way out isn't clear at its turn waits.** After the last lane, the list goes
+through the lanes again for those that waited, as often as it takes. So a lane may come up more than
+once, and the crew has to follow the order as it's printed. At the example's first port, #2 and #5
+need lane 3, where #7 stands:
+
+```
+  Departure order
+     #7  lane 3, columns 44-56  straight ahead
+    #10  lane 4, columns 50-54  straight ahead
+     #2  lane 1, columns 17-21  to lane 2 at column 21, then to lane 3 at column 23
+     #5  lane 2, columns 29-33  to lane 3 at column 48
+```
+
+It works with `--shunt` and `--keep` too. A shunted vehicle takes its turn in its lane, and the
+reloading order is still last off, first on. A vehicle's directions may change, since they're for
+the deck as it is at its turn. The numbers, plans, "Blocked" lists, counts and exit code don't.
+
 ## How far to trust it
 The proofs start at the characters of the drawing, and stop at the answer, before it's turned into
 text. They cover every run that gives an answer. That a run ends without a crash is only tested.
@@ -171,8 +195,8 @@ A crew may get more vehicles off.
 - Every other character is read as the deck, wall, pillar, line, opening or ramp that it stands for.
 - Its last row reaches at least as far right as the last lane's deck.
 
-**Proved** of the answer, with shunts or without (the claims are on `plan_voyage`, and the rules in
-src/driving.stet):
+**Proved** of the answer, with shunts or without, and by lane or not (the claims are on
+`plan_voyage`, and the rules in src/driving.stet):
 - Every vehicle counts exactly once, as either unloaded or blocked.
 - Each route starts where the vehicle is parked, goes only forward, changes lanes only where the
   whole run is open, and meets the ramp in use at that port with the vehicle's whole width.
@@ -197,6 +221,9 @@ src/driving.stet):
 - No shunt is needless: with any one left out, and only that port's others made, fewer vehicles
   could be unloaded there, by any order and any routes.
 
+**Proved** of `--by-lane` (the claims are on `lanes_change_only_the_order`):
+- At each port, the same vehicles are unloaded, shunted and blocked as without it.
+
 **Also checked on every run:** a separate check, which is proved to pass no unsafe route, looks at
 each route off again. If one failed it, the program would stop without printing a plan.
 
@@ -210,6 +237,8 @@ each route off again. If one failed it, the program would stop without printing 
   which a dead end stops a vehicle. These are compared with a plain model.
 - The order in which shunts are dropped, and that they're reloaded last off, first on. These are
   compared with the same model.
+- The order that `--by-lane` gives, which is compared with the same model, and that it changes
+  neither the plans nor the reasons in the "Blocked" lists.
 - All that's printed, and the exit code. The tests read the report's text, drive each vehicle off
   and back on by its printed directions, and compare the lists and plans with the drawn deck. Each
   color is tested on one example.
@@ -217,4 +246,4 @@ each route off again. If one failed it, the program would stop without printing 
 A packed deck of 500 cars takes from a tenth of a second in ten lanes to half a second in one, and
 one of 12,000 takes up to about two minutes. With `--shunt`, and three ports mixed at random, 115
 cars take under a tenth of a second, 500 in ten lanes up to about four seconds, and 1,500 about a
-minute.
+minute. `--by-lane` makes little difference to these times.

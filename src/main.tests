@@ -474,6 +474,23 @@ test "the example sailing traps three vehicles for Mariehamn" with scenarios {
   })
 }
 
+test "by lane, the example's cars in lanes 1 and 2 wait for the truck in lane 3" with scenarios {
+  order = """
+      Departure order
+         #7  lane 3, columns 44-56  straight ahead
+        #10  lane 4, columns 50-54  straight ahead
+         #2  lane 1, columns 17-21  to lane 2 at column 21, then to lane 3 at column 23
+         #5  lane 2, columns 29-33  to lane 3 at column 48
+
+      Blocked
+    """
+
+  with_tool(() => {
+    write_file("baltic.deck", example)
+    expect run_command("--by-lane baltic.deck").stdout.contains(order)
+  })
+}
+
 test "prints a true report, and exits with 1 just if it lists a blocked vehicle" (seed: u64)
     with scenarios {
   drawn = sample(seed)

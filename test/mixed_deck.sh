@@ -6,7 +6,8 @@ set -eu
 
 # Leaves out the directions and the order of the lines, but keeps each with its port.
 without_order() {
-  awk '/, by ramp / { port++ } { sub(/(straight ahead|to lane .*)$/, ""); print port, $0 }' "$1" | sort
+  awk '/, by ramp / { port++ } { sub(/(straight ahead|to lane .*)$/, ""); print port, $0 }' "$1" |
+    sort
 }
 
 for paint in - :; do
