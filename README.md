@@ -51,9 +51,9 @@ between them lanes and lane lines take turns. Every row begins and ends with the
 | `//` | a comment, on its own line above or below the drawing |
 
 The last row has to reach at least as far right as the last lane's deck, whatever follows it, or the
-sketch is refused as cut short. One cut can't be seen. If a lane line begins with a wall that spans
-the deck, and the file stops just after that wall, it passes for the hull, and the lanes below are
-lost.
+sketch is refused as cut short. One kind of cut can't be seen. If the file stops in the wall that
+begins a lane line, and the lane above has no deck further right, that wall passes for the hull, and
+the lanes below are lost. Below a lane that's all wall, a single `#` is enough.
 
 Draw a wide vehicle on each lane and lane line that it covers, with the code on at least one. The
 line that it hides counts as solid for the whole voyage.
@@ -193,24 +193,27 @@ A crew may get more vehicles off.
 - Each vehicle that's read is drawn there, with that size, heading and port code. None is dropped,
   read twice, split or merged with another.
 - Every other character is read as the deck, wall, pillar, line, opening or ramp that it stands for.
-- Its last row reaches at least as far right as the last lane's deck.
+- The last row reaches at least as far right as the last lane's deck. That doesn't prove that the
+  file is whole: see the cut that can't be seen, under "Drawing a sketch".
 
 **Proved** of the answer, with shunts or without, and by lane or not (the claims are on
 `plan_voyage`, and the rules in src/driving.stet):
 - Every vehicle counts exactly once, as either unloaded or blocked.
 - Each route starts where the vehicle is parked, goes only forward, changes lanes only where the
   whole run is open, and meets the ramp in use at that port with the vehicle's whole width.
-- Over its whole width and length, the vehicle touches no wall or pillar, and no place where another
-  is parked that isn't ashore at its turn. No vehicle leaves before one that's unloaded at an
-  earlier port. So vehicles for later ports can stay where they are, unless they're shunted.
+- Over its whole width and length, the vehicle touches no wall, no pillar and no vehicle that's
+  aboard at its turn.
+- The ports are taken in order, and vehicles for other ports stay where they are, unless they're
+  shunted.
 - No vehicle is called blocked if any departure order that keeps those rules would get it off, with
   any shunts that are permitted.
 - No route that's clear at a vehicle's turn has fewer lane changes than the one that it's given.
 - A vehicle's blockers are aboard as the ferry sails from its port, and are just the vehicles that
   stand on one route to its ramp. With them gone, it could leave, and with any one of them left in
   place, it couldn't.
-- A vehicle that's said to have no way to its ramp has none, even on an empty deck. One that's said
-  to face away does face away from the end at which its ramp was read to be.
+- A vehicle that's said to have no way to its ramp has none, even on an empty deck.
+- A vehicle that's said to face away from its ramp does. Finding which end the ramp is at is only
+  tested.
 
 **Proved** of shunting:
 - A kept vehicle is never shunted, nor is any when shunting is off. Reading the options, to find
@@ -218,8 +221,8 @@ A crew may get more vehicles off.
 - No vehicle drives off twice at one port, or is shunted after it has been unloaded.
 - Each shunted vehicle is reloaded once, at the same port and along its own route, to its own place.
   On the way it touches no vehicle that has stayed aboard or has already backed in.
-- No shunt is needless: with any one left out, and only that port's others made, fewer vehicles
-  could be unloaded there, by any order and any routes.
+- No shunt is needless: if the crew left one out, and added none in its place, fewer vehicles could
+  be unloaded at that port, by any order and any routes. A different choice may need fewer shunts.
 
 **Proved** of `--by-lane` (the claims are on `lanes_change_only_the_order`):
 - At each port, the same vehicles are unloaded, shunted and blocked as without it.
@@ -228,10 +231,10 @@ A crew may get more vehicles off.
 each route off again. If one failed it, the program would stop without printing a plan.
 
 **Only tested,** on examples and on thousands of random decks:
-- Splitting the file into lines, leaving out comments, and reading the ports: their order, codes,
-  names and ramps, and which end each ramp is at.
+- Splitting the file into lines, and telling the drawing's rows from ports and comments.
+- Reading the ports: their order, codes, names and ramps, and which end each ramp is at.
 - That a good sketch is accepted, and that a damaged one is refused at the place of the mistake.
-- That a file which is cut short isn't read as a smaller deck, but for the one cut described above.
+- That a file which is cut short isn't read as a smaller deck, but for the cut that can't be seen.
 - That vehicles are tried nearest the ramp first, that the blockers come from the route with the
   fewest collisions, that spare ones are dropped from the highest number down, and the column at
   which a dead end stops a vehicle. These are compared with a plain model.
