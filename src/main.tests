@@ -1429,3 +1429,20 @@ test "--by-lane works with --shunt and --keep, in any order" with scenarios {
 
   check_answer(shunts_in_two_lanes, 1, stdout, args)
 }
+
+test "a comment with a line break in it is refused, and hides no vehicle or port" with scenarios {
+  (sketch, place) = each(
+    ("port A via ramp 1\n######\n#[A>.1\n######\n// upper deck\r######\r#<A].1\r######\r", "5:14"),
+    (
+      "// Evening sailing\u{2028}port MHQ Mariehamn via ramp 1\nport TKU Turku via ramp 1\n"
+        + "##########\n#.[TKU>..1\n##########\n",
+      "1:19",
+    ),
+  )
+
+  with_tool(() => {
+    write_file("decks.deck", sketch)
+    expect run_command("decks.deck")
+      == refused("decks.deck:{place}: a comment has a line break: lines must end with LF or CRLF")
+  })
+}
