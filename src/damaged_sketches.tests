@@ -2,7 +2,7 @@
 import random
 import ./deck { Deck }
 import ./random_decks { Drawn, Sample, sample }
-import ./sketch { read_sketch, symbol_of }
+import ./sketch { odd_breaks, read_sketch, symbol_of }
 import ./source { text_of }
 
 // Slips in drawing one vehicle, which leave no way to read the sketch.
@@ -155,6 +155,32 @@ test "wherever a comment begins, the sketch is refused, or else read as if the c
       }
     }
   }
+}
+
+test "however its lines end, a sketch is refused, or else read as an editor shows it" {
+  set_time_limit(120s)
+  var accepted = 0
+  for seed in 0..5_000 {
+    whole = sample(u64(seed)).sketch()
+    var lines = whole.lines().map(line => "{line}"), rng = random.new(u64(seed))
+    for _ in 0..rng.between(1, 4) {
+      comment = ["//", "// upper deck", "  //\tÅbo "][rng.below(3)]
+      lines.insert(rng.below(lines.count(line => line.starts_with("port ")) + 1), comment)
+    }
+
+    var text = ""
+    for line in lines {
+      usual = ["\n", "\r\n"][rng.below(2)]
+      odd = odd_breaks[rng.below(odd_breaks.size)]
+      text.add(if rng.below(8) == 0 { "{line}{odd}" } else { "{line}{usual}" })
+    }
+
+    deck = read_sketch(text) catch _ { continue }
+    expect deck == read_sketch(whole)
+    accepted += 1
+  }
+
+  expect 500 <= accepted <= 4_500
 }
 
 // Changes, adds or removes a character, or repeats, removes or moves a line.

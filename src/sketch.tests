@@ -39,6 +39,30 @@ test "Windows line endings, a byte order mark and trailing spaces change nothing
     == read_sketch("{turku}\n###\n#.1\n###")
 }
 
+// An editor may start a new line at any of these, as well as at LF.
+pub const odd_breaks: List<Char> = ['\r', '\u{b}', '\u{c}', '\u{85}', '\u{2028}', '\u{2029}']
+
+const broken_comment = "a comment has a line break: lines must end with LF or CRLF"
+
+fn comment_refusal(comment: Str) -> Text { refusal([comment, turku, "###\n#.1\n###"]) }
+
+test "a comment may hold any character, but for a line break with more after it" {
+  for code in 0..=0xffff {
+    symbol = Char.of(u32(code)) else continue
+    if symbol == '\n' { continue }
+
+    expect comment_refusal("// a{symbol} \t\u{2003}\r\r") == "accepted"
+    expect comment_refusal("// a{symbol} b")
+      == if odd_breaks.has(symbol) { "1:5: {broken_comment}" } else { "accepted" }
+  }
+}
+
+test "a comment is refused at its first line break, counting columns as an editor does" {
+  expect comment_refusal("  // A\u{30a}bo\r\u{2028}// Visby\r") == "1:9: {broken_comment}"
+  expect comment_refusal("\u{c}// page 2") == "accepted"
+  expect comment_refusal("\u{c}// page 2\rof 2") == "1:11: {broken_comment}"
+}
+
 test "a mistake in the ports is refused" {
   deck = "###\n#.1\n###"
   expect refusal([deck]) == "1:1: no ports are listed, as in 'port TKU Turku via ramp 1'"
