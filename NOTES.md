@@ -27,6 +27,7 @@
 8. A sketch whose last row stops short of the last lane's deck is refused, with the place.
 9. No shunt is needless: with any one left out, fewer vehicles could be unloaded at that port.
 10. `--by-lane` never changes which vehicles are unloaded, shunted or blocked, at any port.
+11. No line break inside a comment hides a vehicle or a port.
 
 ## Other rules
 - A vehicle that misses its port stays aboard for the rest of the voyage.

@@ -50,6 +50,10 @@ between them lanes and lane lines take turns. Every row begins and ends with the
 | `[TKU===>` `<TKU===]` | a vehicle drawn to length, with its port's code and its nose at the arrow |
 | `//` | a comment, on its own line above or below the drawing |
 
+Lines end with LF or CRLF. A comment may hold anything but another kind of line break with more than
+white space after it, since an editor may show that as a new line. Those breaks are a lone CR, a
+vertical tab, a form feed, U+0085, U+2028 and U+2029.
+
 The last row has to reach at least as far right as the last lane's deck, whatever follows it, or the
 sketch is refused as cut short. One kind of cut can't be seen. If the file stops in the wall that
 begins a lane line, and the lane above has no deck further right, that wall passes for the hull, and
@@ -232,6 +236,7 @@ each route off again. If one failed it, the program would stop without printing 
 
 **Only tested,** on examples and on thousands of random decks:
 - Splitting the file into lines, and telling the drawing's rows from ports and comments.
+- That no line break inside a comment hides a vehicle or a port.
 - Reading the ports: their order, codes, names and ramps, and which end each ramp is at.
 - That a good sketch is accepted, and that a damaged one is refused at the place of the mistake.
 - That a file which is cut short isn't read as a smaller deck, but for the cut that can't be seen.

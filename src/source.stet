@@ -27,10 +27,15 @@ pub fn text_of(chars: [Char]) -> Text {
 pub fn read_lines(text: Str) -> List<Line> {
   var lines = List<Line>()
   for index, raw in text.lines() {
-    if raw.is_blank() or raw.trim_start().starts_with("//") { continue }
+    if raw.is_blank() { continue }
 
     // An Å has to take one column, however the editor saved it.
     line = Line { number: index + 1, chars: unicode.nfc(raw.trim_end()).char_list() }
+    if raw.trim_start().starts_with("//") {
+      check_comment(line)
+      continue
+    }
+
     if line.chars.find_where(c => c.is_unsafe_to_print()) is some(at) {
       fail line.mistake(at, "a sketch can't have tabs or other control characters")
     }
@@ -42,4 +47,18 @@ pub fn read_lines(text: Str) -> List<Line> {
   }
 
   lines
+}
+
+// An editor may show what follows a line break as a line of its own, which mustn't be skipped.
+fn check_comment(line: Line) {
+  start = line.chars.find('/') else panic("a comment begins with //")
+  offset = line.chars[start..].find_where(is_line_break) else return
+  at = start + offset
+  if not text_of(line.chars[at..]).is_blank() {
+    fail line.mistake(at, "a comment has a line break: lines must end with LF or CRLF")
+  }
+}
+
+fn is_line_break(c: Char) -> Bool {
+  c is '\r' | '\u{b}' | '\u{c}' | '\u{85}' | '\u{2028}' | '\u{2029}'
 }
