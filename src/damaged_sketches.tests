@@ -3,7 +3,7 @@ import random
 import ./deck { Deck }
 import ./random_decks { Drawn, Sample, sample }
 import ./sketch { odd_breaks, read_sketch, symbol_of }
-import ./source { text_of }
+import ./source { Mistake, text_of }
 
 // Slips in drawing one vehicle, which leave no way to read the sketch.
 type Slip =
@@ -196,6 +196,30 @@ fn damage(edit lines: List<List<Char>>, edit rng: random.Rng) {
     5 => lines.insert(at, copy lines[at])
     6 => lines.remove_range(at, at + 1)
     else => lines.swap(at, rng.below(lines.size))
+  }
+}
+
+// Returns the deck, or else the mistake.
+fn reading(lines: [List<Char>]) -> (Deck?, Mistake?) {
+  deck = read_sketch(lines.map(text_of).join("\n")) catch e { return (none, e) }
+  (deck, none)
+}
+
+test "no-break spaces in place of any spaces change neither the deck nor a refusal" {
+  set_time_limit(120s)
+  for seed in 0..3_000 {
+    sketch = " // The evening sailing\n  \n{sample(u64(seed)).sketch()}"
+    var lines = sketch.lines().map(line => "{line}  ".char_list()), rng = random.new(u64(seed))
+    if rng.below(2) == 0 { damage(edit lines, edit rng) }
+
+    var pasted = copy lines
+    for edit line in pasted {
+      for edit symbol in line {
+        if symbol == ' ' and rng.below(2) == 0 { symbol = '\u{a0}' }
+      }
+    }
+
+    expect reading(pasted) == reading(lines)
   }
 }
 
