@@ -52,7 +52,8 @@ between them lanes and lane lines take turns. Every row begins and ends with the
 
 Lines end with LF or CRLF. A comment may hold anything but another kind of line break with more than
 white space after it, since an editor may show that as a new line. Those breaks are a lone CR, a
-vertical tab, a form feed, U+0085, U+2028 and U+2029.
+vertical tab, a form feed, U+0085, U+2028 and U+2029. A no-break space (U+00A0), as from a pasted
+mail, is read as an ordinary space everywhere.
 
 The last row has to reach at least as far right as the last lane's deck, whatever follows it, or the
 sketch is refused as cut short. One kind of cut can't be seen. If the file stops in the wall that

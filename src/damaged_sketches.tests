@@ -95,7 +95,7 @@ test "a slip in a vehicle is refused, at a place in that vehicle" {
 
 test "a stray character anywhere in the drawing is refused, at its own place" {
   set_time_limit(120s)
-  stray: Char = each('?', '0', '|', '\t', '\u{a0}')
+  stray: Char = each('?', '0', '|', '\t', '\u{202f}')
   for seed in 0..2_000 {
     var drawn = sample(u64(seed)), rng = random.new(u64(seed))
     row = rng.below(drawn.picture.size)

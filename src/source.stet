@@ -23,10 +23,10 @@ pub fn text_of(chars: [Char]) -> Text {
   text
 }
 
-// Leaves out blank lines and comments.
+// Leaves out blank lines and comments, and reads a no-break space as an ordinary one.
 pub fn read_lines(text: Str) -> List<Line> {
   var lines = List<Line>()
-  for index, raw in text.lines() {
+  for index, raw in text.replace("\u{a0}", " ").lines() {
     if raw.is_blank() { continue }
 
     // An Å has to take one column, however the editor saved it.
