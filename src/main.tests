@@ -1486,3 +1486,11 @@ test "a no-break space, as from a pasted mail, is read as a space" with scenario
 
   check_answer(lines.join("\r\n") + "\r\n", 0, stdout)
 }
+
+test "a port's line with a capital isn't refused as a bad hull" with scenarios {
+  ports = "Port MHQ Mariehamn via ramp 1\nport TKU Turku via ramp 1"
+  with_tool(() => {
+    expect run_command("", input: "{ports}\n\n##########\n#.[TKU>..1\n##########\n")
+      == refused("standard input:1:1: a port is listed as in 'port TKU Turku via ramp 1'")
+  })
+}
