@@ -78,6 +78,21 @@ test "a mistake in the ports is refused" {
   expect refusal([turku, turku, deck]) == "2:1: port T is listed twice"
 }
 
+test "'port' with any capitals is refused at that word, wherever its line is" {
+  word = each("p", "P") + each("o", "O") + each("r", "R") + each("t", "T")
+  if word == "port" { return }
+
+  margin = each("", "  ")
+  line = margin + word + each(" S via ramp 1", "")
+  others: List<List<Text>> = [[turku, "###", "#.1", "###"], ["###", "#.1", "###"], [turku], []]
+  for rest in others {
+    for at in 0..=rest.size {
+      expect refusal([(rest[..at] + [line] + rest[at..]).join("\n")])
+        == "{at + 1}:{margin.size + 1}: a port is listed as in 'port TKU Turku via ramp 1'"
+    }
+  }
+}
+
 test "a port with two ramps is refused, and the first isn't taken for part of its name" {
   line = each("port T via ramp 1 // was via ramp 2", "port T Turku via ramp 1 or via ramp 2")
   expect refusal([line, "###\n2.1\n###"]) == "1:1: port T is listed with more than one ramp"
