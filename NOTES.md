@@ -58,6 +58,8 @@
   printed, with no `#`, sign, space or leading zero, so that `1,001` isn't read as vehicle 1.
 - A number that doesn't fit in its vehicle is left off the plan. The lists for that vehicle's own
   port, and for any where it's shunted, give its lane and columns.
+- A line whose first word is "port" with any capitals is refused at that word, ahead of any mistake
+  in the drawing or the other ports.
 - Port codes are case-sensitive, and a port can be listed only once. A second call needs its own code.
 - A port that's listed without a name has its code for one, also when names are compared.
 - A port's name can't have the words "via ramp" or "via ramps", in any case or spacing, since a line

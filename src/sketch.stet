@@ -13,6 +13,8 @@ pub fn read_sketch(text: Str) -> Deck {
   claim if succeeds { is_closed(result.rows) }
 
   lines = read_lines(text)
+  if lines.first_where(has_port_with_capitals) is some(line) { fail badly_listed(line) }
+
   port_lines = lines.filter(is_port_line)
   drawing_lines = lines.filter(line => not is_port_line(line))
   if port_lines.is_empty() {
@@ -55,11 +57,19 @@ const port_example = "'port TKU Turku via ramp 1'"
 
 fn is_port_line(line: Line) -> Bool { line.text().words().first() == "port" }
 
+// Such a line would otherwise be taken for a row of the drawing, and refused as that.
+fn has_port_with_capitals(line: Line) -> Bool {
+  line.text().lower_ascii().words().first() == "port" and not is_port_line(line)
+}
+
+fn badly_listed(line: Line) -> Mistake {
+  line.mistake(line.start(), "a port is listed as in {port_example}")
+}
+
 fn read_port(line: Line, drawing: Drawing) -> Port {
   text = line.text()
   words = text.words().list()
-  ["port", code, .., "via", "ramp", digit] =
-    words else fail line.mistake(line.start(), "a port is listed as in {port_example}")
+  ["port", code, .., "via", "ramp", digit] = words else fail badly_listed(line)
 
   if not code.char_list().all(is_code_letter) {
     fail line.mistake(line.start(), "a port's code is made of letters, and '{code}' isn't")
