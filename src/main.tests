@@ -1494,3 +1494,74 @@ test "a port's line with a capital isn't refused as a bad hull" with scenarios {
       == refused("standard input:1:1: a port is listed as in 'port TKU Turku via ramp 1'")
   })
 }
+
+const short_cars = """
+  port A via ramp 1
+  port B via ramp 1
+
+  ##############################
+  #[B>[B>[B>[B>[A>[A>[A>[A>....1
+  #----------------------------1
+  #[A>[A>[B>[B=>[B>............1
+  #----------------------------1
+  #[B>[B>......................1
+  ##############################
+
+  """
+
+test "a blocker that's too short for its number on the plan has its place listed" with scenarios {
+  stdout = """
+    A, by ramp 1: 4 unloaded, 2 blocked
+
+        1       10        20        30
+        ##############################
+      1 #[B>[B>[B>[B>[5>[6>[7>[8>....1
+        #----------------------------1
+      2 #X9>XX>!!>!12>!!>............1
+        #----------------------------1
+      3 #[B>[B>......................1
+        ##############################
+
+      Departure order
+        #8  lane 1, columns 23-25  straight ahead
+        #7  lane 1, columns 20-22  straight ahead
+        #6  lane 1, columns 17-19  straight ahead
+        #5  lane 1, columns 14-16  straight ahead
+
+      Blocked
+         #9  lane 2, columns 2-4  blocked by #11, #12, #13 (for B) and #10 (also blocked)
+        #10  lane 2, columns 5-7  blocked by #11, #12, #13 (for B)
+
+      Unnumbered blockers
+        #11  lane 2, columns 8-10   for B
+        #13  lane 2, columns 15-17  for B
+
+    B, by ramp 1: 9 unloaded, 0 blocked
+
+        1       10        20        30
+        ##############################
+      1 #[1>[2>[3>[4>................1
+        #----------------------------1
+      2 #[A>[A>[=>[12>[=>............1
+        #----------------------------1
+      3 #[=>[=>......................1
+        ##############################
+
+      Departure order
+        #13  lane 2, columns 15-17  straight ahead
+        #12  lane 2, columns 11-14  straight ahead
+         #4  lane 1, columns 11-13  straight ahead
+         #3  lane 1, columns 8-10   straight ahead
+        #11  lane 2, columns 8-10   straight ahead
+         #2  lane 1, columns 5-7    straight ahead
+        #15  lane 3, columns 5-7    straight ahead
+         #1  lane 1, columns 2-4    straight ahead
+        #14  lane 3, columns 2-4    straight ahead
+
+    Key: [1=> leaves here   X2X> is blocked   !3!> is in the way   [ABC> stays aboard
+    15 vehicles: 13 unloaded, 2 blocked
+
+    """
+
+  check_answer(short_cars, 1, stdout)
+}
