@@ -13,6 +13,7 @@ pub data Page {
   departures: List<Entry>,
   reloadings: List<Entry>,
   blocked: List<Entry>,
+  unnumbered: List<Entry>,
 }
 
 // Returns a page for each port, and the lines that follow them.
@@ -24,7 +25,8 @@ pub fn read_pages(drawn: Sample, report: Str) -> (List<Page>, Text) {
     departures = read_list(drawn, edit paragraphs, "  Departure order\n")
     reloadings = read_list(drawn, edit paragraphs, "  Reloading order\n")
     blocked = read_list(drawn, edit paragraphs, "  Blocked\n")
-    pages.push(Page { heading, plan, departures, reloadings, blocked })
+    unnumbered = read_list(drawn, edit paragraphs, "  Unnumbered blockers\n")
+    pages.push(Page { heading, plan, departures, reloadings, blocked, unnumbered })
   }
 
   (pages, paragraphs.join("\n\n"))
@@ -82,6 +84,10 @@ pub fn check_lists(
     expect entry.words == why_aboard(drawn, call, drawn.vehicles[entry.id].call)
     _ = drive_off(here, directions[entry.id], aboard)
     aboard.push(entry.id)
+  }
+
+  for entry in page.unnumbered {
+    expect entry.words == why_aboard(drawn, call, drawn.vehicles[entry.id].call)
   }
 
   expect page.blocked.map(entry => entry.id) == aboard.filter(id => drawn.vehicles[id].call == call)

@@ -39,6 +39,33 @@ pub fn check_plan(drawn: Sample, on_arrival: [Int], page: Page, blockers: [Int])
   }
 }
 
+// Looks for each blocker as the crew would: by its number on the plan, or its place in a list.
+pub fn check_blockers_can_be_found(drawn: Sample, page: Page, blockers: [Int]) {
+  listed = page.departures + page.reloadings + page.blocked + page.unnumbered
+  for id in blockers {
+    expect shows_number(drawn, page, id) or listed.any(entry => entry.id == id)
+  }
+
+  // The list has just those that are drawn with ! and no number, from the lowest up.
+  unnumbered = List.filled_by(drawn.vehicles.size, id => Int(id)).filter(id => {
+    top_row_of(drawn, page, id).contains("!") and not shows_number(drawn, page, id)
+  })
+
+  expect page.unnumbered.map(entry => entry.id) == unnumbered
+}
+
+fn shows_number(drawn: Sample, page: Page, id: Int) -> Bool {
+  top_row_of(drawn, page, id).bytes.filter(symbol => symbol.is_digit()) == "{id + 1}".bytes
+}
+
+// Returns what the plan has where a vehicle is parked. The hull's row shows how wide the margin is.
+fn top_row_of(drawn: Sample, page: Page, id: Int) -> Text {
+  vehicle = drawn.vehicles[id]
+  left = page.plan[1].size - drawn.bare[0].size + vehicle.left
+  symbols = page.plan[vehicle.top + 1].char_list()
+  symbols[left..left + vehicle.length].map(symbol => "{symbol}").join("")
+}
+
 fn draw(edit rows: [List<Char>], drawn: Sample, id: Int, ink: Str, has_number: Bool) {
   vehicle = drawn.vehicles[id]
   code = drawn.calls[vehicle.call].code

@@ -1,6 +1,6 @@
 // Checks the printed report for random decks, from its text alone.
 import ./printed_lists { Entry, Page, check_lists, read_pages }
-import ./printed_plans { check_plan }
+import ./printed_plans { check_blockers_can_be_found, check_plan }
 import ./random_decks { Sample, mixed_load, sample, some_vehicles }
 import ./sketch { read_sketch }
 import ./voyage { Priority, expected_shunts, plan_voyage }
@@ -24,6 +24,7 @@ pub fn check_report(
 
     blockers = check_lists(drawn, call, aboard, shunted, priority, page)
     check_plan(drawn, aboard, page, blockers)
+    check_blockers_can_be_found(drawn, page, blockers)
     aboard.retain(id => not unloaded.has(id))
   }
 
@@ -90,6 +91,19 @@ test "mixed loads reach each kind of line about a shunt, and the report is true 
   kinds: List<Str> = [
     "shunt: straight", "shunt: to lane ", "for C", "missed A", "for Visby, ", "missed Visby, ",
   ]
+  expect kinds.filter(words => lines.count(line => line.starts_with(words)) < 10) == []
+}
+
+test "the random decks have blockers too short for their numbers, and each can be found" {
+  set_time_limit(120s)
+  var lines = List<Text>()
+  for seed in 0..2_000 {
+    for page in checked_pages(mixed_load(u64(seed))) {
+      lines.extend(page.unnumbered.map(entry => entry.words))
+    }
+  }
+
+  kinds: List<Str> = ["for C", "missed A", "for Visby, "]
   expect kinds.filter(words => lines.count(line => line.starts_with(words)) < 10) == []
 }
 
