@@ -28,6 +28,7 @@
 9. No shunt is needless: with any one left out, fewer vehicles could be unloaded at that port.
 10. `--by-lane` never changes which vehicles are unloaded, shunted or blocked, at any port.
 11. No line break inside a comment hides a vehicle or a port.
+12. Every named blocker has its number on that port's plan, or its place in that port's lists.
 
 ## Other rules
 - A vehicle that misses its port stays aboard for the rest of the voyage.
@@ -56,8 +57,6 @@
   both shunted and in its way is drawn as shunted.
 - `--keep` may be given more than once, and the lists add up. A number has to be written as it's
   printed, with no `#`, sign, space or leading zero, so that `1,001` isn't read as vehicle 1.
-- A number that doesn't fit in its vehicle is left off the plan. The lists for that vehicle's own
-  port, and for any where it's shunted, give its lane and columns.
 - A line whose first word is "port" with any capitals is refused at that word, ahead of any mistake
   in the drawing or the other ports.
 - Port codes are case-sensitive, and a port can be listed only once. A second call needs its own code.

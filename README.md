@@ -109,6 +109,15 @@ in reading order, and columns are the sketch's own. A lane change begins when th
 at the column given. Where two ports have exactly the same name, a blocker's port is followed by its
 code, as in "(for Mariehamn, MB)".
 
+A number that doesn't fit in its vehicle is left off the plan, and one of that port's lists gives
+the vehicle's place. For those drawn with `!`, that's a list of their own, straight after "Blocked":
+
+```
+  Unnumbered blockers
+    #11  lane 2, columns 8-10   for B
+    #13  lane 2, columns 15-17  for B
+```
+
 ## Shunting
 With `--shunt`, the crew may drive a vehicle ashore at a port that isn't its own, unload the others,
 and back it in again. It drives forward, by the usual rules, to the ramp in use there, so it has to
@@ -251,6 +260,7 @@ each route off again. If one failed it, the program would stop without printing 
 - All that's printed, and the exit code. The tests read the report's text, drive each vehicle off
   and back on by its printed directions, and compare the lists and plans with the drawn deck. Each
   color is tested on one example.
+- That every named blocker has its number on that port's plan, or its place in that port's lists.
 
 A packed deck of 500 cars takes from a tenth of a second in ten lanes to half a second in one, and
 one of 12,000 takes up to about two minutes. With `--shunt`, and three ports mixed at random, 115

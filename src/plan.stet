@@ -51,6 +51,16 @@ pub fn draw_plan(deck: Deck, voyage: Voyage, call: Size, palette: ColorSupport) 
   lines
 }
 
+// Returns the vehicles that the plan draws as blockers, but has no room to number.
+pub fn unnumbered_blockers(deck: Deck, voyage: Voyage, call: Size) -> List<VehicleId> {
+  var ids = List<VehicleId>()
+  for id, role in roles_at(deck, voyage, call) {
+    if role is some(:blocker) and caption(deck, id, :blocker).is_empty() { ids.push(id) }
+  }
+
+  ids
+}
+
 // A vehicle has no role once it has left. One that's blocked or shunted shows as that, even if it's
 // also in another's way.
 fn roles_at(deck: Deck, voyage: Voyage, call: Size) -> List<Role?> {

@@ -11,17 +11,19 @@ pub fn write_report(deck: Deck, shunting: Shunting, voyage: Voyage, palette: Col
   var report = ""
   for call, stop in deck.ports {
     departures = voyage.departures.filter(entry => entry.call == call)
-    reloadings = voyage.reloadings.filter(entry => entry.call == call)
+    shunted = voyage.reloadings.filter(entry => entry.call == call).map(entry => entry.vehicle)
     blocked = voyage.blocked.filter(entry => deck.vehicles[entry.vehicle].destination == call)
+    unnumbered = plan.unnumbered_blockers(deck, voyage, call)
 
     name = if stop.name == stop.code { stop.code } else { "{stop.name} ({stop.code})" }
-    counts = tally(shunting, departures.size, reloadings.size, blocked.size)
+    counts = tally(shunting, departures.size, shunted.size, blocked.size)
     report.add("{name}, by ramp {stop.ramp}: {counts}\n\n")
     for line in plan.draw_plan(deck, voyage, call, palette) { report.add("  {line}\n") }
     report.add("\n")
     report.add(section("Departure order", departures.map(entry => departure_row(deck, entry))))
-    report.add(section("Reloading order", reloadings.map(entry => reloading_row(deck, entry))))
+    report.add(section("Reloading order", shunted.map(id => aboard_row(deck, call, id))))
     report.add(section("Blocked", blocked.map(entry => blocked_row(deck, entry))))
+    report.add(section("Unnumbered blockers", unnumbered.map(id => aboard_row(deck, call, id))))
   }
 
   total = deck.vehicles.size.with_noun("vehicle")
@@ -59,9 +61,10 @@ fn departure_row(deck: Deck, departure: Departure) -> List<Text> {
   [label(departure.vehicle), parking_place(vehicle), "{prefix}{directions}"]
 }
 
-fn reloading_row(deck: Deck, shunt: Departure) -> List<Text> {
-  vehicle = deck.vehicles[shunt.vehicle]
-  [label(shunt.vehicle), parking_place(vehicle), why_aboard(deck, shunt.call, vehicle.destination)]
+// Says where a vehicle is parked, and why it's aboard at this call.
+fn aboard_row(deck: Deck, call: Size, id: VehicleId) -> List<Text> {
+  vehicle = deck.vehicles[id]
+  [label(id), parking_place(vehicle), why_aboard(deck, call, vehicle.destination)]
 }
 
 fn blocked_row(deck: Deck, blocked: Blocked) -> List<Text> {
