@@ -1,11 +1,7 @@
 # Notes
 
 ## Open questions about the spec
-- What should `--by-lane` do when a vehicle can't leave in its lane's turn, because its only ways
-  out are held by vehicles of a later lane? The ticket's order would then drive it into them, or
-  leave it aboard. Rules 1, 5 and 10 come first, so it waits, and the list goes through the lanes
-  again. Another choice would be to send it as soon as its way is clear, which breaks into the later
-  lane's turn.
+None.
 
 ## Rules that must always hold
 1. Every route, off or back on, is clear for the vehicle's whole width and length, of the hull, of
