@@ -25,6 +25,8 @@ None.
 10. `--by-lane` never changes which vehicles are unloaded, shunted or blocked, at any port.
 11. No line break inside a comment hides a vehicle or a port.
 12. Every named blocker has its number on that port's plan, or its place in that port's lists.
+13. If the kept vehicles that a port lists could be shunted, all its stranded vehicles could be
+    unloaded there. With any one still kept, they couldn't all be.
 
 ## Other rules
 - A vehicle that misses its port stays aboard for the rest of the voyage.
@@ -51,6 +53,11 @@ None.
   shunted at this port, and then those that would, each group from the highest number down.
 - A vehicle that's still blocked is explained with the shunted vehicles back in place. One that's
   both shunted and in its way is drawn as shunted.
+- The kept vehicles that strand others are chosen by starting with all that are aboard for another
+  port, even one that they've missed, and going through them once. Each is dropped if it could stay
+  kept with all the stranded still freed, were the others remaining, and all that aren't kept,
+  shunted. First come those that this port's "Blocked" list doesn't name as blockers, and then those
+  that it does, each group from the highest number down.
 - `--keep` may be given more than once, and the lists add up. A number has to be written as it's
   printed, with no `#`, sign, space or leading zero, so that `1,001` isn't read as vehicle 1.
 - A line whose first word is "port" with any capitals is refused at that word, ahead of any mistake
