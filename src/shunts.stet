@@ -24,8 +24,40 @@ fn choose_shunts(deck: Deck, call: Size, traffic: Traffic, may_shunt: [Bool]) ->
   if not is_shunted.has(true) { return is_shunted }
 
   var routes = List.filled(deck.vehicles.size, Route())
+  unaided = rehearse(deck, call, traffic, List.filled(deck.vehicles.size, false), edit routes)
+  order = blockers_last(deck, left_behind(deck, call, unaided))
+  drop_needless(deck, call, traffic, order, edit is_shunted, edit routes)
+  is_shunted
+}
+
+// Goes through `order` once, and drops each shunt that could stay put, with no fewer unloaded.
+fn drop_needless(
+  deck: Deck,
+  call: Size,
+  traffic: Traffic,
+  order: [VehicleId],
+  edit is_shunted: [Bool],
+  edit routes: [Route],
+) {
+  proved require traffic.shows(deck), is_shunted.size == deck.vehicles.size
+  claim is_within(is_shunted, old is_shunted)
+  claim every id in 0..deck.vehicles.size {
+    if not order.has(id) { is_shunted[id] == (old is_shunted)[id] }
+  }
+
+  claim every id in 0..deck.vehicles.size {
+    if port_of(deck, id) == call and is_trapped(deck, call, traffic.is_aboard, is_shunted, id) {
+      is_trapped(deck, call, traffic.is_aboard, old is_shunted, id)
+    }
+  }
+
+  claim every id in 0..deck.vehicles.size {
+    if is_shunted[id] and order.has(id) {
+      frees_another(deck, call, traffic.is_aboard, is_shunted, id)
+    }
+  }
+
   best = rehearse(deck, call, traffic, is_shunted, edit routes)
-  order = blockers_last(deck, call, traffic, edit routes)
   for at, id in order {
     // Dropping a shunt frees no vehicle, so one that was needed stays so, and one pass is enough.
     invariant every other in 0..deck.vehicles.size {
@@ -46,24 +78,15 @@ fn choose_shunts(deck: Deck, call: Size, traffic: Traffic, may_shunt: [Bool]) ->
     left = rehearse(deck, call, traffic, is_shunted, edit routes)
     if strands_more(deck, call, left, best) { is_shunted[id] = true }
   }
-
-  is_shunted
 }
 
-// Returns every vehicle, from the highest number down, except that those which would be named as
-// blockers if nothing were shunted come last. So they're the likeliest to be shunted.
-fn blockers_last(
-  deck: Deck,
-  call: Size,
-  traffic: Traffic,
-  edit routes: [Route],
-) -> List<VehicleId> {
-  proved require traffic.shows(deck)
+// Returns every vehicle, from the highest number down, except that those which are named as
+// blockers come last. So they're the least likely to be dropped.
+fn blockers_last(deck: Deck, blocked: [Blocked]) -> List<VehicleId> {
   claim every id in 0..deck.vehicles.size { result.has(id) }
 
-  unaided = rehearse(deck, call, traffic, List.filled(deck.vehicles.size, false), edit routes)
   var named = Set<VehicleId>()
-  for entry in left_behind(deck, call, unaided) {
+  for entry in blocked {
     if entry.cause is :behind(blockers) { named.extend(blockers) }
   }
 
