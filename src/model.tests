@@ -183,6 +183,39 @@ pub fn drop_shunts(
   shunted
 }
 
+pub fn frees_all(drawn: Sample, call: Int, on_arrival: [Int], shunted: [Int], ids: [Int]) -> Bool {
+  order = departure_order(with_shunts(drawn, call, shunted), call, on_arrival)
+  ids.all(id => order.has(id))
+}
+
+// Returns the blocked vehicles that could be unloaded if nothing were kept.
+pub fn stranded_among(drawn: Sample, call: Int, on_arrival: [Int], blocked: [Int]) -> List<Int> {
+  order = departure_order(with_shunts(drawn, call, on_arrival), call, on_arrival)
+  blocked.filter(id => order.has(id)).sorted()
+}
+
+// Starts with every kept vehicle that's aboard for another port, and drops each that could stay
+// kept with all the stranded still freed. `named` has the blockers, which come second.
+pub fn kept_to_list(
+  drawn: Sample,
+  call: Int,
+  on_arrival: [Int],
+  kept: [Int],
+  stranded: [Int],
+  named: [Int],
+) -> List<Int> {
+  not_kept = on_arrival.filter(id => not kept.has(id))
+  var listed = on_arrival.filter(id => kept.has(id) and drawn.vehicles[id].call != call).sorted()
+  highest_first = listed.reversed()
+  for id in highest_first.filter(id => not named.has(id))
+      + highest_first.filter(id => named.has(id)) {
+    rest = listed.filter(other => other != id)
+    if frees_all(drawn, call, on_arrival, not_kept + rest, stranded) { listed = rest }
+  }
+
+  listed
+}
+
 // `aboard` has the vehicles that are left once the blocked one's port has been unloaded.
 pub fn check_cause(drawn: Sample, id: Int, aboard: [Int], cause: Cause) {
   vehicle = drawn.vehicles[id]

@@ -145,6 +145,12 @@ pub fn some_vehicles(drawn: Sample, seed: u64) -> List<Size> {
   List.filled_by(count, _ => Size(rng.below(drawn.vehicles.size)))
 }
 
+// Picks about a third of the vehicles.
+pub fn many_vehicles(drawn: Sample, seed: u64) -> List<Size> {
+  var rng = random.new(~seed)
+  List.filled_by(drawn.vehicles.size, id => Size(id)).filter(_ => rng.below(3) == 0)
+}
+
 fn random_calls(edit rng: random.Rng, ramps: Ramps, bare: [List<u8>]) -> List<Call> {
   last_lane = bare[bare.size - 2]
   var calls = List<Call>()

@@ -1,5 +1,5 @@
 // Unloads the deck at each port in turn.
-part shunts, voyage_proof
+part shunts, strandings, voyage_proof
 
 import ./deck { Area, Deck, VehicleId }
 import ./driving { Route, avoids, is_clear, is_lawful, is_safe_route, lane_changes, port_of }
@@ -14,9 +14,18 @@ pub type Priority = by_distance | by_lane
 pub data Departure { vehicle: VehicleId, call: Size, route: Route }
 pub data Blocked { vehicle: VehicleId, cause: Cause }
 
+// `stranded` has one port's blocked vehicles that could be unloaded there if nothing were kept. It
+// would be enough to shunt those in `kept`. Both go from the lowest number up.
+pub data Stranding { stranded: List<VehicleId> = [], kept: List<VehicleId> = [] }
+
 // Each list runs through the whole voyage, a port at a time. `reloadings` has the departures that
 // are shunts, in the order that they back in again along their routes.
-pub data Voyage { departures: List<Departure>, reloadings: List<Departure>, blocked: List<Blocked> }
+pub data Voyage {
+  departures: List<Departure>,
+  reloadings: List<Departure>,
+  blocked: List<Blocked>,
+  strandings: List<Stranding>,  // There's one for each port.
+}
 
 pub fn Departure.is_shunt(self, deck: Deck) -> Bool { deck.vehicles[@vehicle].destination != @call }
 
@@ -235,7 +244,7 @@ pub fn plan_voyage(
   }
 
   may_shunt = permissions(deck, shunting)
-  var traffic = Traffic(deck), blocked = List<Blocked>()
+  var traffic = Traffic(deck), blocked = List<Blocked>(), strandings = List<Stranding>()
   var departures = List<Departure>(), reloadings = List<Departure>()
   for call in 0..deck.ports.size {
     invariant every id in 0..deck.vehicles.size {
@@ -275,6 +284,7 @@ pub fn plan_voyage(
       }
     }
 
+    arrived = copy traffic
     spec (earlier, on_arrival) = (departures, traffic.is_aboard)
     is_shunted = choose_shunts(deck, call, traffic, may_shunt)
     unload(deck, call, is_shunted, priority, edit departures, edit traffic)
@@ -316,10 +326,12 @@ pub fn plan_voyage(
       no_order_does_better(deck, on_arrival, order, call, may_shunt)
     }
 
-    blocked.append(left_behind(deck, call, traffic))
+    left = left_behind(deck, call, traffic)
+    strandings.push(find_stranding(deck, call, arrived, shunting, left))
+    blocked.append(left)
   }
 
-  Voyage { departures, reloadings, blocked }
+  Voyage { departures, reloadings, blocked, strandings }
 }
 
 // Going lane by lane never changes which vehicles are unloaded, shunted or blocked, at any port.

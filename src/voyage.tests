@@ -1,8 +1,8 @@
 import ./model {
   check_cause, count_unloaded, departure_order, drop_shunts, fewest_changes, first_choices,
-  shuntable, with_shunts,
+  frees_all, kept_to_list, shuntable, stranded_among, with_shunts,
 }
-import ./random_decks { Sample, jam, mixed_load, sample, some_vehicles }
+import ./random_decks { Sample, jam, many_vehicles, mixed_load, sample, some_vehicles }
 import ./sketch { read_sketch }
 
 // The ferry calls at A, by ramp 1, and then at B, by ramp 2.
@@ -114,10 +114,44 @@ fn unaided_blockers(drawn: Sample, call: Int, on_arrival: [Int]) -> List<Int> {
   })
 }
 
+// Returns the stranded, and the kept vehicles that strand them. `named` has this call's blockers.
+pub fn expected_stranding(
+  drawn: Sample,
+  call: Int,
+  aboard: [Int],
+  shunting: Shunting,
+  blocked: [Int],
+  named: [Int],
+) -> (List<Int>, List<Int>) {
+  :on(ids) = shunting else return ([], [])
+  kept = as_ints(ids)
+  stranded = stranded_among(drawn, call, aboard, blocked)
+  listed = kept_to_list(drawn, call, aboard, kept, stranded, named)
+
+  // Shunting those that are listed would free all the stranded, but not with any one still kept.
+  permitted = aboard.filter(id => listed.has(id) or not kept.has(id))
+  expect frees_all(drawn, call, aboard, permitted, stranded)
+  for id in listed {
+    expect not frees_all(drawn, call, aboard, permitted.filter(other => other != id), stranded)
+  }
+
+  expect listed.is_empty() == stranded.is_empty()
+  (stranded, listed)
+}
+
+fn as_ints(ids: [VehicleId]) -> List<Int> { ids.map(id => Int(id)) }
+
+fn blockers_named(blocked: [Blocked]) -> List<Int> {
+  blocked.flat_map(entry => {
+    if entry.cause is :behind(blockers) { as_ints(blockers) } else { List<Int>() }
+  })
+}
+
 // Replays the program's answer in the model.
 fn check_against_model(drawn: Sample, voyage: Voyage, shunting: Shunting = :off) {
   var aboard = List.filled_by(drawn.vehicles.size, id => Int(id))
   for call in 0..drawn.calls.size {
+    on_arrival = aboard
     shunted = expected_shunts(drawn, call, aboard, shunting)
     here = with_shunts(drawn, call, shunted)
     departures = voyage.departures.filter(entry => entry.call == call)
@@ -136,6 +170,10 @@ fn check_against_model(drawn: Sample, voyage: Voyage, shunting: Shunting = :off)
       == aboard.filter(id => drawn.vehicles[id].call == call)
 
     for entry in blocked { check_cause(drawn, entry.vehicle, aboard, entry.cause) }
+
+    left = blocked.map(entry => Int(entry.vehicle))
+    expect (as_ints(voyage.strandings[call].stranded), as_ints(voyage.strandings[call].kept))
+      == expected_stranding(drawn, call, on_arrival, shunting, left, blockers_named(blocked))
   }
 }
 
@@ -233,5 +271,41 @@ test "mixed loads reach the hard cases of shunting, and agree with the model the
   expect missed >= 50
   expect repeated >= 50
   expect blockers_too >= 50
+  expect order_matters >= 50
+}
+
+test "with many vehicles kept, the strandings agree with the model" (seed: u64) {
+  drawn = if each(false, true) { mixed_load(seed) } else { sample(seed) }
+  _ = checked_shunts(drawn, many_vehicles(drawn, seed))
+}
+
+test "mixed loads reach the hard cases of stranding, and agree with the model there" {
+  set_time_limit(120s)
+  var several = 0, unnamed = 0, missed = 0, not_all_blocked = 0, order_matters = 0
+  for seed in 0..10_000 {
+    drawn = mixed_load(u64(seed))
+    kept = many_vehicles(drawn, u64(seed))
+    voyage = checked_shunts(drawn, kept)
+    for call, stranding in voyage.strandings {
+      if stranding.stranded.is_empty() { continue }
+
+      blocked = voyage.blocked.filter(entry => drawn.vehicles[entry.vehicle].call == call)
+      if stranding.kept.size > 1 { several += 1 }
+      if stranding.stranded.size < blocked.size { not_all_blocked += 1 }
+      unnamed += stranding.kept.count(id => not blockers_named(blocked).has(id))
+      missed += stranding.kept.count(id => drawn.vehicles[id].call < call)
+    }
+
+    // The first port would list different ones if the blockers didn't come last.
+    aboard = List.filled_by(drawn.vehicles.size, id => Int(id))
+    first = voyage.strandings[0]
+    plain = kept_to_list(drawn, 0, aboard, as_ints(kept), as_ints(first.stranded), [])
+    if as_ints(first.kept) != plain { order_matters += 1 }
+  }
+
+  expect several >= 50
+  expect unnamed >= 50
+  expect missed >= 50
+  expect not_all_blocked >= 50
   expect order_matters >= 50
 }

@@ -1,0 +1,32 @@
+// Finds the vehicles that are blocked only because others are kept, and the kept ones to blame.
+// It's all rehearsal, so no kept vehicle moves.
+part of voyage
+
+// `blocked` has the vehicles that this call leaves behind, and `traffic` is the deck on arrival.
+fn find_stranding(
+  deck: Deck,
+  call: Size,
+  traffic: Traffic,
+  shunting: Shunting,
+  blocked: [Blocked],
+) -> Stranding {
+  proved require traffic.shows(deck)
+
+  :on(kept) = shunting else return Stranding {}
+  if kept.is_empty() or blocked.is_empty() { return Stranding {} }
+
+  var is_shunted = List.filled_by(deck.vehicles.size, id => {
+    traffic.is_aboard[id] and deck.vehicles[id].destination != call
+  })
+
+  var routes = List.filled(deck.vehicles.size, Route())
+  best = rehearse(deck, call, traffic, is_shunted, edit routes)
+  stranded = blocked.map(entry => entry.vehicle).filter(id => not best.is_aboard[id])
+  if stranded.is_empty() { return Stranding {} }
+
+  // The port's other vehicles get off with every kept one in place, or don't with none. So to
+  // unload no fewer is to free all the stranded.
+  order = blockers_last(deck, blocked).filter(id => kept.has(id))
+  drop_needless(deck, call, traffic, order, edit is_shunted, edit routes)
+  Stranding { stranded, kept: order.filter(id => is_shunted[id]).sorted() }
+}
