@@ -14,6 +14,8 @@ pub data Page {
   reloadings: List<Entry>,
   blocked: List<Entry>,
   unnumbered: List<Entry>,
+  stranded: List<Int>,
+  kept: List<Entry>,
 }
 
 // Returns a page for each port, and the lines that follow them.
@@ -26,10 +28,18 @@ pub fn read_pages(drawn: Sample, report: Str) -> (List<Page>, Text) {
     reloadings = read_list(drawn, edit paragraphs, "  Reloading order\n")
     blocked = read_list(drawn, edit paragraphs, "  Blocked\n")
     unnumbered = read_list(drawn, edit paragraphs, "  Unnumbered blockers\n")
-    pages.push(Page { heading, plan, departures, reloadings, blocked, unnumbered })
+    stranded = read_stranded(paragraphs[0])
+    title = "  Kept vehicles that strand {stranded.map(id => "#{id + 1}").join(", ")}\n"
+    kept = read_list(drawn, edit paragraphs, title)
+    pages.push(Page { heading, plan, departures, reloadings, blocked, unnumbered, stranded, kept })
   }
 
   (pages, paragraphs.join("\n\n"))
+}
+
+fn read_stranded(paragraph: Str) -> List<Int> {
+  labels = paragraph.lines()[0].strip_prefix("  Kept vehicles that strand ") else return []
+  labels.words().map(read_label)
 }
 
 // Also checks that each line says where its vehicle is parked.
@@ -86,7 +96,7 @@ pub fn check_lists(
     aboard.push(entry.id)
   }
 
-  for entry in page.unnumbered {
+  for entry in page.unnumbered + page.kept {
     expect entry.words == why_aboard(drawn, call, drawn.vehicles[entry.id].call)
   }
 

@@ -5,7 +5,7 @@ import unicode
 import ./deck { Deck, Port, Vehicle, VehicleId, lane_number }
 import ./plan
 import ./shunting { Shunting }
-import ./voyage { Blocked, Departure, Voyage }
+import ./voyage { Blocked, Departure, Stranding, Voyage }
 
 pub fn write_report(deck: Deck, shunting: Shunting, voyage: Voyage, palette: ColorSupport) -> Text {
   var report = ""
@@ -24,6 +24,7 @@ pub fn write_report(deck: Deck, shunting: Shunting, voyage: Voyage, palette: Col
     report.add(section("Reloading order", shunted.map(id => aboard_row(deck, call, id))))
     report.add(section("Blocked", blocked.map(entry => blocked_row(deck, entry))))
     report.add(section("Unnumbered blockers", unnumbered.map(id => aboard_row(deck, call, id))))
+    report.add(stranding_section(deck, call, voyage.strandings[call]))
   }
 
   total = deck.vehicles.size.with_noun("vehicle")
@@ -43,6 +44,11 @@ fn section(title: Str, rows: [List<Text>]) -> Text {
   var text = "  {title}\n"
   for line in unicode.format_table(rows, [:right]).lines() { text.add("    {line}\n") }
   text + "\n"
+}
+
+fn stranding_section(deck: Deck, call: Size, stranding: Stranding) -> Text {
+  title = "Kept vehicles that strand {stranding.stranded.map(label).join(", ")}"
+  section(title, stranding.kept.map(id => aboard_row(deck, call, id)))
 }
 
 fn departure_row(deck: Deck, departure: Departure) -> List<Text> {

@@ -1,9 +1,9 @@
 // Checks the printed report for random decks, from its text alone.
 import ./printed_lists { Entry, Page, check_lists, read_pages }
 import ./printed_plans { check_blockers_can_be_found, check_plan }
-import ./random_decks { Sample, mixed_load, sample, some_vehicles }
+import ./random_decks { Sample, many_vehicles, mixed_load, sample, some_vehicles }
 import ./sketch { read_sketch }
-import ./voyage { Priority, expected_shunts, plan_voyage }
+import ./voyage { Priority, expected_shunts, expected_stranding, plan_voyage }
 
 // Returns the report's pages.
 pub fn check_report(
@@ -25,6 +25,10 @@ pub fn check_report(
     blockers = check_lists(drawn, call, aboard, shunted, priority, page)
     check_plan(drawn, aboard, page, blockers)
     check_blockers_can_be_found(drawn, page, blockers)
+
+    blocked = page.blocked.map(entry => entry.id)
+    expect (page.stranded, page.kept.map(entry => entry.id))
+      == expected_stranding(drawn, call, aboard, shunting, blocked, blockers)
     aboard.retain(id => not unloaded.has(id))
   }
 
@@ -132,6 +136,20 @@ test "by lane, the report is true, and only its orders and directions change" (s
     drawn,
     if each(false, true) { :on(some_vehicles(drawn, seed)) } else { :off },
   )
+}
+
+test "mixed loads reach each kind of line about a kept vehicle, and it's the same by lane" {
+  set_time_limit(120s)
+  var lines = List<Text>()
+  for seed in 0..4_000 {
+    drawn = mixed_load(u64(seed))
+    for page in checked_pages_by_lane(drawn, :on(many_vehicles(drawn, u64(seed)))) {
+      lines.extend(page.kept.map(entry => entry.words))
+    }
+  }
+
+  kinds: List<Str> = ["for C", "missed A", "for Visby, ", "missed Visby, "]
+  expect kinds.filter(words => lines.count(line => line.starts_with(words)) < 10) == []
 }
 
 test "the random decks make vehicles wait for a later lane, and the report is true there" {
