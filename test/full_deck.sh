@@ -25,7 +25,13 @@ code=0
 [ "$code" = 1 ]
 [ "$(tail -n 1 out)" = '2,000 vehicles: 1,020 unloaded, 980 blocked' ]
 
-# Each vehicle is listed once, and each blocked one is behind a car for Helsinki.
-awk '$1 ~ /^#[0-9]+$/ { print substr($1, 2) }' out | sort -n > listed
+numbers() { awk '$1 ~ /^#[0-9]+$/ { print substr($1, 2) }'; }
+
+# A car has room for three digits, so the blockers with four are listed with their places.
+sed -n '/^  Unnumbered blockers$/,/^$/p' out | numbers > unnumbered
+seq 1050 100 1950 | diff - unnumbered
+
+# Otherwise each vehicle is listed once, and each blocked one is behind a car for Helsinki.
+sed '/^  Unnumbered blockers$/,/^$/d' out | numbers | sort -n > listed
 seq 2000 | diff - listed
 [ "$(grep -c 'blocked by #[0-9]* (for Helsinki)' out)" = 980 ]
