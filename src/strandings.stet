@@ -26,7 +26,26 @@ fn find_stranding(
 
   // The port's other vehicles get off with every kept one in place, or don't with none. So to
   // unload no fewer is to free all the stranded.
-  order = blockers_last(deck, blocked).filter(id => kept.has(id))
-  drop_needless(deck, call, traffic, order, edit is_shunted, edit routes)
+  order = blockers_last(deck, blocked).filter(id => is_shunted[id] and kept.has(id))
+  drop_in_batches(deck, call, traffic, order, edit is_shunted, edit routes)
   Stranding { stranded, kept: order.filter(id => is_shunted[id]).sorted() }
+}
+
+// Drops just what `drop_needless` would. Stranded vehicles stay aboard, so with many kept, every
+// port has a full deck to rehearse. But a vehicle that can leave with a whole batch in place
+// needn't be rehearsed again for each in that batch.
+fn drop_in_batches(
+  deck: Deck,
+  call: Size,
+  traffic: Traffic,
+  order: [VehicleId],
+  edit is_shunted: [Bool],
+  edit routes: [Route],
+  batch_size: Int = 16,
+) {
+  for batch in order.chunks(batch_size) {
+    others = List.filled_by(deck.vehicles.size, id => is_shunted[id] and not batch.has(id))
+    held_up = rehearse(deck, call, traffic, others, edit routes)
+    drop_needless(deck, call, held_up, batch, edit is_shunted, edit routes)
+  }
 }

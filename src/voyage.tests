@@ -309,3 +309,17 @@ test "mixed loads reach the hard cases of stranding, and agree with the model th
   expect not_all_blocked >= 50
   expect order_matters >= 50
 }
+
+test "batches of any size drop the same shunts as one pass does" {
+  set_time_limit(120s)
+  batch_size = each(1, 2, 5)
+  for seed in 0..1_000 {
+    deck = read_sketch(mixed_load(u64(seed)).sketch())
+    order = blockers_last(deck, plan_voyage(deck).blocked)
+    var in_one_pass = deck.vehicles.map(vehicle => vehicle.destination != 0)
+    var in_batches = copy in_one_pass, routes = List.filled(deck.vehicles.size, Route())
+    drop_in_batches(deck, 0, Traffic(deck), order, edit in_batches, edit routes, batch_size)
+    drop_needless(deck, 0, Traffic(deck), order, edit in_one_pass, edit routes)
+    expect in_batches == in_one_pass
+  }
+}
