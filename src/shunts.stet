@@ -40,22 +40,7 @@ fn drop_needless(
   edit routes: [Route],
 ) {
   proved require traffic.shows(deck), is_shunted.size == deck.vehicles.size
-  claim is_within(is_shunted, old is_shunted)
-  claim every id in 0..deck.vehicles.size {
-    if not order.has(id) { is_shunted[id] == (old is_shunted)[id] }
-  }
-
-  claim every id in 0..deck.vehicles.size {
-    if port_of(deck, id) == call and is_trapped(deck, call, traffic.is_aboard, is_shunted, id) {
-      is_trapped(deck, call, traffic.is_aboard, old is_shunted, id)
-    }
-  }
-
-  claim every id in 0..deck.vehicles.size {
-    if is_shunted[id] and order.has(id) {
-      frees_another(deck, call, traffic.is_aboard, is_shunted, id)
-    }
-  }
+  claim has_dropped_needless(deck, call, traffic.is_aboard, order, old is_shunted, is_shunted)
 
   best = rehearse(deck, call, traffic, is_shunted, edit routes)
   for at, id in order {

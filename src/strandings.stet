@@ -43,9 +43,40 @@ fn drop_in_batches(
   edit routes: [Route],
   batch_size: Int = 16,
 ) {
-  for batch in order.chunks(batch_size) {
+  proved require traffic.shows(deck), is_shunted.size == deck.vehicles.size
+  claim has_dropped_needless(deck, call, traffic.is_aboard, order, old is_shunted, is_shunted)
+
+  var done = 0
+  while done < order.size {
+    invariant 0 <= done <= order.size
+    invariant has_dropped_needless(
+      deck,
+      call,
+      traffic.is_aboard,
+      order[..done],
+      old is_shunted,
+      is_shunted,
+    )
+
+    batch = order[done..].first_items(batch_size)
     others = List.filled_by(deck.vehicles.size, id => is_shunted[id] and not batch.has(id))
     held_up = rehearse(deck, call, traffic, others, edit routes)
+    spec before = is_shunted
     drop_needless(deck, call, held_up, batch, edit is_shunted, edit routes)
+    proof drops_the_same_later(
+      deck, call, traffic.is_aboard, others, held_up.is_aboard, batch, before, is_shunted,
+    )
+    proof drops_add_up(
+      deck,
+      call,
+      traffic.is_aboard,
+      order[..done],
+      batch,
+      old is_shunted,
+      before,
+      is_shunted,
+    )
+    prove order[..done] + batch == order[..done + batch.size]
+    done += batch.size
   }
 }

@@ -182,6 +182,27 @@ spec fn frees_another(
   }
 }
 
+// Whether `after` unloads as many as `before`, and has just those of the tried shunts that it
+// needs.
+spec fn has_dropped_needless(
+  deck: Deck,
+  call: Int,
+  on_arrival: [Bool],
+  tried: [VehicleId],
+  before: [Bool],
+  after: [Bool],
+) -> Bool {
+  after.size == deck.vehicles.size
+    and is_within(after, before)
+    and every id in 0..deck.vehicles.size {
+      (tried.has(id) or after[id] == before[id])
+        and (if tried.has(id) and after[id] { frees_another(deck, call, on_arrival, after, id) })
+        and if port_of(deck, id) == call and is_trapped(deck, call, on_arrival, after, id) {
+          is_trapped(deck, call, on_arrival, before, id)
+        }
+    }
+}
+
 proof fn is_needed_if_it_frees(
   deck: Deck,
   shunting: Shunting,
