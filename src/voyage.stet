@@ -183,6 +183,86 @@ spec fn are_needed(deck: Deck, shunting: Shunting, departures: [Departure]) -> B
   }
 }
 
+// Whether these vehicles could all be got off at a call, by driving one vehicle after another along
+// a clear route. Only that port's own may go, and those in `may_shunt`.
+spec fn can_unload(
+  deck: Deck,
+  call: Size,
+  is_aboard: [Bool],
+  may_shunt: [Bool],
+  ids: [VehicleId],
+) -> Bool {
+  decreases is_aboard.count(it_is => it_is)
+
+  (every id in ids { is_aboard.get(id) != true }) or any next: VehicleId, route: Route {
+    is_aboard.get(next) == true
+      and may_leave(deck, call, may_shunt, next)
+      and is_clear(deck, is_aboard, call, next, route)
+      and can_unload(deck, call, is_aboard.with_item_at(next, false), may_shunt, ids)
+  }
+}
+
+// Says for each vehicle whether it could be shunted, if those in `driven` were no longer kept.
+spec fn shuntable_with(deck: Deck, kept: [VehicleId], driven: [VehicleId]) -> [Bool] {
+  range_list(0, deck.vehicles.size).map(id => not kept.has(id) or driven.has(id))
+}
+
+// Whether shunting the kept vehicles that were found would free all the stranded, and each is
+// needed.
+spec fn are_to_blame(
+  deck: Deck,
+  call: Size,
+  on_arrival: [Bool],
+  kept: [VehicleId],
+  found: Stranding,
+) -> Bool {
+  may_shunt = shuntable_with(deck, kept, found.kept)
+  can_unload(deck, call, on_arrival, may_shunt, found.stranded) and every id in found.kept {
+    id < may_shunt.size
+      and kept.has(id)
+      and on_arrival.get(id) == true
+      and port_of(deck, id) != call
+      and not can_unload(deck, call, on_arrival, may_shunt.with_item_at(id, false), found.stranded)
+  }
+}
+
+spec fn is_stranding(
+  deck: Deck,
+  shunting: Shunting,
+  call: Size,
+  on_arrival: [Bool],
+  on_sailing: [Bool],
+  found: Stranding,
+) -> Bool {
+  opaque
+
+  :on(kept) = shunting else return found.stranded.is_empty() and found.kept.is_empty()
+  are_to_blame(deck, call, on_arrival, kept, found) and every id: VehicleId {
+    found.stranded.has(id)
+      == (port_of(deck, id) == call
+        and on_sailing.get(id) == true
+        and can_unload(deck, call, on_arrival, shuntable_with(deck, [], []), [id]))
+  }
+}
+
+spec fn are_strandings(
+  deck: Deck,
+  shunting: Shunting,
+  departures: [Departure],
+  strandings: [Stranding],
+) -> Bool {
+  every call, found in strandings {
+    is_stranding(
+      deck,
+      shunting,
+      call,
+      aboard_after(deck, departures, call - 1),
+      aboard_after(deck, departures, call),
+      found,
+    )
+  }
+}
+
 pub fn plan_voyage(
   deck: Deck,
   shunting: Shunting = :off,
@@ -224,6 +304,12 @@ pub fn plan_voyage(
   // Each cause is true of the deck as the ferry sails from that vehicle's port. So the blockers are
   // really in the way: with them gone, the vehicle could leave, and with any one left, it couldn't.
   claim are_explained(deck, result.departures, result.blocked)
+
+  // The stranded are just the blocked vehicles that could be unloaded if nothing were kept.
+  // Shunting the kept ones that are listed would free them all, but not with any one of those still
+  // kept.
+  claim result.strandings.size == deck.ports.size
+  claim are_strandings(deck, shunting, result.departures, result.strandings)
 
   // No route that's clear at a vehicle's turn has fewer lane changes than the one it's given.
   claim are_straightest(deck, result.departures)
@@ -268,6 +354,7 @@ pub fn plan_voyage(
       and are_clear_back(deck, departures, reloadings)
     invariant are_needed(deck, shunting, departures)
     invariant are_explained(deck, departures, blocked)
+    invariant strandings.size == call and are_strandings(deck, shunting, departures, strandings)
     invariant every entry in blocked { 0 <= port_of(deck, entry.vehicle) < call }
 
     invariant every past in 0..call {
@@ -327,7 +414,13 @@ pub fn plan_voyage(
     }
 
     left = left_behind(deck, call, traffic)
-    strandings.push(find_stranding(deck, call, arrived, shunting, left))
+    prove leaves_the_trapped(deck, call, on_arrival, may_shunt, traffic.is_aboard) by {
+      stays_trapped(deck, call, on_arrival, is_shunted, may_shunt)
+    }
+
+    strandings.push(
+      find_stranding(deck, call, arrived, shunting, left, proof_only(traffic.is_aboard))
+    )
     blocked.append(left)
   }
 
