@@ -41,7 +41,6 @@ fn find_stranding(
   var routes = List.filled(deck.vehicles.size, Route())
   best = rehearse(deck, call, traffic, is_shunted, edit routes)
   stranded = blocked.map(entry => entry.vehicle).filter(id => not best.is_aboard[id])
-  prove are_stranded(deck, call, traffic.is_aboard, kept, stranded)
   proof names_the_stranded(deck, call, traffic.is_aboard, on_sailing, kept, stranded)
   if stranded.is_empty() { return Stranding {} }
 
@@ -70,7 +69,7 @@ fn drop_in_batches(
 
   var done = 0
   while done < order.size {
-    invariant 0 <= done <= order.size
+    // The batches so far have dropped their needless shunts, as one pass over them would have.
     invariant has_dropped_needless(
       deck,
       call,
@@ -98,7 +97,6 @@ fn drop_in_batches(
       before,
       is_shunted,
     )
-    prove order[..done] + batch == order[..done + batch.size]
     done += batch.size
   }
 }

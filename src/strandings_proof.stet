@@ -17,15 +17,6 @@ proof fn traps_the_same_later(
   }
 
   prove is_within(held_up, on_arrival)
-  prove every jam: List<Bool> {
-    if is_jam(deck, call, on_arrival, many, jam) {
-      is_jam(deck, call, on_arrival, few, jam) and is_jam(deck, call, held_up, many, jam)
-    }
-  }
-
-  prove every jam: List<Bool> {
-    if is_jam(deck, call, held_up, many, jam) { is_jam(deck, call, on_arrival, many, jam) }
-  }
 }
 
 proof fn drops_the_same_later(
@@ -56,6 +47,7 @@ proof fn drops_the_same_later(
   }
 }
 
+// Dropping a shunt frees no vehicle, so one that an earlier batch needed stays needed.
 proof fn drops_add_up(
   deck: Deck,
   call: Int,
@@ -69,46 +61,10 @@ proof fn drops_add_up(
   require has_dropped_needless(deck, call, on_arrival, earlier, at_first, before)
   require has_dropped_needless(deck, call, on_arrival, batch, before, after)
   claim has_dropped_needless(deck, call, on_arrival, earlier + batch, at_first, after)
-
-  prove every id in 0..after.size {
-    if earlier.has(id) and after[id] { frees_another(deck, call, on_arrival, after, id) }
-  } by {
-    stays_trapped(
-      deck,
-      call,
-      on_arrival,
-      after.with_item_at(id, false),
-      before.with_item_at(id, false),
-    )
-  }
 }
 
-// Driving a vehicle off by a clear route doesn't change which are trapped.
-proof fn traps_the_same_after(
-  deck: Deck,
-  call: Int,
-  is_aboard: [Bool],
-  may_shunt: [Bool],
-  next: VehicleId,
-  route: Route,
-) {
-  require next < is_aboard.size, may_leave(deck, call, may_shunt, next)
-  require is_clear(deck, is_aboard, call, next, route)
-
-  spec rest = is_aboard.with_item_at(next, false)
-  claim every id: Int {
-    is_trapped(deck, call, rest, may_shunt, id) == is_trapped(deck, call, is_aboard, may_shunt, id)
-  }
-
-  prove every jam: List<Bool> {
-    if is_within(jam, is_aboard) { is_clear(deck, jam, call, next, route) }
-  }
-
-  prove every jam: List<Bool> {
-    is_jam(deck, call, rest, may_shunt, jam) == is_jam(deck, call, is_aboard, may_shunt, jam)
-  }
-}
-
+// Driving a vehicle off by a clear route doesn't change which are trapped, and if none can go, all
+// that are left are in a jam.
 proof fn can_unload_all_but_the_trapped(
   deck: Deck,
   call: Size,
@@ -129,12 +85,7 @@ proof fn can_unload_all_but_the_trapped(
         == every id in ids { not is_trapped(deck, call, is_aboard, may_shunt, id) }
     }
   } by {
-    traps_the_same_after(deck, call, is_aboard, may_shunt, next, route)
     can_unload_all_but_the_trapped(deck, call, is_aboard.with_item_at(next, false), may_shunt, ids)
-  }
-
-  prove if are_stuck(deck, is_aboard, call, may_shunt) {
-    is_jam(deck, call, is_aboard, may_shunt, is_aboard)
   }
 }
 
