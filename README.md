@@ -165,12 +165,21 @@ Mariehamn (MHQ), by ramp 1: 6 unloaded, 1 blocked, 1 shunt
 
   Blocked
     #1  lane 1, columns 4-14  blocked by #3 (for Turku)
+
+  Kept vehicles that strand #1
+    #3  lane 1, columns 28-37  for Turku
 ```
 
 A shunted vehicle is drawn with `*`, and is cyan on a terminal, even if it's also in the way. It
 takes its turn like any other, and the reloading order is last off, first on. A shunt doesn't count
 as unloaded, and a vehicle counts as a shunt each time. One that's still blocked is explained on the
 deck as the ferry sails, with the shunted vehicles back in place.
+
+A blocked vehicle is *stranded* if it could be unloaded at its port were nothing kept, given the
+deck on arrival there. A port that has any ends with a list whose heading names them all. Its rows
+are kept vehicles, which needn't be named as blockers. With a driver for each, all the stranded
+could be unloaded there, and with any one still kept, they couldn't all be. The rows are chosen as
+shunts are, so another choice may need fewer drivers. This is only advice: no kept vehicle moves.
 
 ## Lane by lane
 The departure order usually goes by distance from the ramp. With `--by-lane`, it goes through lane
@@ -193,7 +202,7 @@ need lane 3, where #7 stands:
 
 It works with `--shunt` and `--keep` too. A shunted vehicle takes its turn in its lane, and the
 reloading order is still last off, first on. A vehicle's directions may change, since they're for
-the deck as it is at its turn. The numbers, plans, "Blocked" lists, counts and exit code don't.
+the deck as it is at its turn. The numbers, plans, other lists, counts and exit code don't.
 
 ## How far to trust it
 The proofs start at the characters of the drawing, and stop at the answer, before it's turned into
@@ -238,6 +247,12 @@ A crew may get more vehicles off.
 - No shunt is needless: if the crew left one out, and added none in its place, fewer vehicles could
   be unloaded at that port, by any order and any routes. A different choice may need fewer shunts.
 
+**Proved** of the kept vehicles that strand others, at each port and given the deck on arrival:
+- The stranded are just the blocked vehicles that could be unloaded there if nothing were kept.
+- Each vehicle that's listed is kept, and is aboard for another port.
+- If those that are listed could be shunted, all the stranded could be unloaded there. With any one
+  of them still kept, they couldn't all be, by any order and any routes.
+
 **Proved** of `--by-lane` (the claims are on `lanes_change_only_the_order`):
 - At each port, the same vehicles are unloaded, shunted and blocked as without it.
 
@@ -255,8 +270,10 @@ each route off again. If one failed it, the program would stop without printing 
   which a dead end stops a vehicle. These are compared with a plain model.
 - The order in which shunts are dropped, and that they're reloaded last off, first on. These are
   compared with the same model.
+- Which kept vehicles are listed where several choices would do, which is compared with the same
+  model, and that the stranded and the kept are each listed once, from the lowest number up.
 - The order that `--by-lane` gives, which is compared with the same model, and that it changes
-  neither the plans nor the reasons in the "Blocked" lists.
+  neither the plans, the reasons in the "Blocked" lists, nor the lists that follow those.
 - All that's printed, and the exit code. The tests read the report's text, drive each vehicle off
   and back on by its printed directions, and compare the lists and plans with the drawn deck. Each
   color is tested on one example.

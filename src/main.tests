@@ -491,6 +491,23 @@ test "by lane, the example's cars in lanes 1 and 2 wait for the truck in lane 3"
   })
 }
 
+test "the example's kept truck strands the one behind it" with scenarios {
+  lists = """
+      Blocked
+        #1  lane 1, columns 4-14  blocked by #3 (for Turku)
+
+      Kept vehicles that strand #1
+        #3  lane 1, columns 28-37  for Turku
+
+    Turku (TKU), by ramp 1
+    """
+
+  with_tool(() => {
+    write_file("baltic.deck", example)
+    expect run_command("--shunt --keep 3 baltic.deck").stdout.contains(lists)
+  })
+}
+
 test "prints a true report, and exits with 1 just if it lists a blocked vehicle" (seed: u64)
     with scenarios {
   drawn = sample(seed)
