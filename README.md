@@ -281,5 +281,8 @@ each route off again. If one failed it, the program would stop without printing 
 
 A packed deck of 500 cars takes from a tenth of a second in ten lanes to half a second in one, and
 one of 12,000 takes up to about two minutes. With `--shunt`, and three ports mixed at random, 115
-cars take under a tenth of a second, 500 in ten lanes up to about four seconds, and 1,500 about a
-minute. `--by-lane` makes little difference to these times.
+cars take under a tenth of a second, and a packed deck of 500 up to about three seconds, with
+`--keep` or without. It's slower where cars have room to pull out. The slowest such deck of 500 that
+was found, with lanes facing both ways (see REVIEWS.md), takes from seven to twelve seconds,
+depending on the machine, and 1,500 cars can take three minutes. More ports take longer. `--by-lane`
+makes little difference to these times.
