@@ -1,8 +1,5 @@
 # Notes
 
-## Open questions about the spec
-None.
-
 ## Rules that must always hold
 1. Every route, off or back on, is clear for the vehicle's whole width and length, of the hull, of
    pillars and of every vehicle that's aboard when its turn comes.
@@ -19,45 +16,34 @@ None.
 6. The blockers that are named are really in the way: with them gone, the vehicle could leave, and
    with any one of them left in place, it couldn't.
 7. A sketch that can't be read for certain is refused, with the place of the mistake. Nothing is
-   guessed or skipped.
-8. A sketch whose last row stops short of the last lane's deck is refused, with the place.
-9. No shunt is needless: with any one left out, fewer vehicles could be unloaded at that port.
-10. `--by-lane` never changes which vehicles are unloaded, shunted or blocked, at any port.
-11. No line break inside a comment hides a vehicle or a port.
-12. Every named blocker has its number on that port's plan, or its place in that port's lists.
-13. If the kept vehicles that a port lists could be shunted, all its stranded vehicles could be
+   guessed or skipped, such as the lanes below a last row that stops short of the last lane's deck,
+   or a vehicle or a port that follows a line break inside a comment.
+8. No shunt is needless: with any one left out, fewer vehicles could be unloaded at that port.
+9. `--by-lane` never changes which vehicles are unloaded, shunted or blocked, at any port.
+10. Every named blocker has its number on that port's plan, or its place in that port's lists.
+11. If the kept vehicles that a port lists could be shunted, all its stranded vehicles could be
     unloaded there. With any one still kept, they couldn't all be.
 
 ## Other rules
-- A vehicle that misses its port stays aboard for the rest of the voyage.
-- No vehicle pulls forward just to let another pass.
-- The line under a wide vehicle counts as solid.
 - A wide vehicle may drive astride a lane line. To change lanes, it needs an opening in the line
   that it straddles as well as in the one that it moves onto.
 - A wide vehicle needs its ramp drawn in one column, on the lane lines as well as the lanes.
 - A ramp is at one end of the deck, and any ramp but the one in use is a wall.
-- Vehicles are tried nearest the ramp first, or with `--by-lane`, from lane 1 up and nearest the
-  ramp first within each. A wide one belongs to its lowest-numbered lane. One that can't go yet is
-  tried again after the rest, in the same order.
-- Each vehicle takes the route with the fewest lane changes that's clear at its turn, so `--by-lane`
-  may change its directions.
 - A vehicle's blockers are chosen from the route that runs into vehicles least often. Then, from the
   highest number down, each is dropped if it could stay put while the others still named were moved.
   Moving different vehicles might free it too.
 - A vehicle that faces away from its ramp, or couldn't reach it on an empty deck, is blocked, and
   has no blockers.
 - A blocked vehicle that's also in another's way is drawn as blocked.
-- Shunts are chosen by starting with all that could be made, and going through them once. Each is
-  dropped if no fewer would be unloaded with only the others remaining, even if that leaves some of
-  those others unable to move. First come those that wouldn't be named as blockers if nothing were
-  shunted at this port, and then those that would, each group from the highest number down.
-- A vehicle that's still blocked is explained with the shunted vehicles back in place. One that's
-  both shunted and in its way is drawn as shunted.
-- The kept vehicles that strand others are chosen by starting with all that are aboard for another
-  port, even one that they've missed, and going through them once. Each is dropped if it could stay
-  kept with all the stranded still freed, were the others remaining, and all that aren't kept,
-  shunted. First come those that this port's "Blocked" list doesn't name as blockers, and then those
-  that it does, each group from the highest number down.
+- Shunts, and the kept vehicles that strand others, are chosen in one way. Start with every
+  candidate shunted, and go through them once: first those that aren't blockers, and then those that
+  are, each group from the highest number down. Drop each that could stay put with no fewer
+  unloaded, even if that leaves some of the remaining candidates unable to move.
+  - For shunts, the candidates are all that could be shunted, and the blockers are those that would
+    be named if nothing were shunted at this port.
+  - For kept vehicles, the candidates are those aboard for another port, even one that they've
+    missed, and the blockers are those that this port's "Blocked" list names. All that aren't kept
+    count as shunted throughout, so to unload no fewer is to free all the stranded.
 - `--keep` may be given more than once, and the lists add up. A number has to be written as it's
   printed, with no `#`, sign, space or leading zero, so that `1,001` isn't read as vehicle 1.
 - A line whose first word is "port" with any capitals is refused at that word, ahead of any mistake
