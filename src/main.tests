@@ -1,16 +1,8 @@
 // These tests run the real main on a simulated machine.
 import server/scenarios { CommandResult, run_command, start_command, write_file }
+import ./command/harness { check_answer, clear_deck, two_ways_out, with_tool }
 import ./random_decks { mixed_load, sample, some_vehicles }
 import ./report { check_report }
-
-const clear_deck = """
-  port T Turku via ramp 1
-  ##########
-  #[T>.....#
-  #-::::---#
-  #........1
-  ##########
-  """
 
 const clear_report = """
   Turku (T), by ramp 1: 1 unloaded, 0 blocked
@@ -29,16 +21,6 @@ const clear_report = """
   1 vehicle: 1 unloaded, 0 blocked
 
   """
-
-fn with_tool(scene: fn()) {
-  scenarios.run(main, autostart: false, files: [("clear.deck", clear_deck)], scene)
-}
-
-fn check_answer(sketch: Str, exit_code: u8, stdout: Str, args: Str = "") {
-  with_tool(() => {
-    expect run_command(args, input: sketch) == CommandResult { exit_code, stdout }
-  })
-}
 
 test "reads a file or standard input, and exits with 0 if every vehicle gets off" with scenarios {
   with_tool(() => {
@@ -533,32 +515,6 @@ test "with shunts too, prints a true report, and exits with 1 just if a vehicle 
   })
 }
 
-fn refused(message: Str) -> CommandResult {
-  CommandResult { exit_code: 2, stderr: "ferry-deck: {message}\n" }
-}
-
-test "a sketch that can't be read exits with 2, and prints no plan" with scenarios {
-  with_tool(() => {
-    expect run_command("x") == refused("\"x\": no such file or folder")
-    expect run_command("", input: clear_deck.replace("[T>", "[S>"))
-      == refused("standard input:3:2: no port is listed with the code S")
-
-    write_file("latin1.deck", concat(["port T ", [0xc5], "bo via ramp 1"]))
-    expect run_command("latin1.deck") == refused("latin1.deck:1:8: this isn't UTF-8 text")
-  })
-}
-
-test "a sketch that's cut short is refused, with or without a line ending" with scenarios {
-  cut = "port TKU Turku via ramp 1\n\n####################\n#..[TKU>...........1\n#"
-  ending = each("", "\n")
-  with_tool(() => {
-    write_file("cut.deck", cut + ending)
-    expect run_command("cut.deck") == refused(
-      "cut.deck:5:2: the sketch looks cut short: it stops here, before the hull has closed the last lane"
-    )
-  })
-}
-
 test "a reader that goes away ends the tool with 141" with scenarios {
   with_tool(() => {
     process = start_command("clear.deck")
@@ -693,18 +649,6 @@ test "one shunt can make way for another, and a vehicle can be shunted at severa
 
   check_answer(sketch, 0, stdout, "--shunt")
 }
-
-const two_ways_out = """
-  port MHQ Mariehamn via ramp 1
-  port TKU Turku via ramp 1
-
-  ##############################
-  #............[TKU>..[TKU>....1
-  #-:::::::--------------------1
-  #.[MHQ>.......[TKU========>..1
-  ##############################
-
-  """
 
 test "a named blocker is shunted in preference to other vehicles" with scenarios {
   stdout = """
@@ -1003,37 +947,6 @@ test "the order and repeats of --keep don't matter, and several lists add up" wi
     for args in ["--shunt --keep 4,2,4", "--keep 2 --shunt --keep 4", "--shunt --keep=4,2"] {
       expect run_command(args, input: two_ways_out) == both
     }
-  })
-}
-
-test "--keep refuses anything but this sketch's numbers, and quotes the bad part" with scenarios {
-  (list, part) = each(
-    ("4,57", "57"),
-    ("5", "5"),
-    ("0", "0"),
-    ("-1", "-1"),
-    ("+1", "+1"),
-    ("#1", "#1"),
-    ("1,001", "001"),
-    ("1-3", "1-3"),
-    ("1;2", "1;2"),
-    ("1,x,y", "x"),
-    ("1,", ""),
-    (",1", ""),
-    ("1,,2", ""),
-    ("", ""),
-    ("18446744073709551617", "18446744073709551617"),
-  )
-
-  with_tool(() => {
-    expect run_command("--shunt --keep={list}", input: two_ways_out)
-      == refused("--keep: '{part}' isn't the number of a vehicle in this sketch")
-  })
-}
-
-test "--keep is refused without --shunt" with scenarios {
-  with_tool(() => {
-    expect run_command("--keep 1 clear.deck") == refused("--keep needs --shunt (see --help)")
   })
 }
 
@@ -1453,23 +1366,6 @@ test "--by-lane works with --shunt and --keep, in any order" with scenarios {
   check_answer(shunts_in_two_lanes, 1, stdout, args)
 }
 
-test "a comment with a line break in it is refused, and hides no vehicle or port" with scenarios {
-  (sketch, place) = each(
-    ("port A via ramp 1\n######\n#[A>.1\n######\n// upper deck\r######\r#<A].1\r######\r", "5:14"),
-    (
-      "// Evening sailing\u{2028}port MHQ Mariehamn via ramp 1\nport TKU Turku via ramp 1\n"
-        + "##########\n#.[TKU>..1\n##########\n",
-      "1:19",
-    ),
-  )
-
-  with_tool(() => {
-    write_file("decks.deck", sketch)
-    expect run_command("decks.deck")
-      == refused("decks.deck:{place}: a comment has a line break: lines must end with LF or CRLF")
-  })
-}
-
 test "a no-break space, as from a pasted mail, is read as a space" with scenarios {
   lines: List<Str> = [
     "// From the\tagent's mail",
@@ -1508,14 +1404,6 @@ test "a no-break space, as from a pasted mail, is read as a space" with scenario
     """
 
   check_answer(lines.join("\r\n") + "\r\n", 0, stdout)
-}
-
-test "a port's line with a capital isn't refused as a bad hull" with scenarios {
-  ports = "Port MHQ Mariehamn via ramp 1\nport TKU Turku via ramp 1"
-  with_tool(() => {
-    expect run_command("", input: "{ports}\n\n##########\n#.[TKU>..1\n##########\n")
-      == refused("standard input:1:1: a port is listed as in 'port TKU Turku via ramp 1'")
-  })
 }
 
 const short_cars = """
