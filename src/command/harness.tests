@@ -24,6 +24,21 @@ pub const two_ways_out = """
 
   """
 
+// Most of these cars have room for one digit.
+pub const short_cars = """
+  port A via ramp 1
+  port B via ramp 1
+
+  ##############################
+  #[B>[B>[B>[B>[A>[A>[A>[A>....1
+  #----------------------------1
+  #[A>[A>[B>[B=>[B>............1
+  #----------------------------1
+  #[B>[B>......................1
+  ##############################
+
+  """
+
 // The machine starts with `clear_deck` in the file clear.deck.
 pub fn with_tool(scene: fn()) {
   scenarios.run(main.main, autostart: false, files: [("clear.deck", clear_deck)], scene)
