@@ -1,7 +1,7 @@
 // Tests the command's input, output and exit codes. Each rule's examples are in command/.
 import server/scenarios { CommandResult, run_command, start_command, write_file }
 import ./command/harness { check_answer, clear_deck, short_cars, two_ways_out, with_tool }
-import ./random_decks { mixed_load, sample, some_vehicles }
+import ./random_decks { Sample, mixed_load, sample, some_vehicles }
 import ./report { check_report }
 
 const clear_report = """
@@ -31,15 +31,27 @@ test "reads a file or standard input, and exits with 0 if every vehicle gets off
   })
 }
 
-test "prints a true report, and exits with 1 just if it lists a blocked vehicle" (seed: u64)
-    with scenarios {
-  drawn = sample(seed)
+test "a reader that goes away ends the tool with 141" with scenarios {
   with_tool(() => {
-    result = run_command("", input: drawn.sketch())
-    pages = check_report(drawn, result.stdout)
+    process = start_command("clear.deck")
+    process.close_output()
+    expect process.wait_for_exit(1m) == 141
+  })
+}
+
+// Checks the whole report, and that the exit code is 1 just if that lists a blocked vehicle.
+fn check_run(drawn: Sample, args: Str, shunting: Shunting) {
+  with_tool(() => {
+    result = run_command(args, input: drawn.sketch())
+    pages = check_report(drawn, result.stdout, shunting)
     expect result.exit_code == if pages.all(page => page.blocked.is_empty()) { 0 } else { 1 }
     expect result.stderr == ""
   })
+}
+
+test "prints a true report, and exits with 1 just if it lists a blocked vehicle" (seed: u64)
+    with scenarios {
+  check_run(sample(seed), "", :off)
 }
 
 test "with shunts too, prints a true report, and exits with 1 just if a vehicle is blocked" (
@@ -48,18 +60,5 @@ test "with shunts too, prints a true report, and exits with 1 just if a vehicle 
   drawn = if each(false, true) { mixed_load(seed) } else { sample(seed) }
   kept = some_vehicles(drawn, seed)
   keep = if kept.is_empty() { "" } else { " --keep {kept.map(id => "{id + 1}").join(",")}" }
-  with_tool(() => {
-    result = run_command("--shunt{keep}", input: drawn.sketch())
-    pages = check_report(drawn, result.stdout, :on(kept))
-    expect result.exit_code == if pages.all(page => page.blocked.is_empty()) { 0 } else { 1 }
-    expect result.stderr == ""
-  })
-}
-
-test "a reader that goes away ends the tool with 141" with scenarios {
-  with_tool(() => {
-    process = start_command("clear.deck")
-    process.close_output()
-    expect process.wait_for_exit(1m) == 141
-  })
+  check_run(drawn, "--shunt{keep}", :on(kept))
 }
