@@ -131,6 +131,45 @@ test "the order and repeats of --keep don't matter, and several lists add up" wi
   })
 }
 
+test "with both ways out kept, by separate lists, one driver is asked for" with scenarios {
+  stdout = """
+    Mariehamn (MHQ), by ramp 1: 0 unloaded, 1 blocked, 0 shunts
+
+        1       10        20        30
+        ##############################
+      1 #............[TKU>..[TKU>....1
+        #-:::::::--------------------1
+      2 #.X3XX>.......!4 TKU !!!!!>..1
+        ##############################
+
+      Blocked
+        #3  lane 2, columns 3-7  blocked by #4 (for Turku)
+
+      Kept vehicles that strand #3
+        #4  lane 2, columns 15-27  for Turku
+
+    Turku (TKU), by ramp 1: 3 unloaded, 0 blocked, 0 shunts
+
+        1       10        20        30
+        ##############################
+      1 #............[1==>..[2==>....1
+        #-:::::::--------------------1
+      2 #.[MHQ>.......[4 TKU =====>..1
+        ##############################
+
+      Departure order
+        #4  lane 2, columns 15-27  straight ahead
+        #2  lane 1, columns 21-25  straight ahead
+        #1  lane 1, columns 14-18  straight ahead
+
+    Key: [1=> leaves here   X2X> is blocked   !3!> is in the way   [ABC> stays aboard   *4*> is shunted
+    4 vehicles: 3 unloaded, 1 blocked, 0 shunts
+
+    """
+
+  check_answer(two_ways_out, 1, stdout, "--keep 2 --shunt --keep 4")
+}
+
 test "the kept vehicle that strands another is listed, though it isn't a blocker" with scenarios {
   sketch = """
     port A via ramp 1
@@ -250,6 +289,55 @@ test "of the kept vehicles that would do, the named blockers are listed" with sc
     """
 
   check_answer(sketch, 1, stdout, "--shunt --keep 1,3,5,6,8")
+}
+
+test "a kept vehicle that has missed its port can strand another" with scenarios {
+  sketch = """
+    port MHQ Mariehamn via ramp 1
+    port TKU Turku via ramp 1
+
+    ########################
+    #.[TKU>.[MHQ>.[TKU===>.1
+    ########################
+
+    """
+
+  stdout = """
+    Mariehamn (MHQ), by ramp 1: 0 unloaded, 1 blocked, 0 shunts
+
+        1       10        20
+        ########################
+      1 #.[TKU>.X2XX>.!3 TKU >.1
+        ########################
+
+      Blocked
+        #2  lane 1, columns 9-13  blocked by #3 (for Turku)
+
+      Kept vehicles that strand #2
+        #3  lane 1, columns 15-22  for Turku
+
+    Turku (TKU), by ramp 1: 1 unloaded, 1 blocked, 0 shunts
+
+        1       10        20
+        ########################
+      1 #.X1XX>.!2!!>.[3 TKU >.1
+        ########################
+
+      Departure order
+        #3  lane 1, columns 15-22  straight ahead
+
+      Blocked
+        #1  lane 1, columns 3-7  blocked by #2 (missed Mariehamn)
+
+      Kept vehicles that strand #1
+        #2  lane 1, columns 9-13  missed Mariehamn
+
+    Key: [1=> leaves here   X2X> is blocked   !3!> is in the way   [ABC> stays aboard   *4*> is shunted
+    3 vehicles: 1 unloaded, 2 blocked, 0 shunts
+
+    """
+
+  check_answer(sketch, 1, stdout, "--shunt --keep 2,3")
 }
 
 test "the kept vehicles come after the unnumbered blockers" with scenarios {

@@ -230,6 +230,47 @@ test "a vehicle belongs to the lane where it's parked, wherever it drives" with 
   check_answer(sketch, 1, stdout, "--by-lane")
 }
 
+test "a vehicle whose way out isn't clear at its turn waits until after the last lane"
+    with scenarios {
+  sketch = """
+    port TKU Turku via ramp 1
+
+    ##############################
+    #.[TKU>.[TKU>................#
+    #-------------:::::::--------#
+    #.....................[TKU>..1
+    #----------------------------1
+    #.[TKU>......................1
+    ##############################
+
+    """
+
+  stdout = """
+    Turku (TKU), by ramp 1: 4 unloaded, 0 blocked
+
+        1       10        20        30
+        ##############################
+      1 #.[1==>.[2==>................#
+        #-------------:::::::--------#
+      2 #.....................[3==>..1
+        #----------------------------1
+      3 #.[4==>......................1
+        ##############################
+
+      Departure order
+        #3  lane 2, columns 23-27  straight ahead
+        #4  lane 3, columns 3-7    straight ahead
+        #2  lane 1, columns 9-13   to lane 2 at column 19
+        #1  lane 1, columns 3-7    to lane 2 at column 19
+
+    Key: [1=> leaves here   X2X> is blocked   !3!> is in the way   [ABC> stays aboard
+    4 vehicles: 4 unloaded, 0 blocked
+
+    """
+
+  check_answer(sketch, 0, stdout, "--by-lane")
+}
+
 test "lanes 10 and 11 come after lane 9" with scenarios {
   sketch = """
     port TKU Turku via ramp 1

@@ -53,6 +53,14 @@ test "a port's line with a capital isn't refused as a bad hull" with scenarios {
   })
 }
 
+test "a comment on a port's line is refused" with scenarios {
+  sketch = "port TKU Turku // was via ramp 1\n\n##########\n#.[TKU>..1\n##########\n"
+  with_tool(() => {
+    expect run_command("", input: sketch)
+      == refused("standard input:1:16: a comment needs a line of its own")
+  })
+}
+
 test "--keep refuses anything but this sketch's numbers, and quotes the bad part" with scenarios {
   (list, part) = each(
     ("4,57", "57"),
@@ -62,6 +70,7 @@ test "--keep refuses anything but this sketch's numbers, and quotes the bad part
     ("+1", "+1"),
     ("#1", "#1"),
     ("1,001", "001"),
+    ("1,004", "004"),
     ("1-3", "1-3"),
     ("1;2", "1;2"),
     ("1,x,y", "x"),
@@ -80,6 +89,8 @@ test "--keep refuses anything but this sketch's numbers, and quotes the bad part
 
 test "--keep is refused without --shunt" with scenarios {
   with_tool(() => {
-    expect run_command("--keep 1 clear.deck") == refused("--keep needs --shunt (see --help)")
+    expected = refused("--keep needs --shunt (see --help)")
+    expect run_command("--keep 1 clear.deck") == expected
+    expect run_command("--keep 4", input: two_ways_out) == expected
   })
 }
