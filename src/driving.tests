@@ -1,9 +1,9 @@
 import ./sketch { read_sketch }
+import ./small_decks { deck_of }
 
 // Checks a route for a deck's first vehicle, given as the top left corner of each place.
 fn is_safe(rows: [Str], corners: [(Int, Int)], others_are_aboard: Bool = true) -> Bool {
-  hull = "#".repeat(rows[0].size)
-  deck = read_sketch("port T via ramp 1\n{hull}\n{rows.join("\n")}\n{hull}")
+  deck = deck_of(rows)
   parked = deck.vehicles[0].area
   route = corners.map(((top, left)) => Area {
     top,

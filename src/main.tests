@@ -1,6 +1,6 @@
 // Tests the command's input, output and exit codes. Each rule's examples are in command/.
-import server/scenarios { CommandResult, run_command, start_command, write_file }
-import ./command/harness { check_answer, clear_deck, short_cars, two_ways_out, with_tool }
+import server/scenarios { CommandResult, run_command, start_command }
+import ./command/harness { clear_deck, with_tool }
 import ./random_decks { Sample, mixed_load, sample, some_vehicles }
 import ./report { check_report }
 

@@ -47,7 +47,7 @@ pub fn check_blockers_can_be_found(drawn: Sample, page: Page, blockers: [Int]) {
   }
 
   // The list has just those that are drawn with ! and no number, from the lowest up.
-  unnumbered = List.filled_by(drawn.vehicles.size, id => Int(id)).filter(id => {
+  unnumbered = drawn.all_ids().filter(id => {
     top_row_of(drawn, page, id).contains("!") and not shows_number(drawn, page, id)
   })
 

@@ -29,6 +29,8 @@ pub fn Drawn.nose(self) -> Int {
   if @faces_right { @left + @length - 1 } else { @left }
 }
 
+pub fn Sample.all_ids(self) -> List<Int> { List.filled_by(@vehicles.size, id => Int(id)) }
+
 // The digits of the ramps. The last lane may have a ramp of its own on the right.
 data Ramps { left: u8, right: u8, last_right: u8 }
 
@@ -148,7 +150,7 @@ pub fn some_vehicles(drawn: Sample, seed: u64) -> List<Size> {
 // Picks about a third of the vehicles.
 pub fn many_vehicles(drawn: Sample, seed: u64) -> List<Size> {
   var rng = random.new(~seed)
-  List.filled_by(drawn.vehicles.size, id => Size(id)).filter(_ => rng.below(3) == 0)
+  drawn.all_ids().filter(_ => rng.below(3) == 0).map(id => Size(id))
 }
 
 fn random_calls(edit rng: random.Rng, ramps: Ramps, bare: [List<u8>]) -> List<Call> {

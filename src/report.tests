@@ -13,7 +13,7 @@ pub fn check_report(
   priority: Priority = :by_distance,
 ) -> List<Page> {
   (pages, ending) = read_pages(drawn, report)
-  var aboard = List.filled_by(drawn.vehicles.size, id => Int(id))
+  var aboard = drawn.all_ids()
   for call, page in pages {
     stop = drawn.calls[call]
     name = if stop.name.is_empty() { stop.code } else { "{stop.name} ({stop.code})" }

@@ -2,11 +2,7 @@ import random
 import ./model { can_leave, drop_spares }
 import ./random_decks { jam, sample }
 import ./sketch { read_sketch }
-
-fn deck_of(rows: [Str]) -> Deck {
-  hull = "#".repeat(rows[0].size)
-  read_sketch("port T via ramp 1\n{hull}\n{rows.join("\n")}\n{hull}")
-}
+import ./small_decks { deck_of }
 
 // Returns the top left corner of each place on the first vehicle's route, or nothing.
 fn corners(rows: [Str]) -> List<(Int, Int)> {
@@ -92,7 +88,7 @@ test "spares are dropped as in the model, and the rest keep their order" {
   for seed in 0..1_000 {
     drawn = if is_jam { jam(u64(seed)) } else { sample(u64(seed)) }
     deck = read_sketch(drawn.sketch())
-    aboard = List.filled_by(drawn.vehicles.size, id => Int(id))
+    aboard = drawn.all_ids()
     var rng = random.new(u64(seed))
     for id in aboard.filter(id => can_leave(drawn, id, [])) {
       others = aboard.filter(other => other != id)

@@ -4,6 +4,7 @@ import ./model {
 }
 import ./random_decks { Sample, jam, many_vehicles, mixed_load, sample, some_vehicles }
 import ./sketch { read_sketch }
+import ./small_decks { deck_of }
 
 // The ferry calls at A, by ramp 1, and then at B, by ramp 2.
 fn outcome(
@@ -11,8 +12,7 @@ fn outcome(
   shunting: Shunting = :off,
   priority: Priority = :by_distance,
 ) -> (List<VehicleId>, List<Blocked>) {
-  hull = "#".repeat(rows[0].size)
-  deck = read_sketch("port A via ramp 1\nport B via ramp 2\n{hull}\n{rows.join("\n")}\n{hull}")
+  deck = deck_of(rows, "port A via ramp 1\nport B via ramp 2")
   voyage = plan_voyage(deck, shunting, priority)
   (voyage.departures.map(departure => departure.vehicle), voyage.blocked)
 }
@@ -149,7 +149,7 @@ fn blockers_named(blocked: [Blocked]) -> List<Int> {
 
 // Replays the program's answer in the model.
 fn check_against_model(drawn: Sample, voyage: Voyage, shunting: Shunting = :off) {
-  var aboard = List.filled_by(drawn.vehicles.size, id => Int(id))
+  var aboard = drawn.all_ids()
   for call in 0..drawn.calls.size {
     on_arrival = aboard
     shunted = expected_shunts(drawn, call, aboard, shunting)
@@ -222,7 +222,7 @@ test "in jams, where the first choice of blockers may have spares, none is named
     [Blocked { vehicle, cause: :behind(blockers) }, ..] = voyage.blocked else continue
     if drawn.vehicles[vehicle].call != 0 { continue }
 
-    choices = first_choices(drawn, vehicle, List.filled_by(drawn.vehicles.size, id => Int(id)))
+    choices = first_choices(drawn, vehicle, drawn.all_ids())
     if choices.all(chosen => chosen.size > blockers.size) { spared += 1 }
   }
 
@@ -260,7 +260,7 @@ test "mixed loads reach the hard cases of shunting, and agree with the model the
     }
 
     // The first port's shunts would be different ones if the blockers didn't come last.
-    aboard = List.filled_by(drawn.vehicles.size, id => Int(id))
+    aboard = drawn.all_ids()
     all = shuntable(drawn, 0, aboard, kept.map(id => Int(id)))
     shunted = voyage.reloadings.filter(shunt => shunt.call == 0).map(shunt => Int(shunt.vehicle))
     if shunted.sorted() != drop_shunts(drawn, 0, aboard, all, []) { order_matters += 1 }
@@ -297,7 +297,7 @@ test "mixed loads reach the hard cases of stranding, and agree with the model th
     }
 
     // The first port would list different ones if the blockers didn't come last.
-    aboard = List.filled_by(drawn.vehicles.size, id => Int(id))
+    aboard = drawn.all_ids()
     first = voyage.strandings[0]
     plain = kept_to_list(drawn, 0, aboard, as_ints(kept), as_ints(first.stranded), [])
     if as_ints(first.kept) != plain { order_matters += 1 }
