@@ -2,8 +2,9 @@
 import random
 import ./deck { Deck }
 import ./random_decks { Drawn, Sample, sample }
-import ./sketch { odd_breaks, read_sketch, symbol_of }
+import ./sketch { read_sketch }
 import ./source { Mistake, text_of }
+import ./test_symbols { odd_breaks, symbol_of }
 
 // Slips in drawing one vehicle, which leave no way to read the sketch.
 type Slip =

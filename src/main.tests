@@ -1,8 +1,8 @@
 // Tests the command's input, output and exit codes. Each rule's examples are in command/.
 import server/scenarios { CommandResult, run_command, start_command }
 import ./command/harness { clear_deck, with_tool }
+import ./printed_reports { check_report }
 import ./random_decks { Sample, mixed_load, sample, some_vehicles }
-import ./report { check_report }
 
 const clear_report = """
   Turku (T), by ramp 1: 1 unloaded, 0 blocked

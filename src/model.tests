@@ -1,7 +1,15 @@
 // A slow, plain model, which drives vehicles over the drawn characters.
+import ./deck { VehicleId }
 import ./random_decks { Drawn, Sample }
 import ./search { Cause }
 import ./voyage { Priority }
+
+// The model numbers vehicles with plain Ints.
+pub fn as_ints(ids: [VehicleId]) -> List<Int> { ids.map(id => Int(id)) }
+
+pub fn blockers_of(cause: Cause) -> List<Int> {
+  if cause is :behind(blockers) { as_ints(blockers) } else { [] }
+}
 
 fn touches(a: Drawn, b: Drawn) -> Bool {
   max(a.top, b.top) < min(a.top + a.rows, b.top + b.rows)
@@ -230,7 +238,7 @@ pub fn check_cause(drawn: Sample, id: Int, aboard: [Int], cause: Cause) {
       noses = explore(drawn, id, []).keys().map(place => place.nose())
       expect column == if vehicle.faces_right { noses.max() } else { noses.min() }
     }
-    :behind(blockers) => check_blockers(drawn, id, aboard, blockers.map(other => Int(other)))
+    :behind(blockers) => check_blockers(drawn, id, aboard, as_ints(blockers))
   }
 }
 

@@ -1,5 +1,6 @@
-import ./deck { Area, Cell, Heading, Vehicle }
-import ./random_decks { Call, Drawn, Sample, indent, sample }
+import ./deck { Area, Heading, Vehicle }
+import ./random_decks { Call, Drawn, Sample, sample }
+import ./test_symbols { odd_breaks, symbol_of }
 
 const turku = "port T Turku via ramp 1"
 
@@ -38,9 +39,6 @@ test "Windows line endings, a byte order mark and trailing spaces change nothing
   expect read_sketch("\u{feff}{turku} \r\n###  \r\n#.1 \r\n###\r\n\r\n")
     == read_sketch("{turku}\n###\n#.1\n###")
 }
-
-// An editor may start a new line at any of these, as well as at LF.
-pub const odd_breaks: List<Char> = ['\r', '\u{b}', '\u{c}', '\u{85}', '\u{2028}', '\u{2029}']
 
 const broken_comment = "a comment has a line break: lines must end with LF or CRLF"
 
@@ -229,18 +227,6 @@ test "a wide vehicle's rows have to line up" {
   message = "4:2: a vehicle on a lane line needs the same two ends in the lanes on both sides"
   expect row_refusal([odd_row, "#[T>---1", "#[T>...1"]) == message
   expect row_refusal(["#[T>...1", "#[T>---1", odd_row]) == message
-}
-
-pub fn symbol_of(cell: Cell) -> u8 {
-  match cell {
-    :outside => indent
-    :wall => '#'
-    :pillar => 'O'
-    :lane => '.'
-    :line => '-'
-    :opening => ':'
-    :ramp(ramp) => "0123456789"[ramp]
-  }
 }
 
 fn check_reads_back(drawn: Sample) {

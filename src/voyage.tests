@@ -1,6 +1,7 @@
+import ./expected_choices { expected_shunts, expected_stranding }
 import ./model {
-  check_cause, count_unloaded, departure_order, drop_shunts, fewest_changes, first_choices,
-  frees_all, kept_to_list, shuntable, stranded_among, with_shunts,
+  as_ints, blockers_of, check_cause, departure_order, drop_shunts, fewest_changes, first_choices,
+  kept_to_list, shuntable, with_shunts,
 }
 import ./random_decks { Sample, jam, many_vehicles, mixed_load, sample, some_vehicles }
 import ./sketch { read_sketch }
@@ -81,70 +82,8 @@ test "by lane, a vehicle waits for a shunt in a later lane" {
 
 fn change_count(route: Route) -> Int { route.chunks_by(place => place.top).size - 1 }
 
-pub fn expected_shunts(drawn: Sample, call: Int, aboard: [Int], shunting: Shunting) -> List<Int> {
-  :on(kept) = shunting else return []
-  all = shuntable(drawn, call, aboard, kept.map(id => Int(id)))
-  shunted = drop_shunts(drawn, call, aboard, all, unaided_blockers(drawn, call, aboard))
-
-  // As many are unloaded as with every shunt, and fewer with any one left out.
-  most = count_unloaded(drawn, call, aboard, all)
-  expect count_unloaded(drawn, call, aboard, shunted) == most
-  for id in shunted {
-    expect count_unloaded(drawn, call, aboard, shunted.filter(other => other != id)) < most
-  }
-
-  shunted
-}
-
-// Returns the blockers that are named if nothing is shunted at this call. The model leaves the
-// choice between equally good routes open, so this asks the search, and checks what it says.
-fn unaided_blockers(drawn: Sample, call: Int, on_arrival: [Int]) -> List<Int> {
-  unloaded = departure_order(drawn, call, on_arrival)
-  aboard = on_arrival.filter(id => not unloaded.has(id))
-  deck = read_sketch(drawn.sketch())
-  var traffic = Traffic(deck)
-  for id in 0..drawn.vehicles.size {
-    if not aboard.has(id) { traffic.remove(deck, id) }
-  }
-
-  aboard.filter(id => drawn.vehicles[id].call == call).flat_map(id => {
-    cause = find_cause(deck, traffic, Size(id))
-    check_cause(drawn, id, aboard, cause)
-    if cause is :behind(blockers) { blockers.map(other => Int(other)) } else { List<Int>() }
-  })
-}
-
-// Returns the stranded, and the kept vehicles that strand them. `named` has this call's blockers.
-pub fn expected_stranding(
-  drawn: Sample,
-  call: Int,
-  aboard: [Int],
-  shunting: Shunting,
-  blocked: [Int],
-  named: [Int],
-) -> (List<Int>, List<Int>) {
-  :on(ids) = shunting else return ([], [])
-  kept = as_ints(ids)
-  stranded = stranded_among(drawn, call, aboard, blocked)
-  listed = kept_to_list(drawn, call, aboard, kept, stranded, named)
-
-  // Shunting those that are listed would free all the stranded, but not with any one still kept.
-  permitted = aboard.filter(id => listed.has(id) or not kept.has(id))
-  expect frees_all(drawn, call, aboard, permitted, stranded)
-  for id in listed {
-    expect not frees_all(drawn, call, aboard, permitted.filter(other => other != id), stranded)
-  }
-
-  expect listed.is_empty() == stranded.is_empty()
-  (stranded, listed)
-}
-
-fn as_ints(ids: [VehicleId]) -> List<Int> { ids.map(id => Int(id)) }
-
 fn blockers_named(blocked: [Blocked]) -> List<Int> {
-  blocked.flat_map(entry => {
-    if entry.cause is :behind(blockers) { as_ints(blockers) } else { List<Int>() }
-  })
+  blocked.flat_map(entry => blockers_of(entry.cause))
 }
 
 // Replays the program's answer in the model.
@@ -261,7 +200,7 @@ test "mixed loads reach the hard cases of shunting, and agree with the model the
 
     // The first port's shunts would be different ones if the blockers didn't come last.
     aboard = drawn.all_ids()
-    all = shuntable(drawn, 0, aboard, kept.map(id => Int(id)))
+    all = shuntable(drawn, 0, aboard, as_ints(kept))
     shunted = voyage.reloadings.filter(shunt => shunt.call == 0).map(shunt => Int(shunt.vehicle))
     if shunted.sorted() != drop_shunts(drawn, 0, aboard, all, []) { order_matters += 1 }
   }
