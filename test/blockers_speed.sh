@@ -2,24 +2,12 @@
 # A packed deck of 500 cars takes two seconds at most. The fewer its lanes, the more blockers each
 # car has, and every one has to be shown to be needed.
 set -eu
+. "$(dirname "$0")/decks.sh"
 
 for lanes in 1 2 10; do
   # The cars are all for Turku, except that the one at the front of each lane is for Helsinki.
-  awk -v lanes="$lanes" 'BEGIN {
-    print "port TKU Turku via ramp 1"
-    print "port HEL Helsinki via ramp 1"
-    for (car = 1; car <= 500 / lanes; car++) {
-      hull = hull "######"
-      line = line "::::::"
-      lane = lane (car == 500 / lanes ? "[HEL>." : "[TKU>.")
-    }
-    print "#" hull "#"
-    for (n = 1; n <= lanes; n++) {
-      if (n > 1) print "#" line "1"
-      print "#" lane "1"
-    }
-    print "#" hull "#"
-  }' > packed.deck
+  cars=$((500 / lanes))
+  barred_deck "$lanes" "$cars" "$cars" > packed.deck
 
   # The limit is on processor time, so that a busy machine doesn't fail the test.
   code=0
@@ -29,5 +17,5 @@ for lanes in 1 2 10; do
 
   # The first car needs every other in its lane moved.
   awk '$1 == "#1"' out | grep -o '#[0-9]*' | tr -d '#' | sort -n > named
-  seq $((500 / lanes)) | diff - named
+  seq "$cars" | diff - named
 done

@@ -2,23 +2,10 @@
 # Runs the built program on a deck several times the size of the largest ferry's: 20 lanes of 100
 # cars. Every lane line is open from end to end, which gives the search the most to do.
 set -eu
+. "$(dirname "$0")/decks.sh"
 
 # The cars are all for Turku, except that a row of cars for Helsinki stands across the middle.
-awk 'BEGIN {
-  print "port TKU Turku via ramp 1"
-  print "port HEL Helsinki via ramp 1"
-  for (car = 1; car <= 100; car++) {
-    hull = hull "######"
-    line = line "::::::"
-    lane = lane (car == 50 ? "[HEL>." : "[TKU>.")
-  }
-  print "#" hull "#"
-  for (n = 1; n <= 20; n++) {
-    if (n > 1) print "#" line "1"
-    print "#" lane "1"
-  }
-  print "#" hull "#"
-}' > full.deck
+barred_deck 20 100 50 > full.deck
 
 code=0
 "$PROGRAM" full.deck > out || code=$?

@@ -2,6 +2,7 @@
 # With --keep too, a packed deck of 500 cars takes ten seconds at most. It's slowest when all are
 # kept, since most then stay aboard for every port, and when they have to weave to a narrow ramp.
 set -eu
+. "$(dirname "$0")/decks.sh"
 
 # Prints the first port's list that has this title.
 first_list() {
@@ -14,30 +15,8 @@ first_list() {
 
 for shape in '1 3' '10 3' '10 6'; do
   set -- $shape
-  awk -v lanes="$1" -v ports="$2" '
-    function below(n) { seed = seed * 16807 % 2147483647; return seed % n }
-    BEGIN {
-      seed = 1
-      split("MHQ TKU HEL TLL RIX VBY", codes, " ")
-      for (n = 1; n <= ports; n++) print "port " codes[n] " via ramp 1"
-
-      width = 20 + 8 * 500 / lanes
-      for (column = 1; column <= width; column++) {
-        hull = hull "#"
-        line = line ":"
-      }
-      print "#" hull "#"
-      for (n = 1; n <= lanes; n++) {
-        lane = "...................."
-        for (car = 1; car <= 500 / lanes; car++) {
-          lane = lane ".<" codes[1 + below(ports)] substr("==", 1, below(3)) "]"
-        }
-        while (length(lane) < width) lane = lane "."
-        if (n > 1) print "#" line "#"
-        print (n == lanes ? "1" : "#") lane "#"
-      }
-      print "#" hull "#"
-    }' > kept.deck
+  lanes=$1 ports=$2
+  mixed_deck "$lanes" "$ports" 3 : narrow > kept.deck
 
   # The limit is on processor time, so that a busy machine doesn't fail the test.
   code=0
