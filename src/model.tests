@@ -251,7 +251,7 @@ fn check_blockers(drawn: Sample, id: Int, aboard: [Int], blockers: [Int]) {
   expect can_leave(drawn, id, rest)
 
   // None can be spared.
-  for kept in blockers { expect not can_leave(drawn, id, rest + [kept]) }
+  for blocker in blockers { expect not can_leave(drawn, id, rest + [blocker]) }
 
   // They're what's left of those on a route with the fewest collisions.
   choices = first_choices(drawn, id, aboard)

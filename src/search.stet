@@ -48,17 +48,17 @@ spec fn is_clear_but_for(
   }
 }
 
-// Whether `kept`, if it stayed put, would trap the vehicle though all the other blockers were gone.
-spec fn is_needed(
+// Whether `blocker`, if it stayed put, would trap the vehicle though all the others were gone.
+spec fn must_move(
   deck: Deck,
   is_aboard: [Bool],
   id: VehicleId,
   blockers: [VehicleId],
-  kept: VehicleId,
+  blocker: VehicleId,
 ) -> Bool {
-  kept < deck.vehicles.size and every route: Route {
+  blocker < deck.vehicles.size and every route: Route {
     if is_clear_but_for(deck, is_aboard, id, route, blockers) {
-      not avoids(route, deck.vehicles[kept].area)
+      not avoids(route, deck.vehicles[blocker].area)
     }
   }
 }
@@ -75,7 +75,7 @@ pub spec fn is_cause(deck: Deck, is_aboard: [Bool], id: VehicleId, cause: Cause)
     :dead_end(_) => not faces_away(deck, id)
       and every route: Route { not is_lawful(deck, port_of(deck, id), id, route) }
     :behind(blockers) => (any route: Route { is_blocked_by(deck, is_aboard, id, route, blockers) })
-      and every kept in blockers { is_needed(deck, is_aboard, id, blockers, kept) }
+      and every blocker in blockers { must_move(deck, is_aboard, id, blockers, blocker) }
   }
 }
 
@@ -98,7 +98,7 @@ pub fn clear_route(deck: Deck, traffic: Traffic, call: Size, id: VehicleId) -> R
     clear_means_free_cells(search, route)
   }
 
-  search.run().route
+  search.explore().route
 }
 
 // The blockers are those on the route that runs into vehicles least often, in the order it does,
@@ -110,7 +110,8 @@ pub fn find_cause(deck: Deck, traffic: Traffic, id: VehicleId) -> Cause {
   vehicle = deck.vehicles[id]
   if vehicle.heading != deck.ports[vehicle.destination].ramp_end { return :facing_away }
 
-  outcome = Search.new(deck, traffic, vehicle.destination, id, goes_through_vehicles: true).run()
+  outcome =
+    Search.new(deck, traffic, vehicle.destination, id, goes_through_vehicles: true).explore()
   route = outcome.route else return :dead_end(outcome.furthest_column)
 
   blockers = vehicles_on(deck, traffic, route, id).sorted_by(other => {
@@ -210,7 +211,7 @@ fn Search.new(
   }
 }
 
-fn Search.run(self) -> Outcome {
+fn Search.explore(self) -> Outcome {
   claim if result.route is some(route) { @is_route(route) }
   claim every rival: Route {
     if @is_route(rival) {
@@ -225,7 +226,7 @@ fn Search.run(self) -> Outcome {
   var recent = List.filled(@start.run(), List<Way>())
   recent[0].push(Way { place: @start })
   var best: Way? = none
-  var by_lane: List<Way?> = List.filled(lane_number(@deck.rows.size), none)
+  var next_ways: List<Way?> = List.filled(lane_number(@deck.rows.size), none)
   var changes = List<LaneChange>(), furthest_column = @start.nose(@heading)
   var left = @start.left
 
@@ -240,10 +241,10 @@ fn Search.run(self) -> Outcome {
     if recent[0].first() is some(way) { furthest_column = way.place.nose(@heading) }
     @keep_best_at_ramp(recent[0], edit best)
     left += @heading.step()
-    @advance(recent[0], recent[recent.size - 1], edit by_lane, edit changes, proof_only(left))
+    @advance(recent[0], recent[recent.size - 1], edit next_ways, edit changes, proof_only(left))
 
-    spec (earlier, arrivals) = (recent, by_lane)
-    gather(edit by_lane, edit recent)
+    spec (earlier, arrivals) = (recent, next_ways)
+    gather(edit next_ways, edit recent)
     prove every rival: Route {
       if @is_route(rival) { @is_matched(rival, recent, best) }
     } by {
@@ -271,95 +272,100 @@ fn Search.is_at_ramp(self, place: Area) -> Bool {
   @all_cells(@just_ahead(place), cell => cell == :ramp(@ramp))
 }
 
-// Fills `by_lane` with the best way into each lane at the next column, which `ways` reach by going
-// straight, and `turning` by changing lanes.
+// Fills `next_ways` with the best way into each lane at the next column, which `ways` reach by
+// going straight, and `turning` by changing lanes.
 fn Search.advance(
   self,
   ways: [Way],
   turning: [Way],
-  edit by_lane: [Way?],
+  edit next_ways: [Way?],
   edit changes: List<LaneChange>,
   left: ProofOnly<Int>,
 ) {
   proved require @are_ways(ways, left - @step(), changes)
   proved require @are_ways(turning, left - @shift(2), changes)
-  proved require @are_linked(changes) and @are_by_lane(by_lane, left, changes)
-  claim @are_linked(changes) and @are_by_lane(by_lane, left, changes)
-  claim (old changes).is_prefix_of(changes) and @has_tried_all(ways, turning, by_lane)
+  proved require @are_linked(changes) and @are_next_ways(next_ways, left, changes)
+  claim @are_linked(changes) and @are_next_ways(next_ways, left, changes)
+  claim (old changes).is_prefix_of(changes) and @has_tried_all(ways, turning, next_ways)
 
   for at, way in ways {
-    invariant @are_by_lane(by_lane, left, changes)
-    invariant every done in 0..at { @has_tried(ways[done], 0, by_lane) }
+    invariant @are_next_ways(next_ways, left, changes)
+    invariant every done in 0..at { @has_tried(ways[done], 0, next_ways) }
 
-    @go_straight(way, edit by_lane, proof_only(changes))
+    @go_straight(way, edit next_ways, proof_only(changes))
   }
 
-  // These come second so that, of two equal ways, the one that changed lanes earlier is kept.
+  // These come second so that, of two equal ways, the one that changed lanes earlier is blocker.
   for at, way in turning {
     invariant every done in 0..at {
-      @has_tried(turning[done], -2, by_lane) and @has_tried(turning[done], 2, by_lane)
+      @has_tried(turning[done], -2, next_ways) and @has_tried(turning[done], 2, next_ways)
     }
 
-    @change_lane(way, -2, edit by_lane, edit changes)
-    @change_lane(way, 2, edit by_lane, edit changes)
+    @change_lane(way, -2, edit next_ways, edit changes)
+    @change_lane(way, 2, edit next_ways, edit changes)
   }
 }
 
-// Moves the ways in `by_lane` to the front of `recent`, and drops the oldest.
-fn gather(edit by_lane: [Way?], edit recent: List<List<Way>>) {
+// Moves the ways in `next_ways` to the front of `recent`, and drops the oldest.
+fn gather(edit next_ways: [Way?], edit recent: List<List<Way>>) {
   proved require recent.size > 0
-  claim every slot in by_lane { slot is none }
+  claim every slot in next_ways { slot is none }
   claim follows(recent, old recent)
-  claim every slot in old by_lane {
+  claim every slot in old next_ways {
     if slot is some(way) { recent[0].has(way) }
   }
 
-  claim every way in recent[0] { (old by_lane).has(way) }
+  claim every way in recent[0] { (old next_ways).has(way) }
 
   var ways = recent.remove(recent.size - 1)
   ways.clear()
-  for edit slot in by_lane {
+  for edit slot in next_ways {
     if slot.take() is some(way) { ways.push(way) }
   }
 
   recent.insert(0, ways)
 }
 
-// Keeps the way in `by_lane`, if it can go on and is the best so far.
-fn Search.go_straight(self, way: Way, edit by_lane: [Way?], changes: ProofOnly<List<LaneChange>>) {
+// Keeps the way in `next_ways`, if it can go on and is the best so far.
+fn Search.go_straight(
+  self,
+  way: Way,
+  edit next_ways: [Way?],
+  changes: ProofOnly<List<LaneChange>>,
+) {
   proved require @is_way(way, changes) and @fits(way.place, way.place.left)
-  proved require @are_by_lane(by_lane, way.place.left + @step(), changes)
-  claim @are_by_lane(by_lane, way.place.left + @step(), changes)
-  claim @are_no_worse(by_lane, old by_lane) and @has_tried(way, 0, by_lane)
+  proved require @are_next_ways(next_ways, way.place.left + @step(), changes)
+  claim @are_next_ways(next_ways, way.place.left + @step(), changes)
+  claim @are_no_worse(next_ways, old next_ways) and @has_tried(way, 0, next_ways)
 
   ahead = @just_ahead(way.place)
   if not @all_cells(ahead, cell => cell is :lane | :line | :opening) { return }
 
   vehicles_met = @meet(way, ahead) else return
   moved = Way { ..way, place: way.place.moved(0, @heading.step()), vehicles_met }
-  edit slot = by_lane[lane_number(way.place.top)]
+  edit slot = next_ways[lane_number(way.place.top)]
   if moved.beats(slot) { slot = moved }
 }
 
-// Keeps the changed way in `by_lane`, if it's possible and the best so far.
+// Keeps the changed way in `next_ways`, if it's possible and the best so far.
 fn Search.change_lane(
   self,
   way: Way,
   rows: Int,
-  edit by_lane: [Way?],
+  edit next_ways: [Way?],
   edit changes: List<LaneChange>,
 ) {
   proved require rows == -2 or rows == 2
   proved require @is_way(way, changes) and @fits(way.place, way.place.left)
   spec left = way.place.left + @shift(rows)
-  proved require @are_linked(changes) and @are_by_lane(by_lane, left, changes)
-  claim @are_linked(changes) and @are_by_lane(by_lane, left, changes)
+  proved require @are_linked(changes) and @are_next_ways(next_ways, left, changes)
+  claim @are_linked(changes) and @are_next_ways(next_ways, left, changes)
   claim (old changes).is_prefix_of(changes)
-  claim @are_no_worse(by_lane, old by_lane) and @has_tried(way, rows, by_lane)
+  claim @are_no_worse(next_ways, old next_ways) and @has_tried(way, rows, next_ways)
 
   place = @after_move(way.place, rows)
   prove if @can_move(way.place, rows) { cell_at(@deck, place.top, place.left) is not :outside }
-  edit slot = by_lane.get(lane_number(place.top)) else return
+  edit slot = next_ways.get(lane_number(place.top)) else return
   var changed = Way { ..way, place, change_count: way.change_count + 1, last_change: changes.size }
 
   // Most changes would lose even if they met no vehicle, and it's the cells that are slow to test.

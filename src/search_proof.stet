@@ -112,8 +112,8 @@ spec fn follows(recent: [List<Way>], earlier: [List<Way>]) -> Bool {
   recent.size == earlier.size and every back in 1..recent.size { recent[back] == earlier[back - 1] }
 }
 
-spec fn Search.are_by_lane(self, by_lane: [Way?], left: Int, changes: [LaneChange]) -> Bool {
-  2 * by_lane.size == @deck.rows.size + 1 and every lane, slot in by_lane {
+spec fn Search.are_next_ways(self, next_ways: [Way?], left: Int, changes: [LaneChange]) -> Bool {
+  2 * next_ways.size == @deck.rows.size + 1 and every lane, slot in next_ways {
     if slot is some(way) {
       @is_way(way, changes) and @fits(way.place, left) and way.place.top == 2 * lane - 1
     }
@@ -133,17 +133,18 @@ spec fn Search.are_no_worse(self, now: [Way?], before: [Way?]) -> Bool {
   now.size == before.size and every lane in 0..now.size { @is_no_worse(now[lane], before[lane]) }
 }
 
-// Whether `by_lane` has a way that's as good as this move, if the move is allowed.
-spec fn Search.has_tried(self, way: Way, rows: Int, by_lane: [Way?]) -> Bool {
+// Whether `next_ways` has a way that's as good as this move, if the move is allowed.
+spec fn Search.has_tried(self, way: Way, rows: Int, next_ways: [Way?]) -> Bool {
   lane = (way.place.top + rows + 1) / 2
   change_count = way.change_count + if rows == 0 { 0 } else { 1 }
   not @can_move(way.place, rows)
-    or (0 <= lane < by_lane.size and @is_within(by_lane[lane], change_count))
+    or (0 <= lane < next_ways.size and @is_within(next_ways[lane], change_count))
 }
 
-spec fn Search.has_tried_all(self, ways: [Way], turning: [Way], by_lane: [Way?]) -> Bool {
-  (every way in ways { @has_tried(way, 0, by_lane) })
-    and every way in turning { @has_tried(way, -2, by_lane) and @has_tried(way, 2, by_lane) }
+spec fn Search.has_tried_all(self, ways: [Way], turning: [Way], next_ways: [Way?]) -> Bool {
+  (every way in ways { @has_tried(way, 0, next_ways) }) and every way in turning {
+    @has_tried(way, -2, next_ways) and @has_tried(way, 2, next_ways)
+  }
 }
 
 spec fn Search.has_tried_ramp(self, ways: [Way], best: Way?) -> Bool {
@@ -225,7 +226,7 @@ proof fn keeps_up_after_a_move(
   rival: [Area],
   at: Int,
   way: Way,
-  by_lane: [Way?],
+  next_ways: [Way?],
   changes: [LaneChange],
 ) {
   require search.is_route(rival), search.keeps_up(way, rival, at), at + 1 < rival.size
@@ -233,12 +234,12 @@ proof fn keeps_up_after_a_move(
 
   spec rows = rival[at + 1].top - rival[at].top
 
-  require search.are_by_lane(by_lane, way.place.left + search.shift(rows), changes)
-  require search.has_tried(way, rows, by_lane)
+  require search.are_next_ways(next_ways, way.place.left + search.shift(rows), changes)
+  require search.has_tried(way, rows, next_ways)
 
   spec lane = (rival[at + 1].top + 1) / 2
-  claim 0 <= lane < by_lane.size
-    and by_lane[lane] is some(next)
+  claim 0 <= lane < next_ways.size
+    and next_ways[lane] is some(next)
     and (search.keeps_up(next, rival, at) or search.keeps_up(next, rival, at + 1))
 
   prove search.can_move(way.place, rows)
@@ -250,7 +251,7 @@ proof fn stays_matched(
   earlier: [List<Way>],
   left: Int,
   best: Way?,
-  by_lane: [Way?],
+  next_ways: [Way?],
   changes: [LaneChange],
   recent: [List<Way>],
 ) {
@@ -261,9 +262,9 @@ proof fn stays_matched(
   }
 
   require search.has_tried_ramp(earlier[0], best)
-  require search.has_tried_all(earlier[0], earlier[earlier.size - 1], by_lane)
-  require search.are_by_lane(by_lane, left + search.step(), changes)
-  require every slot in by_lane {
+  require search.has_tried_all(earlier[0], earlier[earlier.size - 1], next_ways)
+  require search.are_next_ways(next_ways, left + search.step(), changes)
+  require every slot in next_ways {
     if slot is some(way) { recent[0].has(way) }
   }
 
@@ -281,7 +282,7 @@ proof fn stays_matched(
     // In the middle of a lane change, the same way still matches, one column further back.
     is_mid_change = turns_at(rival, at) and back + 1 < earlier.size
     if at + 1 < rival.size and not is_mid_change {
-      keeps_up_after_a_move(search, rival, at, way, by_lane, changes)
+      keeps_up_after_a_move(search, rival, at, way, next_ways, changes)
     }
   }
 }

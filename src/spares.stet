@@ -14,7 +14,7 @@ fn without_spares(
   proved require every other in chosen { other != id and traffic.is_aboard.get(other) == true }
   proved require any route: Route { is_clear_but_for(deck, traffic.is_aboard, id, route, chosen) }
   claim any route: Route { is_blocked_by(deck, traffic.is_aboard, id, route, result) }
-  claim every kept in result { is_needed(deck, traffic.is_aboard, id, result, kept) }
+  claim every blocker in result { must_move(deck, traffic.is_aboard, id, result, blocker) }
 
   // A search for each blocker would be too slow on a packed deck, where hardly any can be avoided.
   call = deck.vehicles[id].destination
@@ -24,16 +24,16 @@ fn without_spares(
   for at, other in highest_first {
     invariant every one in named { chosen.has(one) }
     invariant any route: Route { is_clear_but_for(deck, traffic.is_aboard, id, route, named) }
-    invariant every kept in named {
-      highest_first[at..].has(kept) or is_needed(deck, traffic.is_aboard, id, named, kept)
+    invariant every blocker in named {
+      highest_first[at..].has(blocker) or must_move(deck, traffic.is_aboard, id, named, blocker)
     }
 
     rest = named.filter(one => one != other)
     if could_leave_without(deck, traffic, id, rest) {
-      proof stay_needed(deck, traffic.is_aboard, id, named, rest)
+      proof still_must_move(deck, traffic.is_aboard, id, named, rest)
       named = rest
     } else {
-      proof is_needed_if_stuck(deck, traffic.is_aboard, id, named, rest, other)
+      proof must_move_if_stuck(deck, traffic.is_aboard, id, named, rest, other)
     }
   }
 
@@ -70,7 +70,7 @@ fn Search.avoidable(self, blockers: [VehicleId]) -> Set<VehicleId> {
   proved require @call == port_of(@deck, @id)
   claim every other in blockers {
     if other < @deck.vehicles.size and not result.has(other) {
-      is_needed(@deck, @traffic.is_aboard, @id, blockers, other)
+      must_move(@deck, @traffic.is_aboard, @id, blockers, other)
     }
   }
 

@@ -130,7 +130,7 @@ proof fn stays_followed(
   }
 }
 
-proof fn stay_needed(
+proof fn still_must_move(
   deck: Deck,
   is_aboard: [Bool],
   id: VehicleId,
@@ -138,20 +138,22 @@ proof fn stay_needed(
   rest: [VehicleId],
 ) {
   require every other in rest { named.has(other) }
-  claim every kept in rest {
-    if is_needed(deck, is_aboard, id, named, kept) { is_needed(deck, is_aboard, id, rest, kept) }
+  claim every blocker in rest {
+    if must_move(deck, is_aboard, id, named, blocker) {
+      must_move(deck, is_aboard, id, rest, blocker)
+    }
   }
 }
 
-proof fn is_needed_if_stuck(
+proof fn must_move_if_stuck(
   deck: Deck,
   is_aboard: [Bool],
   id: VehicleId,
   named: [VehicleId],
   rest: [VehicleId],
-  kept: VehicleId,
+  blocker: VehicleId,
 ) {
-  require every other in named { other == kept or rest.has(other) }
+  require every other in named { other == blocker or rest.has(other) }
   require every route: Route { not is_clear_but_for(deck, is_aboard, id, route, rest) }
-  claim if kept < deck.vehicles.size { is_needed(deck, is_aboard, id, named, kept) }
+  claim if blocker < deck.vehicles.size { must_move(deck, is_aboard, id, named, blocker) }
 }
