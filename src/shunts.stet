@@ -47,7 +47,7 @@ fn drop_needless(
     // Dropping a shunt frees no vehicle, so one that was needed stays so, and one pass is enough.
     invariant every other in 0..deck.vehicles.size {
       if is_shunted[other] and order[..at].has(other) {
-        strands_without(deck, call, traffic.is_aboard, is_shunted, other, best.is_aboard)
+        traps_without(deck, call, traffic.is_aboard, is_shunted, other, best.is_aboard)
       }
     }
 
@@ -60,8 +60,8 @@ fn drop_needless(
     if not is_shunted[id] { continue }
 
     is_shunted[id] = false
-    left = rehearse(deck, call, traffic, is_shunted, edit routes)
-    if strands_more(deck, call, left, best) { is_shunted[id] = true }
+    trial = rehearse(deck, call, traffic, is_shunted, edit routes)
+    if unloads_fewer(deck, call, trial, best) { is_shunted[id] = true }
   }
 }
 
@@ -132,14 +132,18 @@ fn rehearse(
   }
 }
 
-// Whether one of this port's vehicles is left aboard, which gets off at best.
-fn strands_more(deck: Deck, call: Size, left: Traffic, best: Traffic) -> Bool {
+// Whether one of this port's vehicles is still aboard after `trial`, but not after `best`.
+fn unloads_fewer(deck: Deck, call: Size, trial: Traffic, best: Traffic) -> Bool {
   claim result == any id in 0..deck.vehicles.size {
-    port_of(deck, id) == call and left.is_aboard.get(id) == true and best.is_aboard.get(id) == false
+    port_of(deck, id) == call
+      and trial.is_aboard.get(id) == true
+      and best.is_aboard.get(id) == false
   }
 
   for id, vehicle in deck.vehicles {
-    if vehicle.destination == call and left.is_aboard[id] and not best.is_aboard[id] { return true }
+    if vehicle.destination == call and trial.is_aboard[id] and not best.is_aboard[id] {
+      return true
+    }
   }
 
   false

@@ -413,15 +413,15 @@ pub fn plan_voyage(
       no_order_does_better(deck, on_arrival, order, call, may_shunt)
     }
 
-    left = left_behind(deck, call, traffic)
+    newly_blocked = left_behind(deck, call, traffic)
     prove leaves_the_trapped(deck, call, on_arrival, may_shunt, traffic.is_aboard) by {
       stays_trapped(deck, call, on_arrival, is_shunted, may_shunt)
     }
 
     strandings.push(
-      find_stranding(deck, call, arrived, shunting, left, proof_only(traffic.is_aboard))
+      find_stranding(deck, call, arrived, shunting, newly_blocked, proof_only(traffic.is_aboard))
     )
-    blocked.append(left)
+    blocked.append(newly_blocked)
   }
 
   Voyage { departures, reloadings, blocked, strandings }

@@ -110,9 +110,9 @@ fn check_against_model(drawn: Sample, voyage: Voyage, shunting: Shunting = :off)
 
     for entry in blocked { check_cause(drawn, entry.vehicle, aboard, entry.cause) }
 
-    left = blocked.map(entry => Int(entry.vehicle))
+    blocked_ids = blocked.map(entry => Int(entry.vehicle))
     expect (as_ints(voyage.strandings[call].stranded), as_ints(voyage.strandings[call].kept))
-      == expected_stranding(drawn, call, on_arrival, shunting, left, blockers_named(blocked))
+      == expected_stranding(drawn, call, on_arrival, shunting, blocked_ids, blockers_named(blocked))
   }
 }
 

@@ -151,18 +151,18 @@ proof fn is_still_clear(deck: Deck, departures: [Departure], turn: Int, reloadin
   }
 }
 
-// Whether leaving out one shunt would trap a vehicle for this port that isn't among `left`.
-spec fn strands_without(
+// Whether leaving out one shunt would trap a vehicle for this port that isn't in `aboard_at_best`.
+spec fn traps_without(
   deck: Deck,
   call: Int,
   on_arrival: [Bool],
   is_shunted: [Bool],
   shunt: Int,
-  left: [Bool],
+  aboard_at_best: [Bool],
 ) -> Bool {
   0 <= shunt < is_shunted.size and any id in 0..deck.vehicles.size {
     port_of(deck, id) == call
-      and left.get(id) == false
+      and aboard_at_best.get(id) == false
       and is_trapped(deck, call, on_arrival, is_shunted.with_item_at(shunt, false), id)
   }
 }
