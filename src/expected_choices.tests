@@ -6,9 +6,9 @@ import ./model {
 }
 import ./random_decks { Sample }
 import ./search { find_cause }
-import ./shunting { Shunting }
 import ./sketch { read_sketch }
 import ./traffic { Traffic }
+import ./voyage { Shunting }
 
 pub fn expected_shunts(drawn: Sample, call: Int, aboard: [Int], shunting: Shunting) -> List<Int> {
   :on(kept) = shunting else return []

@@ -3,10 +3,10 @@ import cli
 import io
 import system
 import terminal
+import ./keep_option { read_kept }
 import ./report { write_report }
-import ./shunting { Shunting, read_kept }
 import ./sketch { read_sketch }
-import ./voyage { Priority, plan_voyage }
+import ./voyage { Priority, Shunting, plan_voyage }
 
 // Reads a sketch of a ferry's deck, and prints each port's departure order and blocked vehicles.
 // Exits with 0 if every vehicle gets off, 1 if any is blocked, and 2 for a bad sketch or option.

@@ -2,9 +2,8 @@
 import colors { ColorSupport }
 import extra/tui
 import ./deck { Cell, Deck, Vehicle, VehicleId, is_lane_row, lane_number }
-import ./shunting { Shunting }
 import ./source { text_of }
-import ./voyage { Voyage }
+import ./voyage { Shunting, Voyage }
 
 // `ink` replaces the = and the tail that the vehicle was drawn with.
 table Role | ink: Char? | color: tui.Color | key: Str {

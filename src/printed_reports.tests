@@ -3,8 +3,7 @@ import ./expected_choices { expected_shunts, expected_stranding }
 import ./printed_lists { Page, check_lists, read_pages }
 import ./printed_plans { check_blockers_can_be_found, check_plan }
 import ./random_decks { Sample }
-import ./shunting { Shunting }
-import ./voyage { Priority }
+import ./voyage { Priority, Shunting }
 
 // Returns the report's pages.
 pub fn check_report(

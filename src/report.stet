@@ -4,8 +4,7 @@ import colors { ColorSupport }
 import unicode
 import ./deck { Deck, Port, Vehicle, VehicleId, lane_number }
 import ./plan
-import ./shunting { Shunting }
-import ./voyage { Blocked, Departure, Stranding, Voyage }
+import ./voyage { Blocked, Departure, Shunting, Stranding, Voyage }
 
 pub fn write_report(deck: Deck, shunting: Shunting, voyage: Voyage, palette: ColorSupport) -> Text {
   var report = ""

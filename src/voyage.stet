@@ -4,8 +4,12 @@ part shunts, strandings, strandings_proof, voyage_proof
 import ./deck { Area, Deck, VehicleId }
 import ./driving { Route, avoids, is_clear, is_lawful, is_safe_route, lane_changes, port_of }
 import ./search { Cause, clear_route, find_cause, is_cause }
-import ./shunting { Shunting }
 import ./traffic { Traffic, is_settled_by_whats_aboard }
+
+// Which vehicles the crew may drive ashore and back in again, to let others off.
+pub type Shunting = off | on(kept: List<VehicleId>)
+
+fn Shunting.allows(self, id: VehicleId) -> Bool { self is :on(kept) and not kept.has(id) }
 
 // Which vehicles are tried first: those nearest the ramp, or those in the lowest-numbered lane.
 pub type Priority = by_distance | by_lane
