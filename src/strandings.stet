@@ -51,52 +51,3 @@ fn find_stranding(
   proof names_the_kept(deck, call, traffic.is_aboard, kept, order, all, is_shunted, found)
   found
 }
-
-// Drops just what `drop_needless` would. Stranded vehicles stay aboard, so with many kept, every
-// port has a full deck to rehearse. But a vehicle that can leave with a whole batch in place
-// needn't be rehearsed again for each in that batch.
-fn drop_in_batches(
-  deck: Deck,
-  call: Size,
-  traffic: Traffic,
-  order: [VehicleId],
-  edit is_shunted: [Bool],
-  edit routes: [Route],
-  batch_size: Int = 16,
-) {
-  proved require traffic.shows(deck), is_shunted.size == deck.vehicles.size
-  claim has_dropped_needless(deck, call, traffic.is_aboard, order, old is_shunted, is_shunted)
-
-  var done = 0
-  while done < order.size {
-    // The batches so far have dropped their needless shunts, as one pass over them would have.
-    invariant has_dropped_needless(
-      deck,
-      call,
-      traffic.is_aboard,
-      order[..done],
-      old is_shunted,
-      is_shunted,
-    )
-
-    batch = order[done..].first_items(batch_size)
-    others = List.filled_by(deck.vehicles.size, id => is_shunted[id] and not batch.has(id))
-    held_up = rehearse(deck, call, traffic, others, edit routes)
-    spec before = is_shunted
-    drop_needless(deck, call, held_up, batch, edit is_shunted, edit routes)
-    proof drops_the_same_later(
-      deck, call, traffic.is_aboard, others, held_up.is_aboard, batch, before, is_shunted,
-    )
-    proof drops_add_up(
-      deck,
-      call,
-      traffic.is_aboard,
-      order[..done],
-      batch,
-      old is_shunted,
-      before,
-      is_shunted,
-    )
-    done += batch.size
-  }
-}

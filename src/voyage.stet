@@ -1,5 +1,5 @@
 // Unloads the deck at each port in turn.
-part shunts, strandings, strandings_proof, voyage_proof
+part rehearsal, rehearsal_proof, shunts, strandings, strandings_proof, voyage_proof
 
 import ./deck { Area, Deck, VehicleId }
 import ./driving { Route, avoids, is_clear, is_lawful, is_safe_route, lane_changes, port_of }

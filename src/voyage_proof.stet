@@ -151,58 +151,6 @@ proof fn is_still_clear(deck: Deck, departures: [Departure], turn: Int, reloadin
   }
 }
 
-// Whether leaving out one shunt would trap a vehicle for this port that isn't in `aboard_at_best`.
-spec fn traps_without(
-  deck: Deck,
-  call: Int,
-  on_arrival: [Bool],
-  is_shunted: [Bool],
-  shunt: Int,
-  aboard_at_best: [Bool],
-) -> Bool {
-  0 <= shunt < is_shunted.size and any id in 0..deck.vehicles.size {
-    port_of(deck, id) == call
-      and aboard_at_best.get(id) == false
-      and is_trapped(deck, call, on_arrival, is_shunted.with_item_at(shunt, false), id)
-  }
-}
-
-// Whether a vehicle for this port gets off with all the shunts, but is trapped without this one.
-spec fn frees_another(
-  deck: Deck,
-  call: Int,
-  on_arrival: [Bool],
-  is_shunted: [Bool],
-  shunt: Int,
-) -> Bool {
-  0 <= shunt < is_shunted.size and any id in 0..deck.vehicles.size {
-    port_of(deck, id) == call
-      and not is_trapped(deck, call, on_arrival, is_shunted, id)
-      and is_trapped(deck, call, on_arrival, is_shunted.with_item_at(shunt, false), id)
-  }
-}
-
-// Whether `after` unloads as many as `before`, and has just those of the tried shunts that it
-// needs.
-spec fn has_dropped_needless(
-  deck: Deck,
-  call: Int,
-  on_arrival: [Bool],
-  tried: [VehicleId],
-  before: [Bool],
-  after: [Bool],
-) -> Bool {
-  after.size == deck.vehicles.size
-    and is_within(after, before)
-    and every id in 0..deck.vehicles.size {
-      (tried.has(id) or after[id] == before[id])
-        and (if tried.has(id) and after[id] { frees_another(deck, call, on_arrival, after, id) })
-        and if port_of(deck, id) == call and is_trapped(deck, call, on_arrival, after, id) {
-          is_trapped(deck, call, on_arrival, before, id)
-        }
-    }
-}
-
 proof fn is_needed_if_it_frees(
   deck: Deck,
   shunting: Shunting,
