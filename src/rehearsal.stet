@@ -2,15 +2,52 @@
 // shunts (shunts.stet) and the kept vehicles that strand others (strandings.stet) are chosen so.
 part of voyage
 
+// Says for each vehicle whether it could be a shunt at this call, if it weren't kept.
+fn aboard_for_other_ports(deck: Deck, call: Size, traffic: Traffic) -> List<Bool> {
+  List.filled_by(deck.vehicles.size, id => {
+    traffic.is_aboard[id] and deck.vehicles[id].destination != call
+  })
+}
+
+// The route that each vehicle last took in a port's rehearsals, or none if it has yet to get off.
+// It's usually still clear in the next rehearsal, and is quicker to check than to find.
+type RouteCache { last_taken: List<Route?> }
+
+fn RouteCache.new(deck: Deck) -> RouteCache {
+  RouteCache { last_taken: List.filled(deck.vehicles.size, none) }
+}
+
+// Whether the vehicle has any clear route.
+fn RouteCache.finds_a_way(
+  edit self,
+  deck: Deck,
+  traffic: Traffic,
+  call: Size,
+  id: VehicleId,
+) -> Bool {
+  proved require traffic.shows(deck)
+  claim result == not is_stuck(deck, traffic.is_aboard, call, id)
+
+  if @last_taken[id] is some(route) and is_safe_route(deck, traffic.is_aboard, call, id, route) {
+    return true
+  }
+
+  found = clear_route(deck, traffic, call, id) else return false
+  @last_taken[id] = found
+  true
+}
+
 // Returns what's left aboard once this port's vehicles and the shunted ones have left, if they can.
-// `routes` has the last that each took. It's usually still clear, and quicker to check than to
-// find.
+//
+// `unload` has a loop like this one, but it has to search at every turn, since the crew is given
+// the straightest route. A port may have hundreds of rehearsals, which only ask who gets off. So
+// here any clear route will do, and no departure is recorded.
 fn rehearse(
   deck: Deck,
   call: Size,
   on_arrival: Traffic,
   is_shunted: [Bool],
-  edit routes: [Route],
+  edit routes: RouteCache,
 ) -> Traffic {
   proved require on_arrival.shows(deck)
   claim result.shows(deck) and every id in 0..deck.vehicles.size {
@@ -38,13 +75,11 @@ fn rehearse(
       }
 
       if not traffic.is_aboard[id] { continue }
-      if not is_safe_route(deck, traffic.is_aboard, call, id, routes[id]) {
-        routes[id] = clear_route(deck, traffic, call, id) else continue
-      }
+      if not routes.finds_a_way(deck, traffic, call, id) { continue }
 
       // A route that's clear of all that's aboard is clear of any jam among them, so it's in none.
       prove every jam: List<Bool> {
-        if is_within(jam, traffic.is_aboard) { is_clear(deck, jam, call, id, routes[id]) }
+        if is_within(jam, traffic.is_aboard) { not is_stuck(deck, jam, call, id) }
       }
 
       traffic.remove(deck, id)
@@ -76,7 +111,7 @@ fn drop_needless(
   traffic: Traffic,
   order: [VehicleId],
   edit is_shunted: [Bool],
-  edit routes: [Route],
+  edit routes: RouteCache,
 ) {
   proved require traffic.shows(deck), is_shunted.size == deck.vehicles.size
   claim has_dropped_needless(deck, call, traffic.is_aboard, order, old is_shunted, is_shunted)
@@ -121,6 +156,11 @@ fn unloads_fewer(deck: Deck, call: Size, trial: Traffic, best: Traffic) -> Bool 
   false
 }
 
+// This affects only the speed. Each batch costs one rehearsal of the whole deck, but a larger batch
+// holds up more vehicles, which are rehearsed again for each of its members. On the decks of
+// test/keep_speed.sh, 16 and 32 are about equally quick, and 4 or 64 can take half as long again.
+const usual_batch_size = 16
+
 // Drops just what `drop_needless` would. Stranded vehicles stay aboard, so with many kept, every
 // port has a full deck to rehearse. But a vehicle that can leave with a whole batch in place
 // needn't be rehearsed again for each in that batch.
@@ -130,8 +170,8 @@ fn drop_in_batches(
   traffic: Traffic,
   order: [VehicleId],
   edit is_shunted: [Bool],
-  edit routes: [Route],
-  batch_size: Int = 16,
+  edit routes: RouteCache,
+  batch_size: Int = usual_batch_size,
 ) {
   proved require traffic.shows(deck), is_shunted.size == deck.vehicles.size
   claim has_dropped_needless(deck, call, traffic.is_aboard, order, old is_shunted, is_shunted)

@@ -16,14 +16,13 @@ fn choose_shunts(deck: Deck, call: Size, traffic: Traffic, may_shunt: [Bool]) ->
     if result[id] { frees_another(deck, call, traffic.is_aboard, result, id) }
   }
 
-  var is_shunted = List.filled_by(deck.vehicles.size, id => {
-    may_shunt[id] and traffic.is_aboard[id] and deck.vehicles[id].destination != call
-  })
+  could_be_shunt = aboard_for_other_ports(deck, call, traffic)
+  var is_shunted = List.filled_by(deck.vehicles.size, id => could_be_shunt[id] and may_shunt[id])
 
   proof stays_trapped(deck, call, traffic.is_aboard, may_shunt, is_shunted)
   if not is_shunted.has(true) { return is_shunted }
 
-  var routes = List.filled(deck.vehicles.size, Route())
+  var routes = RouteCache(deck)
   unaided = rehearse(deck, call, traffic, List.filled(deck.vehicles.size, false), edit routes)
   order = blockers_last(deck, left_behind(deck, call, unaided))
   drop_needless(deck, call, traffic, order, edit is_shunted, edit routes)

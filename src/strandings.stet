@@ -30,15 +30,12 @@ fn find_stranding(
     return Stranding {}
   }
 
-  var is_shunted = List.filled_by(deck.vehicles.size, id => {
-    traffic.is_aboard[id] and deck.vehicles[id].destination != call
-  })
-
+  var is_shunted = aboard_for_other_ports(deck, call, traffic)
   spec all = is_shunted
   proof stays_trapped(deck, call, traffic.is_aboard, all, shuntable_with(deck, [], []))
   proof stays_trapped(deck, call, traffic.is_aboard, shuntable_with(deck, [], []), all)
 
-  var routes = List.filled(deck.vehicles.size, Route())
+  var routes = RouteCache(deck)
   best = rehearse(deck, call, traffic, is_shunted, edit routes)
   stranded = blocked.map(entry => entry.vehicle).filter(id => not best.is_aboard[id])
   proof names_the_stranded(deck, call, traffic.is_aboard, on_sailing, kept, stranded)

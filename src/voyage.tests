@@ -256,7 +256,7 @@ test "batches of any size drop the same shunts as one pass does" {
     deck = read_sketch(mixed_load(u64(seed)).sketch())
     order = blockers_last(deck, plan_voyage(deck).blocked)
     var in_one_pass = deck.vehicles.map(vehicle => vehicle.destination != 0)
-    var in_batches = copy in_one_pass, routes = List.filled(deck.vehicles.size, Route())
+    var in_batches = copy in_one_pass, routes = RouteCache(deck)
     drop_in_batches(deck, 0, Traffic(deck), order, edit in_batches, edit routes, batch_size)
     drop_needless(deck, 0, Traffic(deck), order, edit in_one_pass, edit routes)
     expect in_batches == in_one_pass
