@@ -1,5 +1,6 @@
 // Unloads the deck at each port in turn.
-part rehearsal, rehearsal_proof, shunts, strandings, strandings_proof, voyage_proof
+part rehearsal, shunts, strandings, visit, voyage_spec
+part jam_proof, rehearsal_proof, strandings_proof, voyage_proof
 
 import ./deck { Area, Deck, VehicleId }
 import ./driving { Route, avoids, is_clear, is_lawful, is_safe_route, lane_changes, port_of }
@@ -32,240 +33,6 @@ pub data Voyage {
 }
 
 pub fn Departure.is_shunt(self, deck: Deck) -> Bool { deck.vehicles[@vehicle].destination != @call }
-
-spec fn times_at(departures: [Departure], call: Int, id: Int) -> Int {
-  departures.count(departure => departure.vehicle == id and departure.call == call)
-}
-
-spec fn times_unloaded(deck: Deck, departures: [Departure], id: Int) -> Int {
-  times_at(departures, port_of(deck, id), id)
-}
-
-spec fn times_blocked(blocked: [Blocked], id: Int) -> Int {
-  blocked.count(entry => entry.vehicle == id)
-}
-
-// Counts the times that a vehicle has driven off at this call, or been unloaded at an earlier one.
-// An earlier call's shunts don't count, since they're back aboard.
-spec fn times_ashore(deck: Deck, earlier: [Departure], call: Int, id: Int) -> Int {
-  unloaded_before = if port_of(deck, id) < call { times_unloaded(deck, earlier, id) } else { 0 }
-  unloaded_before + times_at(earlier, call, id)
-}
-
-spec fn is_ashore(deck: Deck, earlier: [Departure], call: Int, id: Int) -> Bool {
-  times_ashore(deck, earlier, call, id) > 0
-}
-
-// Whether a route is lawful, and avoids the parking place of every vehicle that isn't ashore.
-spec fn is_clear_after(
-  deck: Deck,
-  earlier: [Departure],
-  call: Int,
-  id: VehicleId,
-  route: [Area],
-) -> Bool {
-  is_lawful(deck, call, id, route) and every other, parked in deck.vehicles {
-    other == id or is_ashore(deck, earlier, call, other) or avoids(route, parked.area)
-  }
-}
-
-spec fn is_workable(deck: Deck, departures: [Departure]) -> Bool {
-  every turn, departure in departures {
-    is_clear_after(deck, departures[..turn], departure.call, departure.vehicle, departure.route)
-  }
-}
-
-spec fn is_straightest(deck: Deck, earlier: [Departure], departure: Departure) -> Bool {
-  every rival: Route {
-    if is_clear_after(deck, earlier, departure.call, departure.vehicle, rival) {
-      lane_changes(departure.route) <= lane_changes(rival)
-    }
-  }
-}
-
-spec fn are_straightest(deck: Deck, departures: [Departure]) -> Bool {
-  every turn, departure in departures { is_straightest(deck, departures[..turn], departure) }
-}
-
-spec fn is_in_port_order(departures: [Departure]) -> Bool {
-  every turn in 1..departures.size { departures[turn - 1].call <= departures[turn].call }
-}
-
-// Whether each vehicle leaves only at its own port, unless it may be shunted.
-spec fn is_permitted(deck: Deck, shunting: Shunting, departures: [Departure]) -> Bool {
-  every departure in departures {
-    departure.call == port_of(deck, departure.vehicle)
-      or (shunting is :on(kept) and not kept.has(departure.vehicle))
-  }
-}
-
-// Whether a crew could carry out these departures, and would be allowed to.
-spec fn is_possible(deck: Deck, shunting: Shunting, order: [Departure]) -> Bool {
-  is_workable(deck, order) and is_in_port_order(order) and is_permitted(deck, shunting, order)
-}
-
-// Says for each vehicle whether it's aboard as the ferry sails from a port.
-spec fn aboard_after(deck: Deck, departures: [Departure], call: Int) -> [Bool] {
-  range_list(0, deck.vehicles.size)
-    .map(id => port_of(deck, id) > call or times_unloaded(deck, departures, id) == 0)
-}
-
-spec fn are_explained(deck: Deck, departures: [Departure], blocked: [Blocked]) -> Bool {
-  every entry in blocked {
-    is_cause(
-      deck,
-      aboard_after(deck, departures, port_of(deck, entry.vehicle)),
-      entry.vehicle,
-      entry.cause,
-    )
-  }
-}
-
-// Whether each shunt is reloaded once, by its own route and at its own call, and nothing else is.
-spec fn are_reloaded(deck: Deck, departures: [Departure], reloadings: [Departure]) -> Bool {
-  (every reloading in reloadings { departures.has(reloading) }) and every call: Int, id: Int {
-    times_at(reloadings, call, id)
-      == if port_of(deck, id) == call { 0 } else { times_at(departures, call, id) }
-  }
-}
-
-// Whether a route back in avoids every vehicle that has stayed aboard, or has already backed in.
-spec fn is_clear_back(
-  deck: Deck,
-  departures: [Departure],
-  earlier: [Departure],
-  back: Departure,
-) -> Bool {
-  every other, parked in deck.vehicles {
-    is_away =
-      is_ashore(deck, departures, back.call, other) and times_at(earlier, back.call, other) == 0
-    other == back.vehicle or is_away or avoids(back.route, parked.area)
-  }
-}
-
-spec fn are_clear_back(deck: Deck, departures: [Departure], reloadings: [Departure]) -> Bool {
-  every turn, back in reloadings { is_clear_back(deck, departures, reloadings[..turn], back) }
-}
-
-// Whether all that `order` shunts at this shunt's call are other vehicles that `departures` does.
-spec fn leaves_out(
-  deck: Deck,
-  departures: [Departure],
-  shunt: Departure,
-  order: [Departure],
-) -> Bool {
-  every other in order {
-    if other.call == shunt.call and port_of(deck, other.vehicle) != shunt.call {
-      other.vehicle != shunt.vehicle and times_at(departures, shunt.call, other.vehicle) > 0
-    }
-  }
-}
-
-// Whether any order that leaves this shunt out fails to unload a vehicle that `departures` does
-// there.
-spec fn is_needed(
-  deck: Deck,
-  shunting: Shunting,
-  departures: [Departure],
-  shunt: Departure,
-) -> Bool {
-  every order: List<Departure> {
-    if is_possible(deck, shunting, order) and leaves_out(deck, departures, shunt, order) {
-      any id in 0..deck.vehicles.size {
-        port_of(deck, id) == shunt.call
-          and times_at(departures, shunt.call, id) > 0
-          and times_at(order, shunt.call, id) == 0
-      }
-    }
-  }
-}
-
-spec fn are_needed(deck: Deck, shunting: Shunting, departures: [Departure]) -> Bool {
-  every departure in departures {
-    port_of(deck, departure.vehicle) == departure.call
-      or is_needed(deck, shunting, departures, departure)
-  }
-}
-
-// Whether these vehicles could all be got off at a call, by driving one vehicle after another along
-// a clear route. Only that port's own may go, and those in `may_shunt`.
-spec fn can_unload(
-  deck: Deck,
-  call: Size,
-  is_aboard: [Bool],
-  may_shunt: [Bool],
-  ids: [VehicleId],
-) -> Bool {
-  decreases is_aboard.count(it_is => it_is)
-
-  (every id in ids { is_aboard.get(id) != true }) or any next: VehicleId, route: Route {
-    is_aboard.get(next) == true
-      and may_leave(deck, call, may_shunt, next)
-      and is_clear(deck, is_aboard, call, next, route)
-      and can_unload(deck, call, is_aboard.with_item_at(next, false), may_shunt, ids)
-  }
-}
-
-// Says for each vehicle whether it could be shunted, if those in `driven` were no longer kept.
-spec fn shuntable_with(deck: Deck, kept: [VehicleId], driven: [VehicleId]) -> [Bool] {
-  range_list(0, deck.vehicles.size).map(id => not kept.has(id) or driven.has(id))
-}
-
-// Whether shunting the kept vehicles that were found would free all the stranded, and each is
-// needed.
-spec fn are_to_blame(
-  deck: Deck,
-  call: Size,
-  on_arrival: [Bool],
-  kept: [VehicleId],
-  found: Stranding,
-) -> Bool {
-  may_shunt = shuntable_with(deck, kept, found.kept)
-  can_unload(deck, call, on_arrival, may_shunt, found.stranded) and every id in found.kept {
-    id < may_shunt.size
-      and kept.has(id)
-      and on_arrival.get(id) == true
-      and port_of(deck, id) != call
-      and not can_unload(deck, call, on_arrival, may_shunt.with_item_at(id, false), found.stranded)
-  }
-}
-
-spec fn is_stranding(
-  deck: Deck,
-  shunting: Shunting,
-  call: Size,
-  on_arrival: [Bool],
-  on_sailing: [Bool],
-  found: Stranding,
-) -> Bool {
-  opaque
-
-  :on(kept) = shunting else return found.stranded.is_empty() and found.kept.is_empty()
-  are_to_blame(deck, call, on_arrival, kept, found) and every id: VehicleId {
-    found.stranded.has(id)
-      == (port_of(deck, id) == call
-        and on_sailing.get(id) == true
-        and can_unload(deck, call, on_arrival, shuntable_with(deck, [], []), [id]))
-  }
-}
-
-spec fn are_strandings(
-  deck: Deck,
-  shunting: Shunting,
-  departures: [Departure],
-  strandings: [Stranding],
-) -> Bool {
-  every call, found in strandings {
-    is_stranding(
-      deck,
-      shunting,
-      call,
-      aboard_after(deck, departures, call - 1),
-      aboard_after(deck, departures, call),
-      found,
-    )
-  }
-}
 
 pub fn plan_voyage(
   deck: Deck,
@@ -469,145 +236,4 @@ pub proof fn lanes_change_only_the_order(
 
 fn permissions(deck: Deck, shunting: Shunting) -> List<Bool> {
   List.filled_by(deck.vehicles.size, id => shunting.allows(id))
-}
-
-// Drives off every vehicle that can leave at this call. A departure never blocks another vehicle,
-// so trying them all until none can go unloads as many as any order would.
-fn unload(
-  deck: Deck,
-  call: Size,
-  is_shunted: [Bool],
-  priority: Priority,
-  edit departures: List<Departure>,
-  edit traffic: Traffic,
-) {
-  proved require accounts_for(deck, departures, call, traffic.is_aboard)
-  proved require is_workable(deck, departures), is_in_port_order(departures)
-  proved require every departure in departures { departure.call <= call }
-  proved require traffic.shows(deck), are_straightest(deck, departures)
-  claim traffic.shows(deck) and are_straightest(deck, departures)
-  claim is_jam(deck, call, old traffic.is_aboard, is_shunted, traffic.is_aboard)
-  claim accounts_for(deck, departures, call, traffic.is_aboard)
-  claim is_workable(deck, departures) and is_in_port_order(departures)
-  claim every departure in departures { departure.call <= call }
-  claim differ_only_at(old departures, departures, call)
-    and (old departures).is_prefix_of(departures)
-  claim every departure in departures[(old departures).size..] {
-    departure.call == call and may_leave(deck, call, is_shunted, departure.vehicle)
-  }
-
-  queue = line_up(deck, call, is_shunted, priority)
-  loop {
-    gone_before = departures.size
-    for at, id in queue {
-      invariant is_workable(deck, departures)
-        and accounts_for(deck, departures, call, traffic.is_aboard)
-      invariant departures.size > gone_before or every tried in queue[..at] {
-        if traffic.is_aboard[tried] { is_stuck(deck, traffic.is_aboard, call, tried) }
-      }
-
-      if not traffic.is_aboard[id] { continue }
-      route = clear_route(deck, traffic, call, id) else continue
-      if not is_safe_route(deck, traffic.is_aboard, call, id, route) {
-        panic("the search found an unsafe route")
-      }
-
-      departures.push(Departure { vehicle: id, call, route })
-      traffic.remove(deck, id)
-    }
-
-    if departures.size == gone_before { return }
-  }
-}
-
-// Backs this call's shunts in again, last off, first on. Each then finds only vehicles aboard that
-// were there as it left, so its route is still clear.
-fn reload(
-  deck: Deck,
-  call: Size,
-  departures: [Departure],
-  edit reloadings: List<Departure>,
-  edit traffic: Traffic,
-) {
-  proved require traffic.shows(deck), accounts_for(deck, departures, call, traffic.is_aboard)
-  proved require is_workable(deck, departures), are_clear_back(deck, departures, reloadings)
-  proved require every back in reloadings { back.call < call and departures.has(back) }
-  claim are_clear_back(deck, departures, reloadings)
-    and differ_only_at(old reloadings, reloadings, call)
-  claim every back in reloadings { departures.has(back) }
-  claim has_reloaded(deck, departures, call, reloadings)
-  claim traffic.shows(deck) and every id in 0..deck.vehicles.size {
-    traffic.is_aboard[id]
-      == ((old traffic.is_aboard)[id]
-        or (port_of(deck, id) != call and times_at(departures, call, id) > 0))
-  }
-
-  for turn, departure in reverse departures {
-    invariant has_reloaded(deck, departures[turn..], call, reloadings)
-    invariant traffic.shows(deck) and every id in 0..deck.vehicles.size {
-      traffic.is_aboard[id]
-        == ((old traffic.is_aboard)[id]
-          or (port_of(deck, id) != call and times_at(departures[turn..], call, id) > 0))
-    }
-
-    if departure.call == call and departure.is_shunt(deck) {
-      proof is_still_clear(deck, departures, turn, reloadings)
-      reloadings.push(departure)
-      traffic.put_back(deck, departure.vehicle)
-    }
-  }
-}
-
-// Returns the vehicles that may leave at this call, in the order that they're tried.
-fn line_up(deck: Deck, call: Size, is_shunted: [Bool], priority: Priority) -> List<VehicleId> {
-  claim every id in result {
-    id < deck.vehicles.size and may_leave(deck, call, is_shunted, id)
-  }
-
-  claim every id in 0..deck.vehicles.size {
-    if may_leave(deck, call, is_shunted, id) { result.has(id) }
-  }
-
-  var ids = List<VehicleId>()
-  for id, vehicle in deck.vehicles {
-    if vehicle.destination == call or is_shunted[id] { ids.push(id) }
-  }
-
-  ramp_end = deck.ports[call].ramp_end
-  ids.sort_by(id => -ramp_end.step() * deck.vehicles[id].area.nose(ramp_end))
-
-  // The sort is stable, so each lane's vehicles stay nearest the ramp first.
-  if priority is :by_lane { ids.sort_by(id => deck.vehicles[id].area.top) }
-  ids
-}
-
-fn left_behind(deck: Deck, call: Size, traffic: Traffic) -> List<Blocked> {
-  proved require traffic.shows(deck)
-  claim every entry in result {
-    port_of(deck, entry.vehicle) == call
-      and is_cause(deck, traffic.is_aboard, entry.vehicle, entry.cause)
-  }
-
-  claim every id in 0..deck.vehicles.size {
-    times_blocked(result, id)
-      == if traffic.is_aboard[id] and port_of(deck, id) == call { 1 } else { 0 }
-  }
-
-  var blocked = List<Blocked>()
-  for id, vehicle in deck.vehicles {
-    invariant every other in 0..deck.vehicles.size {
-      times_blocked(blocked, other)
-        == if other < id and traffic.is_aboard[other] and port_of(deck, other) == call {
-          1
-        } else {
-          0
-        }
-    }
-
-    if vehicle.destination == call and traffic.is_aboard[id] {
-      blocked.push(Blocked { vehicle: id, cause: find_cause(deck, traffic, id) })
-    }
-  }
-
-  blocked
 }
