@@ -38,7 +38,7 @@ fn main() -> u8 {
   report = write_report(deck, shunting, voyage, terminal.palette(:output))
   io.with_stdout(add => add(report)) catch e { return stop(3, "the output is incomplete: {e}") }
 
-  if voyage.blocked.is_empty() { 0 } else { 1 }
+  if voyage.all(visit => visit.blocked.is_empty()) { 0 } else { 1 }
 }
 
 fn stop(exit_code: u8, message: Str) -> u8 {

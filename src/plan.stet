@@ -3,7 +3,12 @@ import colors { ColorSupport }
 import extra/tui
 import ./deck { Cell, Deck, Vehicle, VehicleId, is_lane_row, lane_number }
 import ./source { text_of }
-import ./voyage { Shunting, Voyage }
+import ./voyage { Shunting, Visit }
+
+pub data Plan {
+  lines: List<Text>,
+  unnumbered_blockers: List<VehicleId>,  // These are drawn with !, and have no room for a number.
+}
 
 // `ink` replaces the = and the tail that the vehicle was drawn with.
 table Role | ink: Char? | color: tui.Color | key: Str {
@@ -27,10 +32,18 @@ fn paint(text: Str, role: Role?, palette: ColorSupport) -> Text {
   tui.format_runs([tui.Run { text, style }], palette)
 }
 
+pub fn draw_plan(deck: Deck, visit: Visit, palette: ColorSupport) -> Plan {
+  roles = roles_in(deck, visit)
+  Plan {
+    lines: draw_lines(deck, roles, palette),
+    unnumbered_blockers: unnumbered_blockers(deck, roles),
+  }
+}
+
 // Returns the lines of the plan: a ruler, and then the deck, with lane numbers down its side.
-pub fn draw_plan(deck: Deck, voyage: Voyage, call: Size, palette: ColorSupport) -> List<Text> {
+fn draw_lines(deck: Deck, roles: [Role?], palette: ColorSupport) -> List<Text> {
   var canvas = deck.rows.map(cells => cells.map(cell => Mark { symbol: symbol_of(cell) }))
-  for id, role in roles_at(deck, voyage, call) {
+  for id, role in roles {
     if role is some(part) { draw_vehicle(edit canvas, deck, id, part) }
   }
 
@@ -50,10 +63,9 @@ pub fn draw_plan(deck: Deck, voyage: Voyage, call: Size, palette: ColorSupport) 
   lines
 }
 
-// Returns the vehicles that the plan draws as blockers, but has no room to number.
-pub fn unnumbered_blockers(deck: Deck, voyage: Voyage, call: Size) -> List<VehicleId> {
+fn unnumbered_blockers(deck: Deck, roles: [Role?]) -> List<VehicleId> {
   var ids = List<VehicleId>()
-  for id, role in roles_at(deck, voyage, call) {
+  for id, role in roles {
     if role is some(:blocker) and caption(deck, id, :blocker).is_empty() { ids.push(id) }
   }
 
@@ -62,25 +74,19 @@ pub fn unnumbered_blockers(deck: Deck, voyage: Voyage, call: Size) -> List<Vehic
 
 // A vehicle has no role once it has left. One that's blocked or shunted shows as that, even if it's
 // also in another's way.
-fn roles_at(deck: Deck, voyage: Voyage, call: Size) -> List<Role?> {
-  var roles: List<Role?> = List.filled(deck.vehicles.size, :staying)
-  for departure in voyage.departures {
-    if departure.is_shunt(deck) { continue }
-    if departure.call < call { roles[departure.vehicle] = none }
-    if departure.call == call { roles[departure.vehicle] = :leaving }
-  }
+fn roles_in(deck: Deck, visit: Visit) -> List<Role?> {
+  var roles: List<Role?> = visit.on_arrival.map(is_aboard => {
+    if is_aboard { :staying } else { none }
+  })
 
-  for entry in voyage.blocked {
-    if deck.vehicles[entry.vehicle].destination != call { continue }
-    roles[entry.vehicle] = :blocked
+  for entry in visit.blocked {
     :behind(blockers) = entry.cause else continue
-    for id in blockers {
-      if deck.vehicles[id].destination != call { roles[id] = :blocker }
-    }
+    for id in blockers { roles[id] = :blocker }
   }
 
-  for shunt in voyage.reloadings {
-    if shunt.call == call { roles[shunt.vehicle] = :shunted }
+  for entry in visit.blocked { roles[entry.vehicle] = :blocked }
+  for departure in visit.departures {
+    roles[departure.vehicle] = if departure.is_shunt(deck) { :shunted } else { :leaving }
   }
 
   roles

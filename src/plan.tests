@@ -3,7 +3,7 @@ import ./voyage { plan_voyage }
 
 fn plan_at(call: Size, sketch: Str, palette: ColorSupport = :plain) -> Text {
   deck = read_sketch(sketch)
-  draw_plan(deck, plan_voyage(deck), call, palette).join("\n")
+  draw_plan(deck, plan_voyage(deck)[call], palette).lines.join("\n")
 }
 
 const two_ports = """
@@ -52,6 +52,6 @@ test "on a terminal, the blocked are red, their blockers yellow and those that l
 
 test "on a terminal, a shunted vehicle is cyan" {
   deck = read_sketch("port A via ramp 1\nport B via ramp 1\n#########\n#[A>.[B>1\n#########")
-  expect draw_plan(deck, plan_voyage(deck, :on([])), 0, :ansi16)[2].replace("\u{1b}", "^")
+  expect draw_plan(deck, plan_voyage(deck, :on([]))[0], :ansi16).lines[2].replace("\u{1b}", "^")
     == "1 #^[0;32m[1>^[0m.^[0;36m*2>^[0m1"
 }

@@ -4,31 +4,47 @@ import colors { ColorSupport }
 import unicode
 import ./deck { Deck, Port, Vehicle, VehicleId, lane_number }
 import ./plan
-import ./voyage { Blocked, Departure, Shunting, Stranding, Voyage }
+import ./voyage { Blocked, Departure, Shunting, Stranding, Visit, Voyage }
 
 pub fn write_report(deck: Deck, shunting: Shunting, voyage: Voyage, palette: ColorSupport) -> Text {
   var report = ""
-  for call, stop in deck.ports {
-    departures = voyage.departures.filter(entry => entry.call == call)
-    shunted = voyage.reloadings.filter(entry => entry.call == call).map(entry => entry.vehicle)
-    blocked = voyage.blocked.filter(entry => deck.vehicles[entry.vehicle].destination == call)
-    unnumbered = plan.unnumbered_blockers(deck, voyage, call)
-
-    name = if stop.name == stop.code { stop.code } else { "{stop.name} ({stop.code})" }
-    counts = tally(shunting, departures.size, shunted.size, blocked.size)
-    report.add("{name}, by ramp {stop.ramp}: {counts}\n\n")
-    for line in plan.draw_plan(deck, voyage, call, palette) { report.add("  {line}\n") }
-    report.add("\n")
-    report.add(section("Departure order", departures.map(entry => departure_row(deck, entry))))
-    report.add(section("Reloading order", shunted.map(id => aboard_row(deck, call, id))))
-    report.add(section("Blocked", blocked.map(entry => blocked_row(deck, entry))))
-    report.add(section("Unnumbered blockers", unnumbered.map(id => aboard_row(deck, call, id))))
-    report.add(stranding_section(deck, call, voyage.strandings[call]))
-  }
+  for visit in voyage { add_page(edit report, deck, shunting, visit, palette) }
 
   total = deck.vehicles.size.with_noun("vehicle")
-  counts = tally(shunting, voyage.departures.size, voyage.reloadings.size, voyage.blocked.size)
+  counts = tally(
+    shunting,
+    voyage.sum(visit => visit.departures.size),
+    voyage.sum(visit => visit.reloadings.size),
+    voyage.sum(visit => visit.blocked.size),
+  )
+
   report + "{plan.key(shunting, palette)}\n{total}: {counts}\n"
+}
+
+fn add_page(
+  edit report: Text,
+  deck: Deck,
+  shunting: Shunting,
+  visit: Visit,
+  palette: ColorSupport,
+) {
+  Visit { call, departures, reloadings, blocked, stranding, .. } = visit
+  stop = deck.ports[call]
+  name = if stop.name == stop.code { stop.code } else { "{stop.name} ({stop.code})" }
+  counts = tally(shunting, departures.size, reloadings.size, blocked.size)
+  report.add("{name}, by ramp {stop.ramp}: {counts}\n\n")
+
+  drawn = plan.draw_plan(deck, visit, palette)
+  for line in drawn.lines { report.add("  {line}\n") }
+  report.add("\n")
+
+  shunted = reloadings.map(entry => entry.vehicle)
+  unnumbered = drawn.unnumbered_blockers
+  report.add(section("Departure order", departures.map(entry => departure_row(deck, entry))))
+  report.add(section("Reloading order", shunted.map(id => aboard_row(deck, call, id))))
+  report.add(section("Blocked", blocked.map(entry => blocked_row(deck, entry))))
+  report.add(section("Unnumbered blockers", unnumbered.map(id => aboard_row(deck, call, id))))
+  report.add(stranding_section(deck, call, stranding))
 }
 
 // The shunts are among the departures, but don't count as unloaded.

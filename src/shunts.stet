@@ -3,8 +3,9 @@ part of voyage
 
 // Says for each vehicle whether to shunt it. Starts with all that could be shunted, and drops each
 // that could stay put, with no fewer unloaded.
-fn choose_shunts(deck: Deck, call: Size, traffic: Traffic, may_shunt: [Bool]) -> List<Bool> {
-  proved require traffic.shows(deck), may_shunt.size == deck.vehicles.size
+fn choose_shunts(deck: Deck, call: Size, traffic: Traffic, shunting: Shunting) -> List<Bool> {
+  proved require traffic.shows(deck)
+  spec may_shunt = permissions(deck, shunting)
   claim is_within(result, may_shunt)
   claim every id in 0..deck.vehicles.size {
     if port_of(deck, id) == call and is_trapped(deck, call, traffic.is_aboard, result, id) {
@@ -17,7 +18,8 @@ fn choose_shunts(deck: Deck, call: Size, traffic: Traffic, may_shunt: [Bool]) ->
   }
 
   could_be_shunt = aboard_for_other_ports(deck, call, traffic)
-  var is_shunted = List.filled_by(deck.vehicles.size, id => could_be_shunt[id] and may_shunt[id])
+  var is_shunted =
+    List.filled_by(deck.vehicles.size, id => could_be_shunt[id] and shunting.allows(id))
 
   proof stays_trapped(deck, call, traffic.is_aboard, may_shunt, is_shunted)
   if not is_shunted.has(true) { return is_shunted }

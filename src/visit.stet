@@ -1,6 +1,35 @@
 // What happens at a port.
 part of voyage
 
+fn visit_each_port(deck: Deck, shunting: Shunting, priority: Priority) -> Voyage {
+  var traffic = Traffic(deck), voyage = Voyage()
+  for call in 0..deck.ports.size {
+    voyage.push(visit_port(deck, call, shunting, priority, edit traffic))
+  }
+
+  voyage
+}
+
+// `traffic` is the deck on arrival, and is left as the ferry sails.
+fn visit_port(
+  deck: Deck,
+  call: Size,
+  shunting: Shunting,
+  priority: Priority,
+  edit traffic: Traffic,
+) -> Visit {
+  proved require traffic.shows(deck)
+  claim traffic.shows(deck)
+
+  arrival = copy traffic
+  is_shunted = choose_shunts(deck, call, arrival, shunting)
+  departures = unload(deck, call, is_shunted, priority, edit traffic)
+  reloadings = reload(deck, departures, edit traffic)
+  blocked = left_behind(deck, call, traffic)
+  stranding = find_stranding(deck, call, arrival, shunting, blocked, proof_only(traffic.is_aboard))
+  Visit { call, on_arrival: arrival.is_aboard, departures, reloadings, blocked, stranding }
+}
+
 // Drives off every vehicle that can leave at this call. A departure never blocks another vehicle,
 // so trying them all until none can go unloads as many as any order would.
 fn unload(
@@ -8,34 +37,16 @@ fn unload(
   call: Size,
   is_shunted: [Bool],
   priority: Priority,
-  edit departures: List<Departure>,
   edit traffic: Traffic,
-) {
-  proved require accounts_for(deck, departures, call, traffic.is_aboard)
-  proved require is_workable(deck, departures), is_in_port_order(departures)
-  proved require every departure in departures { departure.call <= call }
-  proved require traffic.shows(deck), are_straightest(deck, departures)
-  claim traffic.shows(deck) and are_straightest(deck, departures)
-  claim is_jam(deck, call, old traffic.is_aboard, is_shunted, traffic.is_aboard)
-  claim accounts_for(deck, departures, call, traffic.is_aboard)
-  claim is_workable(deck, departures) and is_in_port_order(departures)
-  claim every departure in departures { departure.call <= call }
-  claim differ_only_at(old departures, departures, call)
-    and (old departures).is_prefix_of(departures)
-  claim every departure in departures[(old departures).size..] {
-    departure.call == call and may_leave(deck, call, is_shunted, departure.vehicle)
-  }
+) -> List<Departure> {
+  proved require traffic.shows(deck)
+  claim traffic.shows(deck)
 
   queue = line_up(deck, call, is_shunted, priority)
+  var departures = List<Departure>()
   loop {
     gone_before = departures.size
-    for at, id in queue {
-      invariant is_workable(deck, departures)
-        and accounts_for(deck, departures, call, traffic.is_aboard)
-      invariant departures.size > gone_before or every tried in queue[..at] {
-        if traffic.is_aboard[tried] { is_stuck(deck, traffic.is_aboard, call, tried) }
-      }
-
+    for id in queue {
       if not traffic.is_aboard[id] { continue }
       route = clear_route(deck, traffic, call, id) else continue
       if not is_safe_route(deck, traffic.is_aboard, call, id, route) {
@@ -46,7 +57,7 @@ fn unload(
       traffic.remove(deck, id)
     }
 
-    if departures.size == gone_before { return }
+    if departures.size == gone_before { return departures }
   }
 }
 
@@ -75,40 +86,19 @@ fn line_up(deck: Deck, call: Size, is_shunted: [Bool], priority: Priority) -> Li
 
 // Backs this call's shunts in again, last off, first on. Each then finds only vehicles aboard that
 // were there as it left, so its route is still clear.
-fn reload(
-  deck: Deck,
-  call: Size,
-  departures: [Departure],
-  edit reloadings: List<Departure>,
-  edit traffic: Traffic,
-) {
-  proved require traffic.shows(deck), accounts_for(deck, departures, call, traffic.is_aboard)
-  proved require is_workable(deck, departures), are_clear_back(deck, departures, reloadings)
-  proved require every back in reloadings { back.call < call and departures.has(back) }
-  claim are_clear_back(deck, departures, reloadings)
-    and differ_only_at(old reloadings, reloadings, call)
-  claim every back in reloadings { departures.has(back) }
-  claim has_reloaded(deck, departures, call, reloadings)
-  claim traffic.shows(deck) and every id in 0..deck.vehicles.size {
-    traffic.is_aboard[id]
-      == ((old traffic.is_aboard)[id]
-        or (port_of(deck, id) != call and times_at(departures, call, id) > 0))
-  }
+fn reload(deck: Deck, departures: [Departure], edit traffic: Traffic) -> List<Departure> {
+  proved require traffic.shows(deck)
+  claim traffic.shows(deck)
 
-  for turn, departure in reverse departures {
-    invariant has_reloaded(deck, departures[turn..], call, reloadings)
-    invariant traffic.shows(deck) and every id in 0..deck.vehicles.size {
-      traffic.is_aboard[id]
-        == ((old traffic.is_aboard)[id]
-          or (port_of(deck, id) != call and times_at(departures[turn..], call, id) > 0))
-    }
-
-    if departure.call == call and departure.is_shunt(deck) {
-      proof is_still_clear(deck, departures, turn, reloadings)
+  var reloadings = List<Departure>()
+  for departure in reverse departures {
+    if departure.is_shunt(deck) {
       reloadings.push(departure)
       traffic.put_back(deck, departure.vehicle)
     }
   }
+
+  reloadings
 }
 
 fn left_behind(deck: Deck, call: Size, traffic: Traffic) -> List<Blocked> {

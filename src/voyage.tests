@@ -15,8 +15,11 @@ fn outcome(
 ) -> (List<VehicleId>, List<Blocked>) {
   deck = deck_of(rows, "port A via ramp 1\nport B via ramp 2")
   voyage = plan_voyage(deck, shunting, priority)
-  (voyage.departures.map(departure => departure.vehicle), voyage.blocked)
+  departures = voyage.flat_map(visit => visit.departures)
+  (departures.map(departure => departure.vehicle), blocked_on(voyage))
 }
+
+fn blocked_on(voyage: Voyage) -> List<Blocked> { voyage.flat_map(visit => visit.blocked) }
 
 fn behind(vehicle: VehicleId, blockers: [VehicleId]) -> Blocked {
   Blocked { vehicle, cause: :behind(blockers) }
@@ -89,29 +92,31 @@ fn blockers_named(blocked: [Blocked]) -> List<Int> {
 // Replays the program's answer in the model.
 fn check_against_model(drawn: Sample, voyage: Voyage, shunting: Shunting = :off) {
   var aboard = drawn.all_ids()
-  for call in 0..drawn.calls.size {
+  expect voyage.size == drawn.calls.size
+  for call, visit in voyage {
     on_arrival = aboard
+    expect visit.call == call and visit.on_arrival == drawn.all_ids().map(id => aboard.has(id))
+
     shunted = expected_shunts(drawn, call, aboard, shunting)
     here = with_shunts(drawn, call, shunted)
-    departures = voyage.departures.filter(entry => entry.call == call)
+    departures = visit.departures
     expect departures.map(entry => Int(entry.vehicle)) == departure_order(here, call, aboard)
     for departure in departures {
       expect fewest_changes(here, departure.vehicle, aboard) == change_count(departure.route)
       aboard.retain(id => id != departure.vehicle)
     }
 
-    expect voyage.reloadings.filter(entry => entry.call == call)
-      == departures.filter(entry => shunted.has(entry.vehicle)).reversed()
+    expect visit.reloadings == departures.filter(entry => shunted.has(entry.vehicle)).reversed()
     aboard = (aboard + shunted).sorted()
 
-    blocked = voyage.blocked.filter(entry => drawn.vehicles[entry.vehicle].call == call)
+    blocked = visit.blocked
     expect blocked.map(entry => Int(entry.vehicle))
       == aboard.filter(id => drawn.vehicles[id].call == call)
 
     for entry in blocked { check_cause(drawn, entry.vehicle, aboard, entry.cause) }
 
     blocked_ids = blocked.map(entry => Int(entry.vehicle))
-    expect (as_ints(voyage.strandings[call].stranded), as_ints(voyage.strandings[call].kept))
+    expect (as_ints(visit.stranding.stranded), as_ints(visit.stranding.kept))
       == expected_stranding(drawn, call, on_arrival, shunting, blocked_ids, blockers_named(blocked))
   }
 }
@@ -130,7 +135,7 @@ test "the random decks reach the hard cases, and agree with the model there" {
     voyage = plan_voyage(read_sketch(drawn.sketch()))
     check_against_model(drawn, voyage)
 
-    for departure in voyage.departures {
+    for departure in voyage.flat_map(visit => visit.departures) {
       changes = change_count(departure.route)
       if changes > 1 { weaving += 1 }
       if changes > 4 { slaloms += 1 }
@@ -138,8 +143,8 @@ test "the random decks reach the hard cases, and agree with the model there" {
       if changes > 0 and drawn.vehicles[departure.vehicle].length > 12 { long_changes += 1 }
     }
 
-    several_blockers += voyage.blocked.count(entry => entry.cause is :behind([_, _, ..]))
-    dead_ends += voyage.blocked.count(entry => entry.cause is :dead_end(_))
+    several_blockers += blocked_on(voyage).count(entry => entry.cause is :behind([_, _, ..]))
+    dead_ends += blocked_on(voyage).count(entry => entry.cause is :dead_end(_))
   }
 
   expect weaving >= 50
@@ -158,9 +163,7 @@ test "in jams, where the first choice of blockers may have spares, none is named
     voyage = plan_voyage(read_sketch(drawn.sketch()))
     check_against_model(drawn, voyage)
 
-    [Blocked { vehicle, cause: :behind(blockers) }, ..] = voyage.blocked else continue
-    if drawn.vehicles[vehicle].call != 0 { continue }
-
+    [Blocked { vehicle, cause: :behind(blockers) }, ..] = voyage[0].blocked else continue
     choices = first_choices(drawn, vehicle, drawn.all_ids())
     if choices.all(chosen => chosen.size > blockers.size) { spared += 1 }
   }
@@ -186,22 +189,21 @@ test "mixed loads reach the hard cases of shunting, and agree with the model the
     drawn = mixed_load(u64(seed))
     kept = some_vehicles(drawn, u64(seed))
     voyage = checked_shunts(drawn, kept)
-    for shunt in voyage.reloadings {
+    shunts = voyage.flat_map(visit => visit.reloadings)
+    for shunt in shunts {
       if change_count(shunt.route) > 0 { weaving += 1 }
       if drawn.vehicles[shunt.vehicle].rows > 1 { wide += 1 }
       if drawn.vehicles[shunt.vehicle].call < shunt.call { missed += 1 }
-      if voyage.reloadings.count(other => other.vehicle == shunt.vehicle) > 1 { repeated += 1 }
-      blockers_too += voyage.blocked.count(entry => {
-        drawn.vehicles[entry.vehicle].call == shunt.call
-          and entry.cause is :behind(blockers)
-          and blockers.has(shunt.vehicle)
+      if shunts.count(other => other.vehicle == shunt.vehicle) > 1 { repeated += 1 }
+      blockers_too += voyage[shunt.call].blocked.count(entry => {
+        entry.cause is :behind(blockers) and blockers.has(shunt.vehicle)
       })
     }
 
     // The first port's shunts would be different ones if the blockers didn't come last.
     aboard = drawn.all_ids()
     all = shuntable(drawn, 0, aboard, as_ints(kept))
-    shunted = voyage.reloadings.filter(shunt => shunt.call == 0).map(shunt => Int(shunt.vehicle))
+    shunted = voyage[0].reloadings.map(shunt => Int(shunt.vehicle))
     if shunted.sorted() != drop_shunts(drawn, 0, aboard, all, []) { order_matters += 1 }
   }
 
@@ -225,10 +227,11 @@ test "mixed loads reach the hard cases of stranding, and agree with the model th
     drawn = mixed_load(u64(seed))
     kept = many_vehicles(drawn, u64(seed))
     voyage = checked_shunts(drawn, kept)
-    for call, stranding in voyage.strandings {
+    for call, visit in voyage {
+      stranding = visit.stranding
       if stranding.stranded.is_empty() { continue }
 
-      blocked = voyage.blocked.filter(entry => drawn.vehicles[entry.vehicle].call == call)
+      blocked = visit.blocked
       if stranding.kept.size > 1 { several += 1 }
       if stranding.stranded.size < blocked.size { not_all_blocked += 1 }
       unnamed += stranding.kept.count(id => not blockers_named(blocked).has(id))
@@ -237,7 +240,7 @@ test "mixed loads reach the hard cases of stranding, and agree with the model th
 
     // The first port would list different ones if the blockers didn't come last.
     aboard = drawn.all_ids()
-    first = voyage.strandings[0]
+    first = voyage[0].stranding
     plain = kept_to_list(drawn, 0, aboard, as_ints(kept), as_ints(first.stranded), [])
     if as_ints(first.kept) != plain { order_matters += 1 }
   }
@@ -254,7 +257,7 @@ test "batches of any size drop the same shunts as one pass does" {
   batch_size = each(1, 2, 5)
   for seed in 0..1_000 {
     deck = read_sketch(mixed_load(u64(seed)).sketch())
-    order = blockers_last(deck, plan_voyage(deck).blocked)
+    order = blockers_last(deck, blocked_on(plan_voyage(deck)))
     var in_one_pass = deck.vehicles.map(vehicle => vehicle.destination != 0)
     var in_batches = copy in_one_pass, routes = RouteCache(deck)
     drop_in_batches(deck, 0, Traffic(deck), order, edit in_batches, edit routes, batch_size)

@@ -1,6 +1,11 @@
 // Why a voyage keeps its promises.
 part of voyage
 
+// Says for each vehicle whether it may be shunted.
+spec fn permissions(deck: Deck, shunting: Shunting) -> [Bool] {
+  range_list(0, deck.vehicles.size).map(id => shunting is :on(kept) and not kept.has(id))
+}
+
 spec fn accounts_for(deck: Deck, departures: [Departure], call: Int, is_aboard: [Bool]) -> Bool {
   every id in 0..is_aboard.size {
     times_ashore(deck, departures, call, id) == if is_aboard[id] { 0 } else { 1 }

@@ -2,6 +2,17 @@
 // driving.stet, and on `is_cause` in search.stet.
 part of voyage
 
+// These three lists run through the whole voyage, a port at a time.
+spec fn all_departures(voyage: [Visit]) -> [Departure] {
+  voyage.flat_map(visit => visit.departures)
+}
+
+spec fn all_reloadings(voyage: [Visit]) -> [Departure] {
+  voyage.flat_map(visit => visit.reloadings)
+}
+
+spec fn all_blocked(voyage: [Visit]) -> [Blocked] { voyage.flat_map(visit => visit.blocked) }
+
 spec fn times_at(departures: [Departure], call: Int, id: Int) -> Int {
   departures.count(departure => departure.vehicle == id and departure.call == call)
 }
@@ -77,6 +88,16 @@ spec fn is_possible(deck: Deck, shunting: Shunting, order: [Departure]) -> Bool 
 spec fn aboard_after(deck: Deck, departures: [Departure], call: Int) -> [Bool] {
   range_list(0, deck.vehicles.size)
     .map(id => port_of(deck, id) > call or times_unloaded(deck, departures, id) == 0)
+}
+
+// Whether a visit begins with the vehicles that the last port left aboard, and lists nothing that
+// belongs to another call.
+spec fn is_visit_to(deck: Deck, departures: [Departure], call: Int, visit: Visit) -> Bool {
+  visit.call == call
+    and visit.on_arrival == aboard_after(deck, departures, call - 1)
+    and (every departure in visit.departures { departure.call == call })
+    and (every back in visit.reloadings { back.call == call })
+    and every entry in visit.blocked { port_of(deck, entry.vehicle) == call }
 }
 
 spec fn are_explained(deck: Deck, departures: [Departure], blocked: [Blocked]) -> Bool {
