@@ -6,16 +6,7 @@ part of voyage
 fn choose_shunts(deck: Deck, call: Size, traffic: Traffic, shunting: Shunting) -> List<Bool> {
   proved require traffic.shows(deck)
   spec may_shunt = permissions(deck, shunting)
-  claim is_within(result, may_shunt)
-  claim every id in 0..deck.vehicles.size {
-    if port_of(deck, id) == call and is_trapped(deck, call, traffic.is_aboard, result, id) {
-      is_trapped(deck, call, traffic.is_aboard, may_shunt, id)
-    }
-  }
-
-  claim every id in 0..deck.vehicles.size {
-    if result[id] { frees_another(deck, call, traffic.is_aboard, result, id) }
-  }
+  claim are_well_chosen(deck, call, traffic.is_aboard, may_shunt, result)
 
   could_be_shunt = aboard_for_other_ports(deck, call, traffic)
   var is_shunted =

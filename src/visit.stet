@@ -19,13 +19,20 @@ fn visit_port(
   edit traffic: Traffic,
 ) -> Visit {
   proved require traffic.shows(deck)
-  claim traffic.shows(deck)
+  claim result.call == call and result.on_arrival == old traffic.is_aboard
+  claim traffic.shows(deck) and traffic.is_aboard == aboard_on_sailing(deck, result)
+  claim is_right_visit(deck, shunting, result)
 
   arrival = copy traffic
   is_shunted = choose_shunts(deck, call, arrival, shunting)
   departures = unload(deck, call, is_shunted, priority, edit traffic)
-  reloadings = reload(deck, departures, edit traffic)
+  reloadings = reload(deck, call, departures, edit traffic)
   blocked = left_behind(deck, call, traffic)
+  proof stays_trapped(deck, call, arrival.is_aboard, is_shunted, permissions(deck, shunting))
+  prove if shunting is :on(kept) {
+    permissions(deck, shunting) == shuntable_with(deck, kept, [])
+  }
+
   stranding = find_stranding(deck, call, arrival, shunting, blocked, proof_only(traffic.is_aboard))
   Visit { call, on_arrival: arrival.is_aboard, departures, reloadings, blocked, stranding }
 }
@@ -40,23 +47,43 @@ fn unload(
   edit traffic: Traffic,
 ) -> List<Departure> {
   proved require traffic.shows(deck)
-  claim traffic.shows(deck)
+  spec on_arrival = old traffic.is_aboard
+  claim traffic.shows(deck) and traffic.is_aboard == aboard_without(on_arrival, call, result)
+  claim is_unloading(deck, call, on_arrival, is_shunted, result)
 
   queue = line_up(deck, call, is_shunted, priority)
   var departures = List<Departure>()
   loop {
+    invariant traffic.shows(deck)
+    invariant is_partly_unloaded(deck, call, on_arrival, is_shunted, departures, traffic.is_aboard)
+
     gone_before = departures.size
-    for id in queue {
+    for at, id in queue {
+      invariant traffic.shows(deck)
+      invariant is_partly_unloaded(
+        deck, call, on_arrival, is_shunted, departures, traffic.is_aboard,
+      )
+      invariant departures.size > gone_before or every tried in queue[..at] {
+        if traffic.is_aboard[tried] { is_stuck(deck, traffic.is_aboard, call, tried) }
+      }
+
       if not traffic.is_aboard[id] { continue }
       route = clear_route(deck, traffic, call, id) else continue
       if not is_safe_route(deck, traffic.is_aboard, call, id, route) {
         panic("the search found an unsafe route")
       }
 
+      prove traffic.is_aboard == aboard_without(on_arrival, call, departures)
+      prove every jam: List<Bool> {
+        if is_within(jam, traffic.is_aboard) { is_clear(deck, jam, call, id, route) }
+      }
+
       departures.push(Departure { vehicle: id, call, route })
       traffic.remove(deck, id)
     }
 
+    prove departures.size > gone_before
+      or is_jam(deck, call, on_arrival, is_shunted, traffic.is_aboard)
     if departures.size == gone_before { return departures }
   }
 }
@@ -86,12 +113,26 @@ fn line_up(deck: Deck, call: Size, is_shunted: [Bool], priority: Priority) -> Li
 
 // Backs this call's shunts in again, last off, first on. Each then finds only vehicles aboard that
 // were there as it left, so its route is still clear.
-fn reload(deck: Deck, departures: [Departure], edit traffic: Traffic) -> List<Departure> {
-  proved require traffic.shows(deck)
-  claim traffic.shows(deck)
+fn reload(
+  deck: Deck,
+  call: Size,
+  departures: [Departure],
+  edit traffic: Traffic,
+) -> List<Departure> {
+  proved require traffic.shows(deck), every departure in departures { departure.call == call }
+  claim is_reloading(deck, call, departures, result)
+  claim traffic.shows(deck) and every id in 0..deck.vehicles.size {
+    traffic.is_aboard[id] == ((old traffic.is_aboard)[id] or times_at(result, call, id) > 0)
+  }
 
   var reloadings = List<Departure>()
-  for departure in reverse departures {
+  for turn, departure in reverse departures {
+    invariant has_reloaded(deck, departures[turn..], call, reloadings)
+    invariant are_last_off_first_on(deck, call, departures, reloadings)
+    invariant traffic.shows(deck) and every id in 0..deck.vehicles.size {
+      traffic.is_aboard[id] == ((old traffic.is_aboard)[id] or times_at(reloadings, call, id) > 0)
+    }
+
     if departure.is_shunt(deck) {
       reloadings.push(departure)
       traffic.put_back(deck, departure.vehicle)
@@ -103,15 +144,7 @@ fn reload(deck: Deck, departures: [Departure], edit traffic: Traffic) -> List<De
 
 fn left_behind(deck: Deck, call: Size, traffic: Traffic) -> List<Blocked> {
   proved require traffic.shows(deck)
-  claim every entry in result {
-    port_of(deck, entry.vehicle) == call
-      and is_cause(deck, traffic.is_aboard, entry.vehicle, entry.cause)
-  }
-
-  claim every id in 0..deck.vehicles.size {
-    times_blocked(result, id)
-      == if traffic.is_aboard[id] and port_of(deck, id) == call { 1 } else { 0 }
-  }
+  claim are_left_behind(deck, call, traffic.is_aboard, result)
 
   var blocked = List<Blocked>()
   for id, vehicle in deck.vehicles {

@@ -1,7 +1,7 @@
 // A planned voyage, and what's promised of it, in the terms of voyage_spec.stet. What happens at a
 // port is in visit.stet, and why that keeps the promises is in voyage_proof.stet.
 part rehearsal, shunts, strandings, visit, voyage_spec
-part jam_proof, rehearsal_proof, strandings_proof, voyage_proof
+part jam_proof, rehearsal_proof, strandings_proof, visit_proof, voyage_proof
 
 import ./deck { Area, Deck, VehicleId }
 import ./driving { Route, avoids, is_clear, is_lawful, is_safe_route, lane_changes, port_of }

@@ -1,11 +1,6 @@
 // Why a voyage keeps its promises.
 part of voyage
 
-// Says for each vehicle whether it may be shunted.
-spec fn permissions(deck: Deck, shunting: Shunting) -> [Bool] {
-  range_list(0, deck.vehicles.size).map(id => shunting is :on(kept) and not kept.has(id))
-}
-
 spec fn accounts_for(deck: Deck, departures: [Departure], call: Int, is_aboard: [Bool]) -> Bool {
   every id in 0..is_aboard.size {
     times_ashore(deck, departures, call, id) == if is_aboard[id] { 0 } else { 1 }
@@ -16,18 +11,6 @@ spec fn accounts_for(deck: Deck, departures: [Departure], call: Int, is_aboard: 
 spec fn differ_only_at(before: [Departure], after: [Departure], call: Int) -> Bool {
   every other: Int, id: Int {
     other == call or times_at(after, other, id) == times_at(before, other, id)
-  }
-}
-
-spec fn has_reloaded(
-  deck: Deck,
-  departures: [Departure],
-  call: Int,
-  reloadings: [Departure],
-) -> Bool {
-  every id: Int {
-    times_at(reloadings, call, id)
-      == if port_of(deck, id) == call { 0 } else { times_at(departures, call, id) }
   }
 }
 
