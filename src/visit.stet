@@ -2,8 +2,15 @@
 part of voyage
 
 fn visit_each_port(deck: Deck, shunting: Shunting, priority: Priority) -> Voyage {
+  claim result.size == deck.ports.size and are_right_visits(deck, shunting, result)
+  claim follow_from_arrivals(deck, shunting, result)
+
   var traffic = Traffic(deck), voyage = Voyage()
   for call in 0..deck.ports.size {
+    invariant voyage.size == call and are_right_visits(deck, shunting, voyage)
+    invariant traffic.shows(deck) and traffic.is_aboard == aboard_at_end(deck, voyage)
+    invariant follow_from_arrivals(deck, shunting, voyage)
+
     voyage.push(visit_port(deck, call, shunting, priority, edit traffic))
   }
 
@@ -22,6 +29,7 @@ fn visit_port(
   claim result.call == call and result.on_arrival == old traffic.is_aboard
   claim traffic.shows(deck) and traffic.is_aboard == aboard_on_sailing(deck, result)
   claim is_right_visit(deck, shunting, result)
+  claim follows_from_arrival(deck, shunting, result)
 
   arrival = copy traffic
   is_shunted = choose_shunts(deck, call, arrival, shunting)

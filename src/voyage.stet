@@ -1,7 +1,7 @@
 // A planned voyage, and what's promised of it, in the terms of voyage_spec.stet. What happens at a
 // port is in visit.stet, and why that keeps the promises is in voyage_proof.stet.
 part rehearsal, shunts, strandings, visit, voyage_spec
-part jam_proof, rehearsal_proof, strandings_proof, visit_proof, voyage_proof
+part by_lane_proof, jam_proof, rehearsal_proof, strandings_proof, visit_proof, voyage_proof
 
 import ./deck { Area, Deck, VehicleId }
 import ./driving { Route, avoids, is_clear, is_lawful, is_safe_route, lane_changes, port_of }
@@ -98,7 +98,9 @@ pub fn plan_voyage(
   // No route that's clear at a vehicle's turn has fewer lane changes than the one it's given.
   claim are_straightest(deck, departures)
 
-  visit_each_port(deck, shunting, priority)
+  voyage = visit_each_port(deck, shunting, priority)
+  proof visits_add_up(deck, shunting, voyage)
+  voyage
 }
 
 // Going lane by lane never changes which vehicles are unloaded, shunted or blocked, at any port.
@@ -121,19 +123,6 @@ pub proof fn lanes_change_only_the_order(
     times_blocked(all_blocked(by_lane), id) == times_blocked(all_blocked(usual), id)
   }
 
-  prove every id in 0..deck.vehicles.size {
-    times_unloaded(deck, all_departures(by_lane), id)
-      == times_unloaded(deck, all_departures(usual), id)
-  }
-
-  prove every call in 0..deck.ports.size {
-    aboard_after(deck, all_departures(by_lane), call - 1)
-      == aboard_after(deck, all_departures(usual), call - 1)
-  }
-
-  prove every a: Traffic, b: Traffic {
-    if a.shows(deck) and b.shows(deck) and a.is_aboard == b.is_aboard { identical(a, b) }
-  } by {
-    is_settled_by_whats_aboard(deck, a, b)
-  }
+  unfold plan_voyage
+  depart_alike(deck, shunting, by_lane, usual)
 }
