@@ -40,10 +40,6 @@ proof fn sail_alike(deck: Deck, shunting: Shunting, one: [Visit], other: [Visit]
   } by {
     is_settled_by_whats_aboard(deck, a, b)
   }
-
-  prove every id in 0..deck.vehicles.size {
-    times_at(one[call].departures, call, id) == times_at(other[call].departures, call, id)
-  }
 }
 
 proof fn depart_alike(deck: Deck, shunting: Shunting, one: [Visit], other: [Visit]) {

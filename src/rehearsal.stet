@@ -68,8 +68,6 @@ fn rehearse(
 
     var has_moved = false
     for at, id in queue {
-      invariant traffic.shows(deck) and is_within(traffic.is_aboard, on_arrival.is_aboard)
-
       invariant has_moved or every tried in queue[..at] {
         if traffic.is_aboard[tried] { is_stuck(deck, traffic.is_aboard, call, tried) }
       }

@@ -7,9 +7,7 @@ fn visit_each_port(deck: Deck, shunting: Shunting, priority: Priority) -> Voyage
 
   var traffic = Traffic(deck), voyage = Voyage()
   for call in 0..deck.ports.size {
-    invariant voyage.size == call and are_right_visits(deck, shunting, voyage)
     invariant traffic.shows(deck) and traffic.is_aboard == aboard_at_end(deck, voyage)
-    invariant follow_from_arrivals(deck, shunting, voyage)
 
     voyage.push(visit_port(deck, call, shunting, priority, edit traffic))
   }
@@ -36,7 +34,6 @@ fn visit_port(
   departures = unload(deck, call, is_shunted, priority, edit traffic)
   reloadings = reload(deck, call, departures, edit traffic)
   blocked = left_behind(deck, call, traffic)
-  proof stays_trapped(deck, call, arrival.is_aboard, is_shunted, permissions(deck, shunting))
   prove if shunting is :on(kept) {
     permissions(deck, shunting) == shuntable_with(deck, kept, [])
   }
@@ -62,12 +59,8 @@ fn unload(
   queue = line_up(deck, call, is_shunted, priority)
   var departures = List<Departure>()
   loop {
-    invariant traffic.shows(deck)
-    invariant is_partly_unloaded(deck, call, on_arrival, is_shunted, departures, traffic.is_aboard)
-
     gone_before = departures.size
     for at, id in queue {
-      invariant traffic.shows(deck)
       invariant is_partly_unloaded(
         deck, call, on_arrival, is_shunted, departures, traffic.is_aboard,
       )
@@ -137,9 +130,6 @@ fn reload(
   for turn, departure in reverse departures {
     invariant has_reloaded(deck, departures[turn..], call, reloadings)
     invariant are_last_off_first_on(deck, call, departures, reloadings)
-    invariant traffic.shows(deck) and every id in 0..deck.vehicles.size {
-      traffic.is_aboard[id] == ((old traffic.is_aboard)[id] or times_at(reloadings, call, id) > 0)
-    }
 
     if departure.is_shunt(deck) {
       reloadings.push(departure)

@@ -39,17 +39,11 @@ proof fn visits_add_up(deck: Deck, shunting: Shunting, voyage: [Visit]) {
   (earlier, visit) = (voyage[..voyage.size - 1], voyage[voyage.size - 1])
   visits_add_up(deck, shunting, earlier)
 
-  prove voyage == earlier + [visit]
-  prove all_departures(voyage) == all_departures(earlier) + visit.departures
   prove all_reloadings(voyage) == all_reloadings(earlier) + visit.reloadings
-  prove all_blocked(voyage) == all_blocked(earlier) + visit.blocked
   departures_add_up(deck, shunting, all_departures(earlier), visit)
   leaves_the_past_alone(deck, shunting, all_departures(earlier), visit)
   reloadings_add_up(deck, shunting, all_departures(earlier), all_reloadings(earlier), visit)
   blocked_add_up(deck, shunting, all_departures(earlier), all_blocked(earlier), visit)
-  prove every call, each_visit in voyage {
-    is_visit_to(deck, all_departures(voyage), call, each_visit)
-  }
 
   prove are_strandings(
     deck,
@@ -254,8 +248,6 @@ proof fn reloadings_add_up(
   departures_add_up(deck, shunting, earlier, visit)
   leaves_the_past_alone(deck, shunting, earlier, visit)
   prove is_reloading(deck, visit.call, visit.departures, visit.reloadings)
-  prove every back in visit.reloadings { visit.departures.has(back) and back.call == visit.call }
-  prove differ_only_at(reloaded, reloaded + visit.reloadings, visit.call)
   prove every id: Int {
     times_at(earlier, visit.call, id) == 0 and times_at(reloaded, visit.call, id) == 0
   }
@@ -270,10 +262,6 @@ proof fn reloadings_add_up(
     }
   } by {
     is_still_clear(deck, departures, earlier.size + turn, reloaded + visit.reloadings[..at])
-  }
-
-  prove every at, back in visit.reloadings {
-    is_clear_back(deck, departures, reloaded + visit.reloadings[..at], back)
   }
 }
 
