@@ -13,10 +13,13 @@ fn find_stranding(
   on_sailing: ProofOnly<List<Bool>>,
 ) -> Stranding {
   proved require traffic.shows(deck)
-  proved require if shunting is :on(kept) {
-    leaves_the_trapped(deck, call, traffic.is_aboard, shuntable_with(deck, kept, []), on_sailing)
-  }
-
+  proved require leaves_the_trapped(
+    deck,
+    call,
+    traffic.is_aboard,
+    permissions(deck, shunting),
+    on_sailing,
+  )
   proved require every entry in blocked { port_of(deck, entry.vehicle) == call }
   proved require every id in 0..deck.vehicles.size {
     (times_blocked(blocked, id) > 0) == (on_sailing.get(id) == true and port_of(deck, id) == call)
@@ -25,6 +28,7 @@ fn find_stranding(
   claim is_stranding(deck, shunting, call, traffic.is_aboard, on_sailing, result)
 
   :on(kept) = shunting else return Stranding {}
+  prove permissions(deck, shunting) == shuntable_with(deck, kept, [])
   if kept.is_empty() or blocked.is_empty() {
     proof names_the_stranded(deck, call, traffic.is_aboard, on_sailing, kept, [])
     return Stranding {}

@@ -1,4 +1,6 @@
-// What happens at a port.
+// What happens at a port: the shunts are chosen, all that can drive off do, the shunts back in
+// again, and whatever is left behind is explained. The claims here are steps towards those in
+// voyage.stet, and their terms are in visit_proof.stet.
 part of voyage
 
 fn visit_each_port(deck: Deck, shunting: Shunting, priority: Priority) -> Voyage {
@@ -34,10 +36,6 @@ fn visit_port(
   departures = unload(deck, call, is_shunted, priority, edit traffic)
   reloadings = reload(deck, call, departures, edit traffic)
   blocked = left_behind(deck, call, traffic)
-  prove if shunting is :on(kept) {
-    permissions(deck, shunting) == shuntable_with(deck, kept, [])
-  }
-
   stranding = find_stranding(deck, call, arrival, shunting, blocked, proof_only(traffic.is_aboard))
   Visit { call, on_arrival: arrival.is_aboard, departures, reloadings, blocked, stranding }
 }
