@@ -1,20 +1,105 @@
 # Ferry Deck Plan Reader
 
-Reads a sketch of a ferry's vehicle deck, and finds which vehicles will be trapped behind traffic
-for a later port. For each port it prints a plan, a departure order that works, and the vehicles
-that are blocked, with what blocks them. With `--shunt`, it also plans how to free them.
+This command is for a ferry's loading officer. It reads a sketch of the vehicle deck, and finds
+which vehicles will be trapped behind traffic for a later port. For each port it prints a plan, a
+departure order that works, and the vehicles that are blocked, with what blocks them.
+
+## A first run
+This sketch is examples/small.deck. The ferry calls at Mariehamn and then at Turku. It has three
+lanes, and its ramp, `1`, is on the right. Each vehicle is marked with its port's code, and can
+change lanes only where the line is drawn with `:`.
+
+```
+port MHQ Mariehamn via ramp 1
+port TKU Turku via ramp 1
+
+##########################
+#.[MHQ>..................#
+#--------::::::::--------#
+#..................[MHQ>.1
+#------------------------1
+#.[MHQ>..[TKU======>.....1
+##########################
+```
+
+Build the program, and run it on that sketch:
 
     stet release -o out/ferry-deck
-    out/ferry-deck examples/baltic.deck
-    out/ferry-deck --shunt --keep 3,7 examples/baltic.deck
-    out/ferry-deck --by-lane examples/baltic.deck
+    out/ferry-deck examples/small.deck
+
+```
+Mariehamn (MHQ), by ramp 1: 2 unloaded, 1 blocked
+
+    1       10        20
+    ##########################
+  1 #.[1==>..................#
+    #--------::::::::--------#
+  2 #..................[2==>.1
+    #------------------------1
+  3 #.X3XX>..!4 TKU !!!>.....1
+    ##########################
+
+  Departure order
+    #2  lane 2, columns 20-24  straight ahead
+    #1  lane 1, columns 3-7    to lane 2 at column 14
+
+  Blocked
+    #3  lane 3, columns 3-7  blocked by #4 (for Turku)
+
+Turku (TKU), by ramp 1: 1 unloaded, 0 blocked
+
+    1       10        20
+    ##########################
+  1 #........................#
+    #--------::::::::--------#
+  2 #........................1
+    #------------------------1
+  3 #.[MHQ>..[4 TKU ===>.....1
+    ##########################
+
+  Departure order
+    #4  lane 3, columns 10-20  straight ahead
+
+Key: [1=> leaves here   X2X> is blocked   !3!> is in the way   [ABC> stays aboard
+4 vehicles: 3 unloaded, 1 blocked
+```
+
+Car #3 can't get off at Mariehamn, because truck #4 stands in front of it until Turku. Three options
+change the plan, and each is described below:
+
+- `--shunt` frees such a car, by driving the truck ashore and backing it in again.
+- `--keep 3,7`, with `--shunt`, names vehicles that mustn't be moved in that way.
+- `--by-lane` lists the departures lane by lane.
 
 With no file, it reads standard input. It exits with 0 if every vehicle gets off, 1 if any is
 blocked, 2 if the sketch can't be read or an option is wrong, and 3 if the output couldn't be
 written. A closed pipe, as after `| head`, ends it with 141.
 
+It's proved that every route is clear, that every vehicle counts once, and that none is called
+blocked if some order would get it off. Reading the ports and the options, and printing the answer,
+are only tested. "How far to trust it" has the full account.
+
 ## Drawing a sketch
-This is examples/baltic.deck:
+
+List the ports in the order of call, as `port CODE NAME via ramp N`. A code is made of letters, and
+the name is optional. Then draw the deck from above. Its first and last rows are the hull, and
+between them lanes and lane lines take turns. Every row begins and ends with the hull or a ramp.
+
+| Draw | For |
+|-|-|
+| `#` | the hull, or a wall |
+| `O` | a pillar, in a lane or on a lane line |
+| `.` or a space | free deck in a lane |
+| `-` | a lane line, which can't be crossed |
+| `:` | an opening in a lane line |
+| `1` to `9` | a ramp, at the end of each row that it spans |
+| `[TKU===>` `<TKU===]` | a vehicle drawn to length, with its port's code and its nose at the arrow |
+| `//` | a comment, on its own line above or below the drawing |
+
+Draw a wide vehicle on each lane and lane line that it covers, with the code on at least one. The
+line that it hides counts as solid for the whole voyage.
+
+This fuller sketch is examples/baltic.deck, which the sections below use:
 
 ```
 // The evening sailing from Stockholm. The bow is on the right, and a column is about a metre.
@@ -35,33 +120,7 @@ port HEL Helsinki via ramp 2
 #########################################################
 ```
 
-List the ports in the order of call, as `port CODE NAME via ramp N`. A code is made of letters, and
-the name is optional. Then draw the deck from above. Its first and last rows are the hull, and
-between them lanes and lane lines take turns. Every row begins and ends with the hull or a ramp.
-
-| Draw | For |
-|-|-|
-| `#` | the hull, or a wall |
-| `O` | a pillar, in a lane or on a lane line |
-| `.` or a space | free deck in a lane |
-| `-` | a lane line, which can't be crossed |
-| `:` | an opening in a lane line |
-| `1` to `9` | a ramp, at the end of each row that it spans |
-| `[TKU===>` `<TKU===]` | a vehicle drawn to length, with its port's code and its nose at the arrow |
-| `//` | a comment, on its own line above or below the drawing |
-
-Lines end with LF or CRLF. A comment may hold anything but another kind of line break with more than
-white space after it, since an editor may show that as a new line. Those breaks are a lone CR, a
-vertical tab, a form feed, U+0085, U+2028 and U+2029. A no-break space (U+00A0), as from a pasted
-mail, is read as an ordinary space everywhere.
-
-The last row has to reach at least as far right as the last lane's deck, whatever follows it, or the
-sketch is refused as cut short. One kind of cut can't be seen. If the file stops in the wall that
-begins a lane line, and the lane above has no deck further right, that wall passes for the hull, and
-the lanes below are lost. Below a lane that's all wall, a single `#` is enough.
-
-Draw a wide vehicle on each lane and lane line that it covers, with the code on at least one. The
-line that it hides counts as solid for the whole voyage.
+## The rules of driving
 
 Vehicles only drive forward. A lane change has a *run*, which is a third of the vehicle's length,
 rounded up: 1 column for a length of 3, 2 for 4 to 6, and 5 for 15. The vehicle moves forward by its
@@ -69,10 +128,14 @@ run as it moves one lane over. From its tail at the start to its nose at the end
 that it touches has to be an opening, and every lane has to be clear. The next change may begin as
 soon as that one ends, and the last has to end before the ramp.
 
-A vehicle that's blocked stays aboard, where it may block others at later ports.
+A vehicle either drives all the way off or doesn't move, so none pulls forward just to let another
+pass. Vehicles are tried nearest the ramp first, and one that can't go yet is tried again after the
+rest, in the same order. Each takes the route with the fewest lane changes that's clear at its turn.
+A vehicle that's blocked stays aboard for the rest of the voyage, and may block others at later
+ports.
 
 ## Reading the answer
-This is what it prints for the first port:
+This is what `out/ferry-deck examples/baltic.deck` prints for the first port:
 
 ```
 Mariehamn (MHQ), by ramp 1: 4 unloaded, 3 blocked
@@ -109,15 +172,6 @@ in reading order, and columns are the sketch's own. A lane change begins when th
 at the column given. Where two ports have exactly the same name, a blocker's port is followed by its
 code, as in "(for Mariehamn, MB)".
 
-A number that doesn't fit in its vehicle is left off the plan, and one of that port's lists gives
-the vehicle's place. For those drawn with `!`, that's a list of their own, straight after "Blocked":
-
-```
-  Unnumbered blockers
-    #11  lane 2, columns 8-10   for B
-    #13  lane 2, columns 15-17  for B
-```
-
 ## Shunting
 With `--shunt`, the crew may drive a vehicle ashore at a port that isn't its own, unload the others,
 and back it in again. It drives forward, by the usual rules, to the ramp in use there, so it has to
@@ -133,7 +187,7 @@ shunted, and goes through them once, dropping each that could stay put with no f
 tries those that would be named as blockers last, and each group from the highest number down. So no
 shunt is needless, but **they aren't always the fewest possible:** another choice may need fewer.
 
-This is what `--shunt --keep 3` prints for the first port:
+This is what `out/ferry-deck --shunt --keep 3 examples/baltic.deck` prints for the first port:
 
 ```
 Mariehamn (MHQ), by ramp 1: 6 unloaded, 1 blocked, 1 shunt
@@ -190,7 +244,7 @@ lowest-numbered lane that it covers.
 **A vehicle whose way out isn't clear at its turn waits.** After the last lane, the list goes
 through the lanes again for those that waited, as often as it takes. So a lane may come up more than
 once, and the crew has to follow the order as it's printed. At the example's first port, #2 and #5
-need lane 3, where #7 stands:
+need lane 3, where #7 stands, so `out/ferry-deck --by-lane examples/baltic.deck` prints this:
 
 ```
   Departure order
@@ -217,10 +271,10 @@ A crew may get more vehicles off.
   read twice, split or merged with another.
 - Every other character is read as the deck, wall, pillar, line, opening or ramp that it stands for.
 - The last row reaches at least as far right as the last lane's deck. That doesn't prove that the
-  file is whole: see the cut that can't be seen, under "Drawing a sketch".
+  file is whole: see the cut that can't be seen, under "Rare cases".
 
 **Proved** of the answer, with shunts or without, and by lane or not (the claims are on
-`plan_voyage`, and the rules in src/driving.stet):
+`plan_voyage` in src/voyage.stet, and the rules are in src/driving.stet):
 - Every vehicle counts exactly once, as either unloaded or blocked.
 - Each route starts where the vehicle is parked, goes only forward, changes lanes only where the
   whole run is open, and meets the ramp in use at that port with the vehicle's whole width.
@@ -278,6 +332,50 @@ each route off again. If one failed it, the program would stop without printing 
   and back on by its printed directions, and compare the lists and plans with the drawn deck. Each
   color is tested on one example.
 - That every named blocker has its number on that port's plan, or its place in that port's lists.
+
+## Rare cases
+### A vehicle that's too short for its number
+A number that doesn't fit in its vehicle is left off the plan, and one of that port's lists gives
+the vehicle's place. For those drawn with `!`, that's a list of their own, straight after "Blocked".
+In examples/short_cars.deck, each car has room for one digit:
+
+```
+port A via ramp 1
+port B via ramp 1
+
+################################
+#[B>[B>[B>[B>[B>[B>[B>[B>[A>[B>1
+################################
+```
+
+This is what `out/ferry-deck examples/short_cars.deck` prints for the first port:
+
+```
+A, by ramp 1: 0 unloaded, 1 blocked
+
+    1       10        20        30
+    ################################
+  1 #[B>[B>[B>[B>[B>[B>[B>[B>X9>!!>1
+    ################################
+
+  Blocked
+    #9  lane 1, columns 26-28  blocked by #10 (for B)
+
+  Unnumbered blockers
+    #10  lane 1, columns 29-31  for B
+```
+
+### Line endings and spaces
+Lines end with LF or CRLF. A comment may hold anything but another kind of line break with more than
+white space after it, since an editor may show that as a new line. Those breaks are a lone CR, a
+vertical tab, a form feed, U+0085, U+2028 and U+2029. A no-break space (U+00A0), as from a pasted
+mail, is read as an ordinary space everywhere.
+
+### A file that's cut short
+The last row has to reach at least as far right as the last lane's deck, whatever follows it, or the
+sketch is refused as cut short. One kind of cut can't be seen. If the file stops in the wall that
+begins a lane line, and the lane above has no deck further right, that wall passes for the hull, and
+the lanes below are lost. Below a lane that's all wall, a single `#` is enough.
 
 A packed deck of 500 cars takes from a tenth of a second in ten lanes to half a second in one, and
 one of 12,000 takes up to about two minutes. With `--shunt`, and three ports mixed at random, 115

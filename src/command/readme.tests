@@ -2,11 +2,39 @@
 import server/scenarios { run_command, write_file }
 import ./harness { with_tool }
 
-const example: [u8] = embed "../../examples/baltic.deck"
+const readme: [u8] = embed "../../README.md"
+const small: [u8] = embed "../../examples/small.deck"
+const short_cars: [u8] = embed "../../examples/short_cars.deck"
+const baltic: [u8] = embed "../../examples/baltic.deck"
+
+// Whether README.md has a block of just these lines.
+fn is_shown(lines: [u8]) -> Bool {
+  readme.contains(concat(["```\n", lines.trim_end(), "\n```"]))
+}
+
+test "the README's first example runs as shown" with scenarios {
+  with_tool(() => {
+    write_file("small.deck", small)
+    expect is_shown(small) and is_shown(run_command("small.deck").stdout)
+  })
+}
+
+test "the README shows each other sketch, and what's printed for its first port" with scenarios {
+  with_tool(() => {
+    check_first_port(baltic, "", "Turku (TKU), by")
+    check_first_port(baltic, "--shunt --keep 3", "Turku (TKU), by")
+    check_first_port(short_cars, "", "B, by")
+  })
+}
+
+fn check_first_port(sketch: [u8], args: Str, next_heading: Str) {
+  result = run_command(args, input: sketch.utf8_lossy())
+  expect is_shown(sketch) and is_shown(result.stdout.cut_text(next_heading).0)
+}
 
 test "the example sailing traps three vehicles for Mariehamn" with scenarios {
   with_tool(() => {
-    write_file("baltic.deck", example)
+    write_file("baltic.deck", baltic)
     result = run_command("baltic.deck")
     expect result.exit_code == 1
     expect result.stdout.starts_with("Mariehamn (MHQ), by ramp 1: 4 unloaded, 3 blocked\n")
@@ -26,7 +54,7 @@ test "by lane, the example's cars in lanes 1 and 2 wait for the truck in lane 3"
     """
 
   with_tool(() => {
-    write_file("baltic.deck", example)
+    write_file("baltic.deck", baltic)
     expect run_command("--by-lane baltic.deck").stdout.contains(order)
   })
 }
@@ -43,7 +71,7 @@ test "the example's kept truck strands the one behind it" with scenarios {
     """
 
   with_tool(() => {
-    write_file("baltic.deck", example)
+    write_file("baltic.deck", baltic)
     expect run_command("--shunt --keep 3 baltic.deck").stdout.contains(lists)
   })
 }
