@@ -377,10 +377,20 @@ sketch is refused as cut short. One kind of cut can't be seen. If the file stops
 begins a lane line, and the lane above has no deck further right, that wall passes for the hull, and
 the lanes below are lost. Below a lane that's all wall, a single `#` is enough.
 
-A packed deck of 500 cars takes from a tenth of a second in ten lanes to half a second in one, and
-one of 12,000 takes up to about two minutes. With `--shunt`, and three ports mixed at random, 115
-cars take under a tenth of a second, and a packed deck of 500 up to about three seconds, with
-`--keep` or without. It's slower where cars have room to pull out. The slowest such deck of 500 that
-was found, with lanes facing both ways (see REVIEWS.md), takes from seven to twelve seconds,
-depending on the machine, and 1,500 cars can take three minutes. More ports take longer. `--by-lane`
-makes little difference to these times.
+## How long it takes
+These times depend on the machine. The decks for `--shunt` have cars for three ports, mixed at
+random. More ports take longer, and `--by-lane` makes little difference.
+
+| Deck | Options | Time |
+|-|-|-|
+| 500 cars, packed in ten lanes | none | a tenth of a second |
+| 500 cars, packed in one lane | none | half a second |
+| 12,000 cars, packed | none | up to about two minutes |
+| 115 cars | `--shunt` | under a tenth of a second |
+| 500 cars, packed | `--shunt`, with `--keep` or without | up to about three seconds |
+| 500 cars with room to pull out, the slowest found | `--shunt` | seven to twelve seconds |
+| 1,500 cars with room to pull out | `--shunt` | as much as three minutes |
+
+Shunting is slower where cars have room to pull out. In the slowest deck of 500 that was found, they
+stand three columns apart in ten lanes, four of which face away from the ramp. Every lane line is
+open, and the ramp is on the last lane alone.
