@@ -394,3 +394,22 @@ random. More ports take longer, and `--by-lane` makes little difference.
 Shunting is slower where cars have room to pull out. In the slowest deck of 500 that was found, they
 stand three columns apart in ten lanes, four of which face away from the ramp. Every lane line is
 open, and the ramp is on the last lane alone.
+
+## Working on the code
+A change has to pass `stet prove --thorough`, and then `stet test --thorough --scripts`. The
+scripts' time limits are for the build that `--thorough` gives them, and may fail without it.
+NOTES.md has the rules that must always hold.
+
+| To find | Look in |
+|-|-|
+| how a sketch is read | src/sketch.stet |
+| the rules of driving, and the search for a route | src/driving.stet and src/search.stet |
+| what's promised of the answer | src/voyage.stet, with its terms in src/voyage_spec.stet |
+| what happens at a port | src/visit.stet |
+| how shunts and kept vehicles are chosen | src/shunts.stet and src/strandings.stet |
+| the rehearsals that those two share | src/rehearsal.stet |
+| why the promises hold | src/voyage_proof.stet, and then the other `_proof` files |
+| how the answer is printed | src/report.stet and src/plan.stet |
+| tests of the whole command, by subject | src/command/ |
+| the plain model that random decks are checked against | src/model.tests |
+| tests of the built program's speed and exit codes | test/ |
