@@ -48,7 +48,8 @@
   printed, with no `#`, sign, space or leading zero, so that `1,001` isn't read as vehicle 1.
 - A line whose first word is "port" with any capitals is refused at that word, ahead of any mistake
   in the drawing or the other ports.
-- Port codes are case-sensitive, and a port can be listed only once. A second call needs its own code.
+- Port codes are case-sensitive, and a port can be listed only once. A second call needs its own
+  code.
 - A port that's listed without a name has its code for one, also when names are compared.
 - A port's name can't have the words "via ramp" or "via ramps", in any case or spacing, since a line
   with two ramps would be misread.

@@ -71,8 +71,8 @@ change the plan, and each is described below:
 - `--keep 3,7`, with `--shunt`, names vehicles that mustn't be moved in that way.
 - `--by-lane` lists the departures lane by lane.
 
-With no file, it reads standard input. It exits with 0 if every vehicle gets off, 1 if any is
-blocked, 2 if the sketch can't be read or an option is wrong, and 3 if the output couldn't be
+With no file, the command reads standard input. It exits with 0 if every vehicle gets off, 1 if any
+is blocked, 2 if the sketch can't be read or an option is wrong, and 3 if the output couldn't be
 written. A closed pipe, as after `| head`, ends it with 141.
 
 It's proved that every route is clear, that every vehicle counts once, and that none is called
@@ -80,7 +80,6 @@ blocked if some order would get it off. Reading the ports and the options, and p
 are only tested. "How far to trust it" has the full account.
 
 ## Drawing a sketch
-
 List the ports in the order of call, as `port CODE NAME via ramp N`. A code is made of letters, and
 the name is optional. Then draw the deck from above. Its first and last rows are the hull, and
 between them lanes and lane lines take turns. Every row begins and ends with the hull or a ramp.
@@ -121,7 +120,6 @@ port HEL Helsinki via ramp 2
 ```
 
 ## The rules of driving
-
 Vehicles only drive forward. A lane change has a *run*, which is a third of the vehicle's length,
 rounded up: 1 column for a length of 3, 2 for 4 to 6, and 5 for 15. The vehicle moves forward by its
 run as it moves one lane over. From its tail at the start to its nose at the end, every lane line
