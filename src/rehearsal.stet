@@ -135,6 +135,13 @@ fn drop_needless(
     trial = rehearse(deck, call, traffic, is_shunted, edit routes)
     if unloads_fewer(deck, call, trial, best) { is_shunted[id] = true }
   }
+
+  // All that get off at best still do, so a shunt that one of them needs really frees it.
+  prove every id in 0..deck.vehicles.size {
+    if order.has(id) and is_shunted[id] {
+      frees_another(deck, call, traffic.is_aboard, is_shunted, id)
+    }
+  }
 }
 
 // Whether one of this port's vehicles is still aboard after `trial`, but not after `best`.
